@@ -1,0 +1,65 @@
+// An index that finds the codes within a few slips of what was typed, without visiting the rest.
+import ./code { Code }
+import ./slip { Slip, total_cost }
+
+// Codes that begin alike share a branch. `code` is the one that ends here.
+pub type CodeTree { code: Code? = none, branches: List<Branch> = [] }
+
+data Branch { byte: u8, tree: CodeTree }
+
+// For each code that may have been meant, the likeliest slips that turn it into what was typed.
+pub type NearCodes = Map<Code, List<Slip>>
+
+pub fn CodeTree.new() -> CodeTree { CodeTree {} }
+
+pub fn CodeTree.add(edit self, code: Str) { @add_below(code, code.bytes) }
+
+fn CodeTree.add_below(edit self, code: Str, rest: [u8]) {
+  byte = rest.first() else {
+    @code = code
+    return
+  }
+
+  at = @branches.find_where(branch => branch.byte == byte) else @branches.size
+  if at == @branches.size { @branches.push(Branch { byte, tree: CodeTree() }) }
+  @branches[at].tree.add_below(code, rest[1..])
+}
+
+// Finds the codes with up to `max_slips` swapped pairs or mistyped characters. A missing or extra
+// character is only considered when it's the only slip.
+pub fn CodeTree.near(self, typed: Str, max_slips: Size) -> NearCodes {
+  var found: NearCodes = Map()
+  @search(typed.bytes, [], max_slips, edit found)
+  found
+}
+
+// `slips` were needed to get this far, and `spare` more may be used on `rest`.
+fn CodeTree.search(self, rest: [u8], slips: [Slip], spare: Size, edit found: NearCodes) {
+  if rest.is_empty() and @code is some(code) {
+    edit likeliest = found.get_or_insert(code, slips)
+    if total_cost(slips) < total_cost(likeliest) { likeliest = slips }
+  }
+
+  if rest is [typed, ..] and @below(typed) is some(tree) {
+    tree.search(rest[1..], slips, spare, edit found)
+  }
+
+  if spare == 0 { return }
+  for branch in @branches {
+    meant = branch.byte
+    if rest is [typed, ..] and typed != meant {
+      branch.tree.search(rest[1..], slips + [:mistyped(typed, meant)], spare - 1, edit found)
+      if rest.get(1) == meant and branch.tree.below(typed) is some(tree) {
+        tree.search(rest[2..], slips + [:swapped(typed, meant)], spare - 1, edit found)
+      }
+    }
+
+    if slips.is_empty() { branch.tree.search(rest, [:missing(meant)], 0, edit found) }
+  }
+
+  if slips.is_empty() and rest is [typed, ..] { @search(rest[1..], [:extra(typed)], 0, edit found) }
+}
+
+fn CodeTree.below(self, byte: u8) -> read CodeTree? {
+  @branches.first_where(branch => branch.byte == byte)?.tree
+}
