@@ -1,5 +1,6 @@
 // The depot's code patterns and its stock list.
 import ./code { Code, code_of }
+import ./code_tree { CodeTree, NearCodes }
 import ./pattern { Pattern }
 
 pub type Item { pub readonly code: Code, pub readonly name: Text, pub readonly pattern: Pattern }
@@ -8,7 +9,11 @@ pub type Item { pub readonly code: Code, pub readonly name: Text, pub readonly p
 
 pub fn Item.formatted_code(self) -> Text { @pattern.format(@code) }
 
-pub type Depot { pub readonly patterns: List<Pattern>, pub readonly items: Map<Code, Item> = Map() }
+pub type Depot {
+  pub readonly patterns: List<Pattern>,
+  pub readonly items: Map<Code, Item> = Map(),
+  stocked_codes: CodeTree = CodeTree(),
+}
   // Each item is filed under its own code, and is checked by one of the depot's patterns.
   claim every code, item in @items { item.code == code and @patterns.has(item.pattern) }
 
@@ -33,7 +38,10 @@ pub fn Depot.add_item(edit self, written: Str, name: Str) {
 
   code = code_of(written)
   match @judge(code) {
-    :unknown(pattern) => @items[code] = Item { code, name, pattern }
+    :unknown(pattern) => {
+      @items[code] = Item { code, name, pattern }
+      @stocked_codes.add(code)
+    }
     :stocked(_) => fail Refusal.duplicate
     :wrong_check_digit(_) => fail Refusal.wrong_check_digit
     :no_pattern => fail Refusal.no_pattern
@@ -57,4 +65,14 @@ pub fn Depot.judge(self, code: Str) -> Verdict {
   }
 
   :no_pattern
+}
+
+// Returns the stocked codes that may have been meant. A code that's known to be wrong gets the
+// widest search. For any other, a code that's two slips away is likely to be a coincidence.
+pub fn Depot.near(self, code: Str) -> NearCodes {
+  match @judge(code) {
+    :stocked(_) => Map()
+    :wrong_check_digit(_) => @stocked_codes.near(code, 2)
+    :unknown(_) | :no_pattern => @stocked_codes.near(code, 1)
+  }
 }

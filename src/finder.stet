@@ -1,0 +1,148 @@
+// Finds the codes in a note.
+//
+// Since spaces may divide a code, the same digits can often be read in several ways, as when a
+// quantity comes just before it. So each run of words that could be a code gets a score, and the
+// note is read in the way that has the highest total.
+import ./code { Code, code_of, is_code_byte }
+import ./depot { Depot, Verdict }
+import ./pattern { dividers }
+
+// `start` and `end` are byte offsets in the note.
+pub data Finding { start: Size, end: Size, code: Code, verdict: Verdict }
+
+// A run of digits and letters. It's joined if a code could carry on into it from the word before.
+data Word { start: Size, end: Size, has_digit: Bool, is_joined: Bool }
+
+// A run of words that could be a code. `next_word` is the position of the word after it.
+data Reading { finding: Finding, next_word: Size, score: Int }
+
+// What each character of a reading scores. Stocked is more than twice unknown, so that a stocked
+// code isn't torn in two to complete the stray numbers on either side of it.
+table Evidence         | points: Int {
+  stocked              | 12
+  one_slip_from_stock  | 10
+  two_slips_from_stock | 7
+  passes_check         | 5
+  has_shape            | 4
+}
+
+// Shorter numbers are too often one slip from a stocked code by chance.
+const min_misshapen_size = 7
+
+// Returns the codes in the order that they're written.
+pub fn find_codes(depot: Depot, note: Str) -> List<Finding> {
+  words = split_words(depot, note)
+
+  // Working backward, `totals` has the best score for the rest of the note from each word on, and
+  // `chosen` has the reading that starts at that word, if the best score needs one.
+  var totals = List.filled(words.size + 1, 0), chosen = Map<Size, Reading>()
+  for first in reverse 0..words.size {
+    totals[first] = totals[first + 1]
+    for reading in readings_from(depot, note, words, first) {
+      total = reading.score + totals[reading.next_word]
+
+      // On a tie the shorter reading stays, so that a repair can't swallow a neighboring word.
+      if total > totals[first] {
+        totals[first] = total
+        chosen[first] = reading
+      }
+    }
+  }
+
+  var findings = List<Finding>(), at = 0
+  while at < words.size {
+    if chosen.get(at) is some(reading) {
+      findings.push(reading.finding)
+      at = reading.next_word
+    } else {
+      at += 1
+    }
+  }
+
+  findings
+}
+
+// Returns the readings that begin with the word at `first`, from the shortest to the longest.
+fn readings_from(depot: Depot, note: Str, words: [Word], first: Size) -> List<Reading> {
+  var readings = List<Reading>(), size = 0, has_digit = false
+  start = words[first].start
+  for last in first..words.size {
+    word = words[last]
+    if last > first and not word.is_joined { break }
+
+    // A slip can make a code one character longer or shorter.
+    size += word.end - word.start
+    if depot.patterns.all(pattern => size > pattern.slots.size + 1) { break }
+    has_digit = has_digit or word.has_digit
+    if not has_digit or depot.patterns.all(pattern => (size - pattern.slots.size).abs() > 1) {
+      continue
+    }
+
+    written = note[start..word.end]
+    code = code_of(written)
+    finding = Finding { start, end: word.end, code, verdict: depot.judge(code) }
+    if score_of(depot, finding, written) is some(score) {
+      readings.push(Reading { finding, next_word: last + 1, score })
+    }
+  }
+
+  readings
+}
+
+// Returns none if there's no reason to take it for a code. Something that fits no pattern is a code
+// only if it's a slip away from a stocked one.
+fn score_of(depot: Depot, finding: Finding, written: Str) -> Int? {
+  size = finding.code.size
+  match finding.verdict {
+    :stocked(_) => size * Evidence.stocked.points
+    :unknown(_) => near_miss_score(depot, finding.code) else (size * Evidence.passes_check.points)
+    :wrong_check_digit(_) => {
+      near_miss_score(depot, finding.code) else (size * Evidence.has_shape.points)
+    }
+    :no_pattern if size < min_misshapen_size => none
+    :no_pattern => {
+      score = try near_miss_score(depot, finding.code)
+      score - lone_letters_at_ends(written) * Evidence.one_slip_from_stock.points
+    }
+  }
+}
+
+// An extra character scores nothing, since it's as likely to be a quantity beside the code.
+fn near_miss_score(depot: Depot, code: Str) -> Int? {
+  scores = depot.near(code).map((meant, slips) => {
+    evidence: Evidence = if slips.size == 1 { :one_slip_from_stock } else { :two_slips_from_stock }
+    min(meant.size, code.size) * evidence.points
+  })
+
+  scores.max()
+}
+
+// Such a letter is more likely to be a word, such as "a", than a mistyped digit.
+fn lone_letters_at_ends(written: Str) -> Int {
+  parts = written.words().list()
+  [parts[0], parts[parts.size - 1]].count(part => part.size == 1 and part[0].is_letter())
+}
+
+fn split_words(depot: Depot, note: Str) -> List<Word> {
+  var words = List<Word>(), end = 0
+  while note.bytes[end..].find_where(is_code_byte) is some(gap_size) {
+    start = end + gap_size
+    is_joined = note[end..start].chars.all(char => may_divide_code(depot, char))
+    rest = note.bytes[start..]
+    end = start + (rest.find_where(byte => not is_code_byte(byte)) else rest.size)
+    has_digit = note.bytes[start..end].any(byte => byte.is_digit())
+    words.push(Word { start, end, has_digit, is_joined })
+  }
+
+  words
+}
+
+fn may_divide_code(depot: Depot, char: Char) -> Bool {
+  if char.is_space() or char is '-' | '\u{2010}'..='\u{2013}' { return true }
+
+  // Pasted text may have a soft hyphen or a zero-width space where a line could break.
+  if char is '\u{ad}' | '\u{200b}' { return true }
+
+  byte = u8.of(Int(char)) else return false
+  dividers.has(byte) and depot.patterns.any(pattern => pattern.shape.has(byte))
+}

@@ -1,0 +1,118 @@
+import ./helpers { demo_depot, depot_of }
+
+// Returns each code as it's written, and its item's name or what's wrong with it.
+fn found_in(depot: Depot, note: Str) -> List<Text> {
+  find_codes(depot, note).map(finding => {
+    label = match finding.verdict {
+      :stocked(item) => item.name[..]
+      :unknown(_) => "unknown"
+      :wrong_check_digit(_) => "wrong"
+      :no_pattern => "misshapen"
+    }
+
+    "{note[finding.start..finding.end]} = {label}"
+  })
+}
+
+fn found(note: Str) -> List<Text> { found_in(demo_depot(), note) }
+
+test "codes are found in a sentence, and judged" {
+  expect found("Wet (9521234107408) at sh-c12-04-1; see 9521234770152, or 9521234107428.") == [
+    "9521234107408 = Surgical masks",
+    "sh-c12-04-1 = Cold room rack",
+    "9521234770152 = unknown",
+    "9521234107428 = wrong",
+  ]
+}
+
+test "ordinary words and numbers aren't codes" {
+  expect found(each("", "Café ☕", "On 2027-01-08 at 14:30, ring 020 7946 0958 about 1200.")) == []
+  expect found(each("952123410740812345", "9521234, 107408", "9521234. 107408")) == []
+}
+
+test "a quantity beside a code isn't part of it" {
+  (written, label) = each(
+    ("9521234107408", "Surgical masks"),
+    ("9521234107428", "wrong"),
+    ("9521234770152", "unknown"),
+  )
+  expect found("ward 2 {written} 3 boxes") == ["{written} = {label}"]
+}
+
+test "a number after a bad code isn't taken for its check digit" {
+  expect found("9521234107401 8 boxes") == ["9521234107401 = wrong"]
+}
+
+test "codes in a column are told apart, even those that aren't stocked" {
+  expect found("9521 2347 7015 2\n9521 2348 8026 5\n9521 2341 0740 8") == [
+    "9521 2347 7015 2 = unknown",
+    "9521 2348 8026 5 = wrong",
+    "9521 2341 0740 8 = Surgical masks",
+  ]
+}
+
+test "a stocked code isn't torn apart by the numbers around it" {
+  expect found("lot 400638 9521234 107408 1333931") == ["9521234 107408 = Surgical masks"]
+}
+
+test "a short stocked code doesn't hide a slip in a long one" {
+  depot = depot_of(
+    "name,shape,check\nBin,####,none\nProduct,#############,gs1",
+    "code,name\n9521,Top bin\n9521234107408,Masks",
+  )
+  expect found_in(depot, "9521 2341 0742 8") == ["9521 2341 0742 8 = wrong"]
+}
+
+test "a stocked code with a character missing, added or of the wrong kind is found" {
+  written = each("952123410408", "DP-4829913-1", "95212341O7408", "DP-48291-1", "SH-C12-04-I")
+  expect found(written) == ["{written} = misshapen"]
+}
+
+test "a word of one letter isn't taken for a missing digit" {
+  expect found("a 521234107408") == ["521234107408 = misshapen"]
+  expect found("952123410740 I think") == ["952123410740 = misshapen"]
+}
+
+test "a slash divides a code only if one of the depot's shapes has it" {
+  depot = depot_of("name,shape,check\nBin,@/##/##,none", "code,name\nA1203,Top bin")
+  expect found_in(depot, "in a/12/03.") == ["a/12/03 = Top bin"]
+  expect found("9521234/107408") == []
+}
+
+const gaps = ["", " ", "\n", "\r\n", "\t", "-", "-\n  ", "\n\n", "\u{a0}", "\u{2009}", "\u{2011}"]
+
+test "stocked codes are found however they're divided" (picks: List<(u8, [u8; 14])>) {
+  depot = demo_depot()
+  items = depot.items.values()
+  var note = "", expected = List<Text>()
+  for (pick, gap_picks) in picks {
+    item = items[pick % items.size]
+    var written = ""
+    for at, byte in item.code.bytes {
+      if at > 0 { written.add(gaps[gap_picks[at] % gaps.size]) }
+      written.push(byte)
+    }
+
+    note.add("{written} ")
+    expected.push("{written} = {item.name}")
+  }
+
+  expect found_in(depot, note) == expected
+}
+
+const fragments = [
+  "9521234", "107408", "107428", "1", "SH", "c12", "04", " ", " ", "\n", "-", "é", ".",
+]
+
+test "findings are in order, and each has the code that's written there" (
+  picks: List<u8>,
+  end: Text,
+) {
+  note = picks.map(pick => fragments[pick % fragments.size]).join("") + end
+  var previous_end = 0
+  for finding in find_codes(demo_depot(), note) {
+    expect previous_end <= finding.start < finding.end
+    expect code_of(note[finding.start..finding.end]) == finding.code
+    previous_end = finding.end
+  }
+}
