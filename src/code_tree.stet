@@ -36,8 +36,8 @@ pub fn CodeTree.near(self, typed: Str, max_slips: Size) -> NearCodes {
 // `slips` were needed to get this far, and `spare` more may be used on `rest`.
 fn CodeTree.search(self, rest: [u8], slips: [Slip], spare: Size, edit found: NearCodes) {
   if rest.is_empty() and @code is some(code) {
-    edit likeliest = found.get_or_insert(code, slips)
-    if total_cost(slips) < total_cost(likeliest) { likeliest = slips }
+    edit likeliest = found.get_or_insert(code, copy slips)
+    if total_cost(slips) < total_cost(likeliest) { likeliest = copy slips }
   }
 
   if rest is [typed, ..] and @below(typed) is some(tree) {

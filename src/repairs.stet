@@ -1,0 +1,68 @@
+// What the typist may have meant by a code, and how to write it in place of what they typed.
+import ./code { code_of, is_code_byte }
+import ./depot { Depot, Item }
+import ./finder { Finding }
+import ./mentions { Mention, Surroundings }
+import ./slip { Slip, total_cost }
+
+pub data Repair { item: Item, slips: List<Slip>, mention: Mention }
+
+// The item is in the stock list, and its code passes the check of one of the depot's patterns.
+pub spec fn is_sound(repair: Repair, depot: Depot) -> Bool {
+  item = repair.item
+  depot.items.get(item.code) == item
+    and depot.patterns.has(item.pattern)
+    and item.pattern.is_valid(item.code)
+}
+
+// Returns the repairs for `findings[index]`, with the likeliest first.
+pub fn rank_repairs(depot: Depot, note: Str, findings: [Finding], index: Size) -> List<Repair> {
+  claim every repair in result { is_sound(repair, depot) }
+
+  near = depot.near(findings[index].code)
+  if near.is_empty() { return [] }
+
+  surroundings = Surroundings(note, findings, index)
+  var repairs = List<Repair>()
+  for code, slips in near {
+    item = depot.items.get(code) else panic("only stocked codes are indexed")
+    repairs.push(Repair { item, slips, mention: surroundings.mention_of(item.name) })
+  }
+
+  repairs.sort_by(
+    repair => (total_cost(repair.slips) - repair.mention.points, repair.item.code[..])
+  )
+  repairs
+}
+
+pub fn Repair.reason(self) -> Text {
+  slips = @slips.map(slip => slip.describe()).join(", ")
+  if @mention.words.is_empty() { slips } else { "{slips}; \"{@mention.words.join(" ")}\" nearby" }
+}
+
+// Rewrites a code as `meant`, keeping the typist's spaces and line breaks. If they used small
+// letters, so does the result.
+pub fn rewrite(written: Str, meant: Str) -> Text {
+  require (code_of(written).size - meant.size).abs() <= 1
+
+  typed = code_of(written)
+  first_slip = typed.common_prefix(meant).size
+  letters = if written == written.upper_ascii() { copy meant } else { meant.lower_ascii() }
+
+  var rewritten = "", typed_at = 0, meant_at = 0
+  for char in written.chars {
+    if not (u8.of(Int(char)) is some(byte) and is_code_byte(byte)) {
+      rewritten.push_char(char)
+      continue
+    }
+
+    // Any change of length is made at the first slip, so that the other groups stay as they are.
+    typed_at += 1
+    is_past_slip = typed_at > first_slip or typed_at == typed.size
+    end = if is_past_slip { typed_at + meant.size - typed.size } else { typed_at }
+    rewritten.add(letters[meant_at..end])
+    meant_at = end
+  }
+
+  rewritten
+}

@@ -1,0 +1,74 @@
+import ./helpers { demo_depot, depot_of }
+
+// Returns the repairs for the note's first code.
+fn offers_in(depot: Depot, note: Str) -> List<Text> {
+  ranked = rank_repairs(depot, note, finder.find_codes(depot, note), 0)
+  ranked.map(repair => "{repair.item.name}: {repair.reason()}")
+}
+
+fn offers(note: Str) -> List<Text> { offers_in(demo_depot(), note) }
+
+test "a swap comes before a mistyped digit" {
+  expect offers("9521234107428")
+    == ["Nitrile gloves, medium: 7 and 4 swapped", "Surgical masks: 2 typed for 0"]
+}
+
+test "an item that's named nearby comes first" {
+  expect offers(each("The masks in 9521234107428 are wet.", "See 9521234107428. Wet masks."))
+    == [`Surgical masks: 2 typed for 0; "masks" nearby`, "Nitrile gloves, medium: 7 and 4 swapped"]
+}
+
+test "one slip comes before two, unless the size is named" {
+  expect offers("9521234205181")
+    == ["Syringe 5 ml: 1 typed for 0", "Syringe 10 ml: 8 typed for 9, 1 typed for 7"]
+  expect offers("10ml syringes 9521234205181")[0].starts_with("Syringe 10 ml")
+}
+
+test "a valid code that isn't stocked is never offered" {
+  // Its check digit should be 2, but there's no such item.
+  expect offers("9521234770153") == []
+}
+
+test "a stocked code needs no repair, and an unknown one is offered its neighbors" {
+  depot = depot_of("name,shape,check\nBin,B###,none", "code,name\nB190,Low\nB170,Top\nB999,Far")
+  expect offers_in(depot, "B170") == []
+  expect offers_in(depot, "B180") == ["Top: 8 typed for 7", "Low: 8 typed for 9"]
+}
+
+test "a rewrite keeps the typist's layout" {
+  expect rewrite("9 521234 107\r\n  428", "9521234104728") == "9 521234 104\r\n  728"
+  expect rewrite("sh\u{2011}d12 04-1", "SHC12041") == "sh\u{2011}c12 04-1"
+  expect rewrite("9 52134 104728", "9521234104728") == "9 521234 104728"
+  expect rewrite("9 521234 10472", "9521234104728") == "9 521234 104728"
+  expect rewrite("99 521234 104728", "9521234104728") == "9 521234 104728"
+}
+
+// Returns every text that one slip can make of the code.
+fn with_one_slip(code: Str) -> List<Text> {
+  var variants = List<Text>()
+  for at in 0..code.size {
+    (before, here, after) = (code[..at], code[at..at + 1], code[at + 1..])
+    variants.push("{before}{after}")
+    if not after.is_empty() { variants.push("{before}{after[..1]}{here}{after[1..]}") }
+    for key in "0123456789OX".chars {
+      variants.extend(["{before}{key}{after}", "{before}{key}{here}{after}", "{code}{key}"])
+    }
+  }
+
+  variants.filter(variant => variant != code)
+}
+
+test "any one slip in a stocked code is noticed, and can be repaired" {
+  depot = demo_depot()
+  for meant, _ in depot.items {
+    for typed in with_one_slip(meant) {
+      written = "{typed[..3]} {typed[3..6]}\n{typed[6..]}"
+      note = "See {written} today."
+      findings = finder.find_codes(depot, note)
+      expect findings is [finding] and finding.code == typed and finding.verdict is not :stocked(_)
+      expect rank_repairs(depot, note, findings, 0).any(repair => repair.item.code == meant)
+      expect code_of(rewrite(written, meant)) == meant
+      expect rewrite(written, meant).bytes.filter(byte => byte.is_space()) == " \n"
+    }
+  }
+}
