@@ -1,3 +1,4 @@
+import extra/tui
 import ./depot { Depot }
 import ./depot_csv
 
@@ -8,4 +9,19 @@ pub fn demo_depot() -> Depot { depot_of(demo_patterns, demo_stock) }
 
 pub fn depot_of(patterns: Str, stock: Str) -> Depot {
   depot_csv.parse_stock(depot_csv.parse_patterns(patterns), stock) catch e { panic("{e.message}") }
+}
+
+pub const up = "\x1b[A"
+pub const down = "\x1b[B"
+pub const backspace = "\x7f"
+pub const ctrl_y = "\x19"
+pub const ctrl_z = "\x1a"
+
+// Returns the events for what a terminal sends.
+pub fn events_of(keys: Str) -> List<tui.Event> {
+  var parser = tui.InputParser.new(1 << 16), events = List<tui.Event>()
+  parser.push(keys)
+  parser.flush()
+  while parser.next() is some(event) { events.push(event) }
+  events
 }

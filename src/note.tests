@@ -1,0 +1,63 @@
+import ./helpers { backspace, ctrl_y, ctrl_z, demo_depot, down, events_of, up }
+
+fn Note.type_keys(edit self, keys: Str) {
+  for event in events_of(keys) { @handle(event, Page { columns: 40, rows: 2 }) }
+}
+
+fn typed(keys: Str) -> Note {
+  var note = Note(demo_depot(), "")
+  note.type_keys(keys)
+  note
+}
+
+test "codes are proofread as they're typed" {
+  var note = typed("See 9521234\r107428")
+  expect note.findings[0].verdict is :wrong_check_digit(_) and note.offers.size == 2
+
+  note.type_keys("{backspace}{backspace}08")
+  expect note.findings[0].verdict is :stocked(_) and note.offers.is_empty()
+}
+
+test "a bad code stays as it was typed, even when only one repair fits" {
+  var note = typed("DP-489213-1")
+  expect note.offers.size == 1
+
+  note.type_keys(" is flat.\r")
+  expect note.text == "DP-489213-1 is flat.\n" and note.offers.is_empty()
+}
+
+test "the cursor moves by rows and pages" {
+  expect typed("a\rb\rc{up}{up}1{down}2").text == "a1\nb2\nc"
+  expect typed("a\rb\rc\rd\x1b[5~1\x1b[6~2").text == "a\nb1\nc\nd2"
+  expect typed("a\rb\x1b[1;5H1\x1b[1;5F2").text == "1a\nb2"
+}
+
+test "going to a problem skips stocked codes, and wraps around" {
+  var note = typed("DP-489213-1, DP-482913-1, 9521234770152, 9521234107428.")
+  expect note.go_to_problem(:forward) and note.current() == 0
+  expect note.go_to_problem(:forward) and note.current() == 2
+  expect note.go_to_problem(:backward) and note.current() == 0
+  expect note.go_to_problem(:backward) and note.current() == 3
+
+  note = typed("DP-482913-1")
+  expect not note.go_to_problem(each(Direction.all))
+}
+
+test "a repair changes only the code at the cursor" {
+  var note = typed("Café 9521234107428 and 9 521234\r107428\u{301} ☕")
+  expect note.go_to_problem(:backward)
+  note.apply_repair(1)
+  expect note.text == "Café 9521234107428 and 9 521234\n107408\u{301} ☕"
+  expect note.findings[1].verdict is :stocked(item) and item.name == "Surgical masks"
+}
+
+test "a repair is undone and redone by itself" {
+  var note = typed("DP-489213-1")
+  note.apply_repair(0)
+  note.type_keys("x{ctrl_z}")
+  expect note.text == "DP-482913-1"
+  note.type_keys(ctrl_z)
+  expect note.text == "DP-489213-1"
+  note.type_keys(ctrl_y)
+  expect note.text == "DP-482913-1"
+}
