@@ -1,6 +1,7 @@
 // Draws the note's text, with its codes highlighted.
 import extra/tui { Editor, Frame, StyledRange }
 import ./note { Note }
+import ./scrolling { window_around }
 import ./status { status_of }
 
 // A long note scrolls to keep the cursor in the middle, so both sides of a code can be read.
@@ -13,8 +14,8 @@ pub fn draw_note(note: Note, edit frame: Frame) {
   (rows, (column, row)) =
     excerpt.visible_rows(frame.columns, end - start + 1, highlights(note, start, end))
 
-  top = (row - frame.rows / 2).clamp(0, max(rows.size - frame.rows, 0))
-  for at, runs in rows[top..].first_items(frame.rows) { frame.put_row(0, at, runs) }
+  (top, bottom) = window_around(row, rows.size, frame.rows)
+  for at, runs in rows[top..bottom] { frame.put_row(0, at, runs) }
   frame.cursor = (column, row - top)
 }
 

@@ -2,17 +2,25 @@
 import extra/term_ui as ui
 import extra/tui { Run, Style }
 import ./app { App }
+import ./code_view { code_details, code_list, tally }
 import ./note { Page }
 import ./note_view { draw_note }
 
 // Returns the room that the note was given.
 pub fn show(app: App, file_name: Str) -> Page {
   var page = Page { columns: 0, rows: 0 }
-  ui.panel(file_name, width: :fill, height: :fill, () => ui.with_size((columns, rows) => {
-    page = Page { columns, rows }
-    ui.canvas((edit frame) => draw_note(app.note, edit frame))
-  }))
+  ui.row(height: :fill, () => {
+    ui.panel(file_name, width: :fill, () => ui.with_size((columns, rows) => {
+      page = Page { columns, rows }
+      ui.canvas((edit frame) => draw_note(app.note, edit frame))
+    }))
 
+    ui.panel("Codes: {tally(app.note)}", width: :percent(40), () => {
+      ui.with_size((_, rows) => code_list(app.note, rows))
+    })
+  })
+
+  ui.panel("At the cursor", height: :fixed(8), () => code_details(app.note))
   status_line(app)
   page
 }

@@ -13,10 +13,10 @@ fn frame_after(text: Str, keys: Str = "", size: (Int, Int) = (80, 24)) -> Frame 
   })
 }
 
-// Returns the pieces of the screen that are drawn in this status's style.
+// Returns the pieces of the note that are drawn in this status's style.
 fn pieces_marked(frame: Frame, status: Status) -> List<Text> {
   runs = frame.runs().flat_map(row => row.filter(run => run.style == status.style))
-  runs.map(run => run.text)
+  runs.map(run => run.text).filter(text => not text.starts_with(status.mark))
 }
 
 test "stocked, unknown and invalid codes each have their own look" {
@@ -24,6 +24,26 @@ test "stocked, unknown and invalid codes each have their own look" {
   expect pieces_marked(frame, :stocked) == ["9521234", "107408"]
   expect pieces_marked(frame, :unknown) == ["9521234770152"]
   expect pieces_marked(frame, :invalid) == ["DP-489213-1"]
+}
+
+test "each code is listed with its item's name, or with what's wrong" {
+  screen = frame_after("9521234107408, 9521234770152, DP-489213-1, DP-48291-1.").text()
+  expect screen.contains("Codes: 1 ✓  1 ?  2 ✗")
+  expect screen.lines()[1..9].map(line => copy line.split_text("│")[3].trim()) == [
+    "✓ 9 521234 107408",
+    "Surgical masks",
+    "? 9 521234 770152",
+    "Valid, but not stocked",
+    "✗ DP-489213-1",
+    "Fails its check",
+    "✗ DP482911",
+    "Fits no pattern",
+  ]
+}
+
+test "the list of codes follows the cursor" {
+  masks = "9521234107408\n".repeat(30)
+  expect frame_after("{masks}DP-489213-1\n{masks}", "\t").text().contains("› ✗ DP-489213-1")
 }
 
 test "a long note scrolls to show both sides of the next problem" {
@@ -34,8 +54,8 @@ test "a long note scrolls to show both sides of the next problem" {
 }
 
 test "Up moves through the rows of a line that wraps" {
-  expect frame_after("word ".repeat(7) + "ends", "", (30, 24)).cursor == (15, 2)
-  expect frame_after("word ".repeat(7) + "ends", up, (30, 24)).cursor == (15, 1)
+  expect frame_after("word ".repeat(7) + "ends", "", (50, 24)).cursor == (15, 2)
+  expect frame_after("word ".repeat(7) + "ends", up, (50, 24)).cursor == (15, 1)
 }
 
 test "Tab says so if there's nothing to look at" {

@@ -31,7 +31,7 @@ fn main() {
   var screen = tui.Pane.new(80, 24, 0)
   wait_for(terminal, edit screen, "fault.txt")
   terminal.add("9521234 107408".bytes)
-  wait_for(terminal, edit screen, "9521234 107408")
+  wait_for(terminal, edit screen, "Surgical masks")
   terminal.add("\x11".bytes)
 
   // Read to the end, since it can't end while the terminal's buffer is full.
