@@ -1,12 +1,16 @@
 // What the screen says about the codes: a list of them all, and details of the one at the cursor.
 import extra/term_ui as ui
 import extra/tui { Run, Style }
+import ./code { is_code_byte }
+import ./depot { Item }
 import ./finder { Finding }
 import ./note { Note }
+import ./repairs { Repair }
 import ./scrolling { window_around }
 import ./status { Status, status_of }
 
 const dim = Style { dim: true }
+const changed = Style { color: :cyan, bold: true, underline: true }
 
 // Each code takes two rows. If they don't all fit, those nearest the cursor are shown.
 pub fn code_list(note: Note, rows: Size) {
@@ -30,10 +34,48 @@ pub fn tally(note: Note) -> Text {
   if counts.is_empty() { "none" } else { counts.join("  ") }
 }
 
-pub fn code_details(note: Note) {
+// `selected` is the highlighted repair, if one is being chosen.
+pub fn code_details(note: Note, selected: Size?) {
   finding = note.findings[note.current() else return legend(note)]
   ui.styled_text([marked_code(finding), Run { text: "  {summary(finding)}" }])
-  ui.text(explanation(finding), style: dim)
+  if note.offers.is_empty() { return ui.text(explanation(finding), style: dim) }
+
+  count = note.offers.size
+  if selected is some(index) {
+    ui.label("Repair {index + 1} of {count}:")
+  } else {
+    ui.label(
+      "{count.with_noun("repair", "repairs")} from the stock list. Press ^R to choose.",
+      style: dim,
+    )
+  }
+
+  ui.with_size((_, rows) => {
+    (first, end) = window_around(selected else 0, count, rows / 2)
+    for index in first..end { repair_rows(finding, note.offers[index], index == selected) }
+  })
+}
+
+fn repair_rows(finding: Finding, repair: Repair, is_selected: Bool) {
+  name = Run { text: repair.item.name, style: Style { reverse: is_selected } }
+  code = with_changes_marked(finding.code, repair.item)
+  ui.styled_text([pointer(is_selected)] + code + [Run { text: "  " }, name], wraps: false)
+  ui.label("    {repair.reason()}", style: dim)
+}
+
+// Returns the item's code, with the part from its first change to its last picked out.
+fn with_changes_marked(typed: Str, item: Item) -> List<Run> {
+  first = typed.common_prefix(item.code).size
+  end = item.code.size - typed[first..].common_suffix(item.code[first..]).size
+
+  var runs = List<Run>(), at = 0
+  for byte in item.formatted_code().bytes {
+    is_changed = is_code_byte(byte) and first <= at < end
+    runs.push(Run { text: "{Char(byte)}", style: if is_changed { changed } else { Style {} } })
+    if is_code_byte(byte) { at += 1 }
+  }
+
+  runs
 }
 
 // Explains the marks and lists the shapes, while the cursor isn't at a code.
@@ -69,12 +111,13 @@ fn summary(finding: Finding) -> Str {
   }
 }
 
+// What to say about a code that has no repairs.
 fn explanation(finding: Finding) -> Text {
   match finding.verdict {
     :stocked(item) => "{item.pattern.name}, in the stock list."
     :unknown(pattern) if pattern.check is none => "{pattern.name}, which has no check digit."
     :unknown(pattern) => "{pattern.name}, with the right check digit. It may be a new item."
-    :wrong_check_digit(pattern) => "{pattern.name}, whose last digit doesn't agree with the others."
-    :no_pattern => "It's one slip away from a code in the stock list."
+    :wrong_check_digit(_) | :no_pattern =>
+      "Nothing in the stock list is close. Read the label again."
   }
 }

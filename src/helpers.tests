@@ -13,8 +13,10 @@ pub fn depot_of(patterns: Str, stock: Str) -> Depot {
 
 pub const up = "\x1b[A"
 pub const down = "\x1b[B"
+pub const escape = "\x1b"
 pub const backspace = "\x7f"
 pub const ctrl_q = "\x11"
+pub const ctrl_r = "\x12"
 pub const ctrl_y = "\x19"
 pub const ctrl_z = "\x1a"
 

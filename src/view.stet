@@ -20,14 +20,30 @@ pub fn show(app: App, file_name: Str) -> Page {
     })
   })
 
-  ui.panel("At the cursor", height: :fixed(8), () => code_details(app.note))
+  details_panel(app)
   status_line(app)
   page
 }
 
+fn details_panel(app: App) {
+  selected: Size? = if app.mode is :choosing(index) { index } else { none }
+  title = if selected is none { "At the cursor" } else { "Choose a repair" }
+  border_style = Style { color: if selected is none { :usual } else { :cyan } }
+  ui.panel(
+    title,
+    height: :fixed(10),
+    border_style: border_style,
+    () => code_details(app.note, selected),
+  )
+}
+
 fn status_line(app: App) {
   if not app.notice.is_empty() { return ui.text(app.notice, style: Style { bold: true }) }
-  key_help([("Tab", "next problem"), ("^Z", "undo"), ("^Q", "quit")])
+  match app.mode {
+    :editing =>
+      key_help([("Tab", "next problem"), ("^R", "repair"), ("^Z", "undo"), ("^Q", "quit")])
+    :choosing(_) => key_help([("↑↓", "select"), ("Enter", "repair"), ("Esc", "leave it as typed")])
+  }
 }
 
 fn key_help(keys: [(Str, Str)]) {

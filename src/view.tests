@@ -1,5 +1,5 @@
 import extra/tui { Frame }
-import ./helpers { demo_depot, events_of, up }
+import ./helpers { ctrl_r, demo_depot, down, events_of, up }
 import ./note { Note }
 import ./status { Status }
 
@@ -56,6 +56,26 @@ test "a long note scrolls to show both sides of the next problem" {
 test "Up moves through the rows of a line that wraps" {
   expect frame_after("word ".repeat(7) + "ends", "", (50, 24)).cursor == (15, 2)
   expect frame_after("word ".repeat(7) + "ends", up, (50, 24)).cursor == (15, 1)
+}
+
+test "repairs are shown with their reasons, and their changes are picked out" {
+  frame = frame_after("Wet masks in 9521234107428")
+  expect frame.text().lines()[14..20].map(line => copy line.split_text("│")[1].trim()) == [
+    "✗ 9 521234 107428  Fails its check",
+    "2 repairs from the stock list. Press ^R to choose.",
+    "9 521234 107408  Surgical masks",
+    `2 typed for 0; "masks" nearby`,
+    "9 521234 104728  Nitrile gloves, medium",
+    "7 and 4 swapped",
+  ]
+
+  changes = frame.runs().flat_map(row => row.filter(run => run.style.color is :cyan))
+  expect changes.map(run => run.text) == ["0", "47"]
+}
+
+test "the selected repair is pointed at" {
+  screen = frame_after("9521234107428", "{ctrl_r}{down}").text()
+  expect screen.contains("Repair 2 of 2") and screen.contains("› 9 521234 107408  Surgical masks")
 }
 
 test "Tab says so if there's nothing to look at" {

@@ -1,0 +1,81 @@
+import ./helpers { backspace, ctrl_r, ctrl_y, ctrl_z, demo_depot, down, escape, events_of, up }
+import ./code
+
+fn app_with(text: Str) -> App { App(Note(demo_depot(), text)) }
+
+// Returns the request that the last key made.
+fn App.press(edit self, keys: Str) -> Request {
+  var request = Request.carry_on
+  for event in events_of(keys) { request = @handle(event, Page { columns: 40, rows: 10 }) }
+  request
+}
+
+fn after(text: Str, keys: Str) -> App {
+  var app = app_with(text)
+  _ = app.press(keys)
+  app
+}
+
+test "even the only repair waits for Enter" {
+  app = after("DP-489213-1", ctrl_r.repeat(each(1, 2)))
+  expect app.note.offers.size == 1 and app.mode == :choosing(0) and app.note.text == "DP-489213-1"
+  expect after("DP-489213-1", "{ctrl_r}\r").note.text == "DP-482913-1"
+}
+
+test "Enter without the list only starts a new line" {
+  expect after("DP-489213-1", "\r").note.text == "DP-489213-1\n"
+}
+
+test "Esc leaves the code as it was typed" {
+  app = after("DP-489213-1", "{ctrl_r}{escape}")
+  expect app.mode is :editing and app.note.text == "DP-489213-1"
+}
+
+test "neither a digit nor a pasted line break chooses a repair" {
+  keys = each("1", " ", "\x1b[200~\r\x1b[201~")
+  expect after("DP-489213-1", "{ctrl_r}{keys}").note.text == "DP-489213-1"
+}
+
+test "the arrows select a repair, and stop at the ends of the list" {
+  expect after("9521234107428", "{ctrl_r}{down}{down}\r").note.text == "9521234107408"
+  expect after("9521234107428", "{ctrl_r}{down}{up}{up}\r").note.text == "9521234104728"
+}
+
+test "Ctrl-R says why there's nothing to choose" {
+  expect after("Wet", ctrl_r).notice.starts_with("The cursor isn't at a code")
+  expect after(each("9521234107408", "9521234770153"), ctrl_r).notice.contains("no repair")
+}
+
+const steps = [
+  "9521234",
+  "107428",
+  "DP-489213-1",
+  "sh-c12-4-1",
+  " ",
+  ", ",
+  "\r",
+  "\t",
+  "\t{ctrl_r}",
+  "\t{ctrl_r}",
+  up,
+  down,
+  escape,
+  backspace,
+  ctrl_y,
+  ctrl_z,
+]
+
+test "after any editing, Enter puts in the selected code and nothing else" (picks: List<u8>) {
+  var app = app_with("9 521234\n107428, ")
+  for pick in picks {
+    _ = app.press(steps[pick % steps.size])
+    :choosing(selected) = app.mode else continue
+    finding = app.note.findings[app.note.current() else panic("there's no code to repair")]
+
+    var repaired = copy app
+    _ = repaired.press("\r")
+    rest = repaired.note.text.strip_prefix(app.note.text[..finding.start])
+    expect rest?.strip_suffix(app.note.text[finding.end..]) is some(written)
+      and code.code_of(written) == app.note.offers[selected].item.code
+  }
+}
