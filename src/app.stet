@@ -2,21 +2,28 @@
 import extra/tui { Event }
 import ./note { Direction, Note, Page }
 
-// `selected` is a position in the note's offers.
-pub type Mode = editing | choosing(selected: Size)
+pub type Mode =
+  | editing
+  | choosing(selected: Size)  // This is a position in the note's offers.
+  | confirming_quit
+  | confirming_overwrite(theirs: List<u8>)
 
-// `notice` is shown until the next key.
+// `notice` is shown until the next key. `saved` is the text as it was last loaded or saved.
 pub type App {
   pub readonly note: Note,
   pub readonly mode: Mode = :editing,
   pub readonly notice: Text = "",
+  pub readonly saved: Text,
+  pub readonly has_save_failed: Bool = false,
 }
   claim if @mode is :choosing(selected) { selected < @note.offers.size }
 
 // What the caller has to do after a key.
-pub type Request = carry_on | quit
+pub type Request = carry_on | save(replacing: List<u8>) | save_and_quit | quit
 
-pub fn App.new(take note: Note) -> App { App { note } }
+pub fn App.new(take note: Note) -> App { App { saved: note.text, note } }
+
+pub fn App.is_modified(self) -> Bool { @note.text != @saved }
 
 pub fn App.handle(edit self, event: Event, page: Page) -> Request {
   // The note never changes without a key or a paste.
@@ -37,12 +44,24 @@ pub fn App.handle(edit self, event: Event, page: Page) -> Request {
     @note.text == old @note.text
   }
 
+  // Unsaved work is dropped, or a colleague's replaced, only in answer to a question about it.
+  claim if result is :quit and @note.text != @saved {
+    old @mode is :confirming_quit and event is :key(:char('d'), :ctrl)
+  }
+
+  claim if result is :save(replacing) and replacing != @saved.bytes {
+    old @mode is :confirming_overwrite(_) and event is :key(:char('o'), :ctrl)
+  }
+
+  claim @saved == old @saved
+
   if event is not :key(_, _) | :paste(_) { return :carry_on }
 
   @notice.clear()
   match @mode {
     :editing => return @handle_editing(event, page)
     :choosing(selected) => @handle_choosing(event, selected)
+    :confirming_quit | :confirming_overwrite(_) => return @handle_answer(event)
   }
 
   :carry_on
@@ -52,6 +71,8 @@ fn App.handle_editing(edit self, event: Event, page: Page) -> Request {
   require @mode is :editing
 
   match event {
+    :key(:char('s'), :ctrl) => return :save(copy @saved.bytes)
+    :key(:char('q' | 'c'), :ctrl) if @is_modified() => @mode = :confirming_quit
     :key(:char('q' | 'c'), :ctrl) => return :quit
     :key(:char('r'), :ctrl) => @start_choosing()
     :key(:tab, :plain) => @go_to_problem(:forward)
@@ -94,4 +115,34 @@ fn App.handle_choosing(edit self, event: Event, selected: Size) {
     :key(:escape, _) | :key(:char('c' | 'q'), :ctrl) => @mode = :editing
     else => {}
   }
+}
+
+// The answers are Ctrl keys, so that someone who carries on typing can't give one by accident.
+fn App.handle_answer(edit self, event: Event) -> Request {
+  request: Request = match (@mode, event) {
+    (:confirming_quit, :key(:char('s'), :ctrl)) => :save_and_quit
+    (:confirming_quit, :key(:char('d'), :ctrl)) => :quit
+    (:confirming_overwrite(theirs), :key(:char('o'), :ctrl)) => :save(theirs)
+    (_, :key(:escape, _)) => :carry_on
+    else => return :carry_on
+  }
+
+  @mode = :editing
+  request
+}
+
+pub fn App.mark_saved(edit self) {
+  @saved = @note.text
+  @has_save_failed = false
+  @notice = "Saved."
+}
+
+pub fn App.report_failed_save(edit self, reason: Str) {
+  @has_save_failed = true
+  @notice = "NOT SAVED: {reason}"
+}
+
+pub fn App.ask_to_overwrite(edit self, take theirs: List<u8>) {
+  @has_save_failed = true
+  @mode = :confirming_overwrite(theirs)
 }

@@ -1,4 +1,6 @@
-import ./helpers { backspace, ctrl_r, ctrl_y, ctrl_z, demo_depot, down, escape, events_of, up }
+import ./helpers {
+  backspace, ctrl_d, ctrl_q, ctrl_r, ctrl_y, ctrl_z, demo_depot, down, escape, events_of, up,
+}
 import ./code
 
 fn app_with(text: Str) -> App { App(Note(demo_depot(), text)) }
@@ -44,6 +46,14 @@ test "the arrows select a repair, and stop at the ends of the list" {
 test "Ctrl-R says why there's nothing to choose" {
   expect after("Wet", ctrl_r).notice.starts_with("The cursor isn't at a code")
   expect after(each("9521234107408", "9521234770153"), ctrl_r).notice.contains("no repair")
+}
+
+test "quitting asks first only if there's something to lose" {
+  var app = app_with("Wet")
+  expect app.press(ctrl_q) is :quit
+  expect app.press("!{ctrl_q}{ctrl_q}yes and no\r") is :carry_on and app.mode is :confirming_quit
+  expect app.press(escape) is :carry_on and app.mode is :editing and app.note.text == "Wet!"
+  expect app.press("{ctrl_q}{ctrl_d}") is :quit
 }
 
 const steps = [

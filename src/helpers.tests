@@ -15,8 +15,11 @@ pub const up = "\x1b[A"
 pub const down = "\x1b[B"
 pub const escape = "\x1b"
 pub const backspace = "\x7f"
+pub const ctrl_d = "\x04"
+pub const ctrl_o = "\x0f"
 pub const ctrl_q = "\x11"
 pub const ctrl_r = "\x12"
+pub const ctrl_s = "\x13"
 pub const ctrl_y = "\x19"
 pub const ctrl_z = "\x1a"
 

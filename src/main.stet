@@ -11,6 +11,7 @@ import ./app { App }
 import ./depot { Depot }
 import ./depot_csv { InvalidFile }
 import ./note { Note }
+import ./note_file
 import ./view
 
 // Edits a note, checks the stock codes in it, and suggests repairs for the bad ones.
@@ -36,13 +37,29 @@ fn load_depot(folder: Path) -> Depot {
   }
 }
 
-fn show_and_handle_keys(edit app: App, file_name: Str) {
+fn save(edit app: App, path: Path, replacing: [u8]) {
+  note_file.save(path, app.note.text, replacing) catch e {
+    return match e {
+      note_file.Changed(changed) => app.ask_to_overwrite(changed.contents)
+      io.Error(reason) => app.report_failed_save("{reason}")
+    }
+  }
+
+  app.mark_saved()
+}
+
+fn show_and_handle_keys(edit app: App, path: Path, file_name: Str) {
   page = view.show(app, file_name)
   ui.intercept_keys(event => {
     if event is :key(:char('l'), :ctrl) { return false }  // The library redraws the screen.
 
     match app.handle(event, page) {
       :carry_on => {}
+      :save(replacing) => save(edit app, path, replacing)
+      :save_and_quit => {
+        save(edit app, path, copy app.saved)
+        if not app.is_modified() { ui.quit() }
+      }
       :quit => ui.quit()
     }
 
@@ -54,14 +71,13 @@ fn run(options: Options) {
   path = options.note.path()
   file_name = copy options.note.text()
   depot = load_depot(options.depot.path())
-  text = io.read_text(path) catch io.Error { reason: :missing, .. } { "" }
-  var app = App(Note(depot, text))
+  var app = App(Note(depot, note_file.load(path)))
 
   // Without the mouse, the terminal's own selection works, so codes can be copied out.
   ui_options = ui.Options { uses_mouse: false }
-  (_, received) = terminal.full_screen(time_to_stop, screen => with ScreenIo = screen.io() {
+  (ending, received) = terminal.full_screen(time_to_stop, screen => with ScreenIo = screen.io() {
     ui.run(edit app, ui_options, (edit draft, edit provider) => with ui.View = edit provider {
-      show_and_handle_keys(edit draft, file_name)
+      show_and_handle_keys(edit draft, path, file_name)
     })
   }) catch e {
     fail Failure { message: "can't use the terminal: {e}" }
@@ -69,6 +85,13 @@ fn run(options: Options) {
 
   // If a signal stopped the program, it exits by that signal once main has returned.
   if received is some(signal) { Signals.exit_with_signal(signal) }
+
+  // After a signal or a hangup, there's nobody to ask.
+  if ending is :interrupted and app.is_modified() { save(edit app, path, copy app.saved) }
+  if app.has_save_failed and app.is_modified() {
+    Console.print(app.note.text)
+    fail Failure { message: "the note couldn't be saved, so it's printed above" }
+  }
 }
 
 fn main() -> u8 {

@@ -1,9 +1,10 @@
 // These tests run the real main on a simulated machine.
+import unix
 import extra/tui
 import server/scenarios {
-  CommandResult, HostProcess, becomes_true, run_command, start_command, write_file,
+  CommandResult, HostProcess, becomes_true, read_file, run_command, start_command, write_file,
 }
-import ./helpers { ctrl_q, demo_patterns, demo_stock }
+import ./helpers { ctrl_d, ctrl_o, ctrl_q, ctrl_r, ctrl_s, escape, demo_patterns, demo_stock }
 
 with scenarios
 
@@ -66,5 +67,93 @@ test "it says so if there's no terminal" {
   in_depot(() => {
     outcome = run_command(arguments)
     expect outcome.exit_code == 1 and outcome.stderr.contains("can't use the terminal")
+  })
+}
+
+test "a note is typed, repaired and saved, and outlasts a power cut" {
+  in_depot(() => {
+    editor = open_editor()
+    press(editor, "Wet masks: 9 521234\r107428", "Fails its check")
+    press(editor, "{ctrl_r}\r", "Changed to 9 521234 107408, Surgical masks")
+    press(editor, ctrl_s, "Saved.")
+    scenarios.power_loss()
+    expect read_file("fault.txt") == "Wet masks: 9 521234\n107408"
+  })
+}
+
+test "neither waiting, resizing nor saving repairs a code" {
+  in_depot(() => {
+    write_file("fault.txt", "Flat:\r\n")
+    editor = open_editor()
+    press(editor, "DP-489213-1", "1 repair from the stock list")
+    editor.resize(70, 24)
+    scenarios.wait(1h)
+    press(editor, ctrl_q, "changes that aren't saved")
+    editor.type_text(ctrl_s)
+    expect editor.wait_for_exit(1s) == 0 and read_file("fault.txt") == "Flat:\r\nDP-489213-1"
+  })
+}
+
+test "changes are discarded when the user says so" {
+  in_depot(() => {
+    editor = open_editor()
+    editor.type_text("Oops{ctrl_q}{ctrl_d}")
+    expect editor.wait_for_exit(1s) == 0 and read_file("fault.txt") is none
+  })
+}
+
+test "a signal saves the note, without the repair that was being considered" {
+  signal = each(unix.SignalKind.term, unix.SignalKind.hup)
+  in_depot(() => {
+    editor = open_editor()
+    press(editor, "DP-489213-1{ctrl_r}", "Repair 1 of 1")
+    editor.signal(signal)
+    expect editor.wait_for_exit(10s) is not none and read_file("fault.txt") == "DP-489213-1"
+  })
+}
+
+test "a save that fails is reported, and can be tried again" {
+  in_depot(() => {
+    write_file("fault.txt", "Wet")
+    editor = open_editor()
+    scenarios.set_disk_fault(:full)
+    press(editor, " masks{ctrl_q}{ctrl_s}", "NOT SAVED")
+    expect editor.exit_code() is none and read_file("fault.txt") == "Wet"
+
+    scenarios.set_disk_fault(:ok)
+    press(editor, ctrl_s, "Saved.")
+    expect read_file("fault.txt") == "Wet masks"
+  })
+}
+
+test "if two people save at once, one of them is asked before overwriting" {
+  in_depot(() => {
+    (ann, bo) = (open_editor(), open_editor())
+    ann.type_text("Ann{ctrl_s}")
+    bo.type_text("Bo{ctrl_s}")
+    scenarios.wait(5s)
+
+    (first, second, text) = if read_file("fault.txt") == "Ann" {
+      (ann, bo, "Bo")
+    } else {
+      (bo, ann, "Ann")
+    }
+
+    expect screen(first).contains("Saved.") and screen(second).contains("someone else has changed")
+    press(second, ctrl_o, "Saved.")
+    expect read_file("fault.txt") == text
+  })
+}
+
+test "a note that would overwrite a colleague's is printed instead" {
+  is_signaled = each(false, true)
+  in_depot(() => {
+    editor = open_editor()
+    write_file("fault.txt", "Theirs")
+    press(editor, "Mine{ctrl_s}", "someone else has changed")
+    press(editor, escape, "next problem")
+    if is_signaled { editor.signal(:term) } else { editor.type_text("{ctrl_q}{ctrl_d}") }
+    expect editor.wait_for_exit(10s) == if is_signaled { 143 } else { 1 }
+    expect read_file("fault.txt") == "Theirs" and screen(editor).starts_with("Mine")
   })
 }

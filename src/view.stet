@@ -9,8 +9,9 @@ import ./note_view { draw_note }
 // Returns the room that the note was given.
 pub fn show(app: App, file_name: Str) -> Page {
   var page = Page { columns: 0, rows: 0 }
+  title = if app.is_modified() { "{file_name} (modified)" } else { "{file_name}" }
   ui.row(height: :fill, () => {
-    ui.panel(file_name, width: :fill, () => ui.with_size((columns, rows) => {
+    ui.panel(title, width: :fill, () => ui.with_size((columns, rows) => {
       page = Page { columns, rows }
       ui.canvas((edit frame) => draw_note(app.note, edit frame))
     }))
@@ -38,12 +39,29 @@ fn details_panel(app: App) {
 }
 
 fn status_line(app: App) {
-  if not app.notice.is_empty() { return ui.text(app.notice, style: Style { bold: true }) }
+  if not app.notice.is_empty() { return ui.text(" {app.notice}", style: Style { bold: true }) }
   match app.mode {
-    :editing =>
-      key_help([("Tab", "next problem"), ("^R", "repair"), ("^Z", "undo"), ("^Q", "quit")])
+    :editing => key_help([
+      ("Tab", "next problem"),
+      ("^R", "repair"),
+      ("^Z", "undo"),
+      ("^S", "save"),
+      ("^Q", "quit"),
+    ])
     :choosing(_) => key_help([("↑↓", "select"), ("Enter", "repair"), ("Esc", "leave it as typed")])
+    :confirming_quit => {
+      question("This note has changes that aren't saved.")
+      key_help([("^S", "save and quit"), ("^D", "discard them and quit"), ("Esc", "keep editing")])
+    }
+    :confirming_overwrite(_) => {
+      question("NOT SAVED: someone else has changed this file.")
+      key_help([("^O", "overwrite their version"), ("Esc", "keep editing")])
+    }
   }
+}
+
+fn question(text: Str) {
+  ui.text(" {text}", style: Style { color: :magenta, bold: true })
 }
 
 fn key_help(keys: [(Str, Str)]) {

@@ -30,11 +30,14 @@ fn main() {
   terminal = Exec.stream(child, :input) else panic("it has no terminal")
   var screen = tui.Pane.new(80, 24, 0)
   wait_for(terminal, edit screen, "fault.txt")
-  terminal.add("9521234 107408".bytes)
-  wait_for(terminal, edit screen, "Surgical masks")
-  terminal.add("\x11".bytes)
+  terminal.add("Wet: 9521234\r107480".bytes)
+  wait_for(terminal, edit screen, "8 and 0 swapped")
+  terminal.add("\x12\r".bytes)  // Ctrl-R and Enter
+  wait_for(terminal, edit screen, "Changed to 9521234107408, Surgical masks")
+  terminal.add("\x13\x11".bytes)  // Ctrl-S and Ctrl-Q
 
   // Read to the end, since it can't end while the terminal's buffer is full.
   while tasks.limit_waits(10s, () => terminal.next()) is not none {}
   if not exec.wait_for_end(child) is :exited(0) { panic("it didn't end cleanly") }
+  if io.read_text("fault.txt") != "Wet: 9521234\n107408" { panic("the repair wasn't saved") }
 }
