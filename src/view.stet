@@ -6,33 +6,51 @@ import ./code_view { code_details, code_list, tally }
 import ./note { Page }
 import ./note_view { draw_note }
 
+// The details panel takes a share of the screen, but always has room to show one repair.
+const details_percent = 45
+const min_details_rows = 6
+const max_details_rows = 14
+
 // Returns the room that the note was given.
 pub fn show(app: App, file_name: Str) -> Page {
   var page = Page { columns: 0, rows: 0 }
-  title = if app.is_modified() { "{file_name} (modified)" } else { "{file_name}" }
-  ui.row(height: :fill, () => {
-    ui.panel(title, width: :fill, () => ui.with_size((columns, rows) => {
-      page = Page { columns, rows }
-      ui.canvas((edit frame) => draw_note(app.note, edit frame))
-    }))
-
-    ui.panel("Codes: {tally(app.note)}", width: :percent(40), () => {
-      ui.with_size((_, rows) => code_list(app.note, rows))
+  ui.with_size((_, rows) => {
+    ui.row(height: :fill, () => {
+      page = note_panel(app, file_name)
+      codes_panel(app)
     })
+
+    details_panel(app, (rows * details_percent / 100).clamp(min_details_rows, max_details_rows))
   })
 
-  details_panel(app)
   status_line(app)
   page
 }
 
-fn details_panel(app: App) {
+fn note_panel(app: App, file_name: Str) -> Page {
+  var page = Page { columns: 0, rows: 0 }
+  title = if app.is_modified() { "{file_name} (modified)" } else { "{file_name}" }
+  ui.panel(title, width: :fill, () => ui.with_size((columns, rows) => {
+    page = Page { columns, rows }
+    ui.canvas((edit frame) => draw_note(app.note, edit frame))
+  }))
+
+  page
+}
+
+fn codes_panel(app: App) {
+  ui.panel("Codes: {tally(app.note)}", width: :percent(40), () => {
+    ui.with_size((_, rows) => code_list(app.note, rows))
+  })
+}
+
+fn details_panel(app: App, rows: Size) {
   selected: Size? = if app.mode is :choosing(index) { index } else { none }
   title = if selected is none { "At the cursor" } else { "Choose a repair" }
   border_style = Style { color: if selected is none { :usual } else { :cyan } }
   ui.panel(
     title,
-    height: :fixed(10),
+    height: :fixed(rows),
     border_style: border_style,
     () => code_details(app.note, selected),
   )

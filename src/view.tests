@@ -78,6 +78,11 @@ test "the selected repair is pointed at" {
   expect screen.contains("Repair 2 of 2") and screen.contains("› 9 521234 107408  Surgical masks")
 }
 
+test "a small screen still shows the note, the selected repair and the keys" {
+  screen = frame_after("Wet: 9521234107428", "{ctrl_r}{down}", (56, 12)).text()
+  expect screen.contains(each("Wet: 9521234107428", "› 9 521234 107408", "Enter repair"))
+}
+
 test "Tab says so if there's nothing to look at" {
   expect frame_after("DP-482913-1", "\t").text().contains("no invalid or unknown codes")
 }
