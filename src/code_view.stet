@@ -105,7 +105,7 @@ fn marked_code(finding: Finding) -> Run {
 fn summary(finding: Finding) -> Str {
   match finding.verdict {
     :stocked(item) => item.name
-    :unknown(_) => "Valid, but not stocked"
+    :unknown(_) => "Valid, not in stock list"
     :wrong_check_digit(_) => "Fails its check"
     :no_pattern => "Fits no pattern"
   }

@@ -33,7 +33,7 @@ test "each code is listed with its item's name, or with what's wrong" {
     "✓ 9 521234 107408",
     "Surgical masks",
     "? 9 521234 770152",
-    "Valid, but not stocked",
+    "Valid, not in stock list",
     "✗ DP-489213-1",
     "Fails its check",
     "✗ DP482911",
