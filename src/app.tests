@@ -2,6 +2,7 @@ import ./helpers {
   backspace, ctrl_d, ctrl_q, ctrl_r, ctrl_y, ctrl_z, demo_depot, down, escape, events_of, up,
 }
 import ./code
+import ./finder
 
 fn app_with(text: Str) -> App { App(Note(demo_depot(), text)) }
 
@@ -75,10 +76,13 @@ const steps = [
   ctrl_z,
 ]
 
-test "after any editing, Enter puts in the selected code and nothing else" (picks: List<u8>) {
+test "after any editing, the codes are up to date and a repair changes only its own" (
+  picks: List<u8>,
+) {
   var app = app_with("9 521234\n107428, ")
   for pick in picks {
     _ = app.press(steps[pick % steps.size])
+    expect app.note.findings.value == finder.find_codes(app.note.depot.value, app.note.text)
     :choosing(selected) = app.mode else continue
     finding = app.note.findings[app.note.current() else panic("there's no code to repair")]
 

@@ -62,6 +62,35 @@ pub fn find_codes(depot: Depot, note: Str) -> List<Finding> {
   findings
 }
 
+// Returns the codes in `edited`, given the `findings` from before the edit. No reading crosses
+// punctuation such as a comma, so only the clauses that the edit touched are searched again.
+pub fn find_after_edit(
+  depot: Depot,
+  original: Str,
+  findings: [Finding],
+  edited: Str,
+) -> List<Finding> {
+  prefix = original.common_prefix(edited)
+  suffix = original[prefix.size..].common_suffix(edited[prefix.size..])
+  start = prefix.bytes.find_last_where(byte => ends_clause(depot, byte)) else 0
+  clause_rest = suffix.bytes.find_where(byte => ends_clause(depot, byte)) else suffix.size
+  end = edited.size - suffix.size + clause_rest
+  growth = edited.size - original.size
+
+  earlier = findings.filter(finding => finding.end <= start)
+  touched = find_codes(depot, edited[start..end])
+  later = findings.filter(finding => finding.start + growth >= end)
+  earlier + shifted(touched, start) + shifted(later, growth)
+}
+
+fn shifted(findings: [Finding], offset: Int) -> List<Finding> {
+  findings.map(each => Finding { ..each, start: each.start + offset, end: each.end + offset })
+}
+
+fn ends_clause(depot: Depot, byte: u8) -> Bool {
+  byte < 0x80 and not is_code_byte(byte) and not may_divide_code(depot, Char(byte))
+}
+
 // Returns the readings that begin with the word at `first`, from the shortest to the longest.
 fn readings_from(depot: Depot, note: Str, words: [Word], first: Size) -> List<Reading> {
   var readings = List<Reading>(), size = 0, has_digit = false

@@ -1,3 +1,4 @@
+import arrays
 import ./helpers { demo_depot, depot_of }
 
 // Returns each code as it's written, and its item's name or what's wrong with it.
@@ -104,15 +105,39 @@ const fragments = [
   "9521234", "107408", "107428", "1", "SH", "c12", "04", " ", " ", "\n", "-", "é", ".",
 ]
 
+fn assemble(picks: [u8]) -> Text { picks.map(pick => fragments[pick % fragments.size]).join("") }
+
 test "findings are in order, and each has the code that's written there" (
   picks: List<u8>,
   end: Text,
 ) {
-  note = picks.map(pick => fragments[pick % fragments.size]).join("") + end
+  note = assemble(picks) + end
   var previous_end = 0
   for finding in find_codes(demo_depot(), note) {
     expect previous_end <= finding.start < finding.end
     expect code_of(note[finding.start..finding.end]) == finding.code
     previous_end = finding.end
+  }
+}
+
+fn expect_same_as_full_search(depot: Depot, original: Str, edited: Str) {
+  updated = find_after_edit(depot, original, find_codes(depot, original), edited)
+  expect updated == find_codes(depot, edited)
+}
+
+test "searching after any edit finds what a full search would" (parts: [List<u8>; 4]) {
+  [before, removed, added, after] = arrays.map(parts, picks => assemble(picks))
+  expect_same_as_full_search(demo_depot(), before + removed + after, before + added + after)
+}
+
+test "searching after a cut or a paste anywhere in a busy note finds what a full search would" {
+  depot = demo_depot()
+  note = "DP-489213-1,9521234.107408 2 9521234\n107428;sh-c12-04-1,9521234770152"
+  for start in 0..note.size {
+    for end in start..=min(start + 15, note.size) {
+      shorter = note[..start] + note[end..]
+      expect_same_as_full_search(depot, note, shorter)
+      expect_same_as_full_search(depot, shorter, note)
+    }
   }
 }

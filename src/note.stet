@@ -1,7 +1,7 @@
 // A note that's being edited, and what the proofreader makes of it.
 import extra/tui { Editor, Event }
 import ./depot { Depot }
-import ./finder { Finding, find_codes }
+import ./finder { Finding, find_after_edit, find_codes }
 import ./repairs { Repair, is_sound, rank_repairs, rewrite }
 
 // `text` is the editor's text in one piece. `offers` are the repairs for the code at the cursor.
@@ -13,8 +13,6 @@ pub type Note {
   pub readonly findings: Frozen<List<Finding>>,
   pub readonly offers: List<Repair> = [],
 }
-  // What's shown about the codes is never left over from before an edit.
-  claim @findings.value == find_codes(@depot.value, @text)
   // Every offered repair passes its check and is in the stock list.
   claim every repair in @offers { is_sound(repair, @depot.value) }
 
@@ -90,7 +88,7 @@ pub fn Note.apply_repair(edit self, choice: Size) {
 fn Note.proofread(edit self) {
   text = @editor.text()
   if text != @text {
-    @findings = Frozen.of(find_codes(@depot.value, text))
+    @findings = Frozen.of(find_after_edit(@depot.value, @text, @findings.value, text))
     @text = text
   }
 

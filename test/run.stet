@@ -1,17 +1,31 @@
 // Types into the built program, PROGRAM, on a terminal of its own, and checks what it draws.
+// The stock list and the note are far larger than a depot's are likely to be.
 import exec
 import io
 import net
 import settings
 import tasks
 import extra/tui
+import /src/check_digit { Method }
 
 // Plays the program's output on `screen`, which is a terminal emulator, until that shows `text`.
 fn wait_for(terminal: net.Conn, edit screen: tui.Pane, text: Str) {
   while not screen.frame(0).text().contains(text) {
-    output = tasks.limit_waits(10s, () => terminal.next()) catch _ { none }
+    output = tasks.limit_waits(60s, () => terminal.next()) catch _ { none }
     _ = screen.push(output else panic("it didn't show {text}, but {screen.frame(0).text()}"))
   }
+}
+
+// Writes a stock list of 100,000 consecutive codes, where every bad code has many neighbors.
+fn write_depot() {
+  var stock = "code,name\n9521234107408,Surgical masks\n"
+  for number in 0..100_000 {
+    body = "5000000{number.zero_pad(5)}"
+    stock.add("{body}{Char(Method.gs1.digit_for(body))},Item {number}\n")
+  }
+
+  io.save("patterns.csv", "name,shape,check\nProduct code,#############,gs1\n")
+  io.save("stock.csv", stock)
 }
 
 fn main() {
@@ -24,8 +38,11 @@ fn main() {
     input_permit: exec.any_input(),
   }
 
-  io.save("patterns.csv", "name,shape,check\nProduct code,#############,gs1\n")
-  io.save("stock.csv", "code,name\n9521234107408,Surgical masks\n")
+  write_depot()
+  earlier_faults =
+    "Three boxes of 4 006381 333931 and one of 5 000000 012354 were crushed.\n".repeat(10_000)
+  io.save("fault.txt", earlier_faults)
+
   :started(child) = exec.start("{program} . fault.txt", options) else panic("it didn't start")
   terminal = Exec.stream(child, :input) else panic("it has no terminal")
   var screen = tui.Pane.new(80, 24, 0)
@@ -37,7 +54,9 @@ fn main() {
   terminal.add("\x13\x11".bytes)  // Ctrl-S and Ctrl-Q
 
   // Read to the end, since it can't end while the terminal's buffer is full.
-  while tasks.limit_waits(10s, () => terminal.next()) is not none {}
+  while tasks.limit_waits(60s, () => terminal.next()) is not none {}
   if not exec.wait_for_end(child) is :exited(0) { panic("it didn't end cleanly") }
-  if io.read_text("fault.txt") != "Wet: 9521234\n107408" { panic("the repair wasn't saved") }
+  if io.read_text("fault.txt") != "{earlier_faults}Wet: 9521234\n107408" {
+    panic("the repair wasn't saved")
+  }
 }
