@@ -12,3 +12,25 @@
 4. A code is found even when spaces or line breaks divide it.
 5. A repair puts in the code that I chose, and leaves the rest of my note as I wrote it.
 6. What I typed isn't thrown away unless I say so, and nor is what a colleague saved.
+
+## Other rules
+- The program won't start if a stock code fails its check, fits no pattern, has no name or is listed
+  twice. It says which line to mend.
+- A code that fits several patterns is valid if it passes the check of any one.
+- Codes are ASCII, in either case, and begin and end at the edges of words, so `REF9521234107408`
+  isn't one.
+- Any white space or hyphen may divide a code. Each of `. / _ :` may only if some shape has it.
+- If digits can be read in several ways, long readings that are in or near the stock list win.
+- Seven or more characters that fit no pattern are an invalid code if they're one slip from a
+  stocked one. A slip is two neighbors swapped, or a character mistyped, left out or added.
+- An invalid or unknown code is offered the stocked codes that are one slip away. One that fails its
+  check is also offered those that are two swaps or mistyped characters away.
+- A swap costs 3, a neighboring key or a look-alike 4, and any other slip 5. Each word of an item's
+  name takes off 5 if it's in the code's sentence and line, or else 3 if it's in its paragraph. The
+  lowest total comes first, and ties are in the order of their codes.
+- Only the 25 words on each side of a code are nearby. A stocked code counts as its item's name.
+  Plurals count, but a size such as "5 ml" doesn't by itself.
+- A repair keeps the code's spaces and line breaks, and is in small letters if the code had any.
+- Notes are UTF-8. Line endings are kept as they are, and new ones are LF.
+- A signal or a closed terminal saves the note, unless someone else has changed the file.
+- If the program ends after a save has failed, it prints the unsaved note and reports a failure.
