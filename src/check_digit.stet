@@ -87,11 +87,7 @@ pub proof fn exposes_mistyped_digit(method: Method, meant: [u8], typed: [u8], at
   claim not (is_balanced(method, meant) and is_balanced(method, typed))
 
   last = meant.size - 1
-  if at < last {
-    changes_total(method, meant[..last], typed[..last], at)
-  } else {
-    prove meant[..last] == typed[..last]
-  }
+  if at < last { changes_total(method, meant[..last], typed[..last], at) }
 }
 
 proof fn changes_total(method: Method, meant: [u8], typed: [u8], at: Size) {
