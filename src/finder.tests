@@ -1,4 +1,3 @@
-import arrays
 import ./helpers { demo_depot, depot_of }
 
 // Returns each code as it's written, and its item's name or what's wrong with it.
@@ -126,8 +125,9 @@ fn expect_same_as_full_search(depot: Depot, original: Str, edited: Str) {
 }
 
 test "searching after any edit finds what a full search would" (parts: [List<u8>; 4]) {
-  [before, removed, added, after] = arrays.map(parts, picks => assemble(picks))
-  expect_same_as_full_search(demo_depot(), before + removed + after, before + added + after)
+  [before, removed, added, after] = parts
+  original = assemble(before + removed + after)
+  expect_same_as_full_search(demo_depot(), original, assemble(before + added + after))
 }
 
 test "searching after a cut or a paste anywhere in a busy note finds what a full search would" {
