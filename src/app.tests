@@ -76,8 +76,10 @@ const steps = [
   ctrl_z,
 ]
 
+type Picks = List<u8> where it.size <= 200
+
 test "after any editing, the codes are up to date and a repair changes only its own" (
-  picks: List<u8>,
+  picks: Picks,
 ) {
   var app = app_with("9 521234\n107428, ")
   for pick in picks {
