@@ -4,8 +4,12 @@
 pub type Code = Text
 
 pub fn code_of(written: Str) -> Code {
+  claim result.bytes == spelled_by(written)
+
   var code = ""
-  for byte in written.bytes {
+  for at, byte in written.bytes {
+    invariant code.bytes == spelled_by(written.bytes[..at])
+
     if is_code_byte(byte) { code.push(byte.upper_ascii()) }
   }
 
@@ -13,5 +17,12 @@ pub fn code_of(written: Str) -> Code {
 }
 
 pub fn is_code_byte(byte: u8) -> Bool { byte.is_digit() or byte.is_letter() }
+
+// The code that a reader sees in a piece of text.
+pub spec fn spelled_by(written: [u8]) -> [u8] {
+  written.filter(byte => is_alphanumeric(byte)).map(byte => byte.upper_ascii())
+}
+
+pub spec fn is_alphanumeric(byte: u8) -> Bool { byte is '0'..='9' | 'A'..='Z' | 'a'..='z' }
 
 expect code_of("sh-c12\n04 – 7") == "SHC12047"

@@ -53,7 +53,7 @@ pub fn Depot.judge(self, code: Str) -> Verdict {
   spec is_valid = @patterns.any(pattern => pattern.is_valid(code))
   claim (result is :stocked(_) | :unknown(_)) == is_valid
   claim (result is :stocked(_)) == @items.has(code)
-  claim (result is :no_pattern) == not @patterns.any(pattern => pattern.fits(code))
+  claim (result is :no_pattern) == not @patterns.any(pattern => pattern.has_shape(code))
 
   // A code is never given another item's name.
   claim if result is :stocked(item) { item.code == code and @items.get(code) == item }

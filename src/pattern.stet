@@ -12,6 +12,13 @@ pub type Pattern {
   pub readonly slots: List<u8>,
   pub readonly check: Method?,
 }
+  claim @slots == slots_of(@shape)
+
+spec fn slots_of(shape: [u8]) -> [u8] {
+  shape
+    .map(byte => byte.upper_ascii())
+    .filter(byte => byte is not ' ' | '-' | '.' | '/' | '_' | ':')
+}
 
 pub table Problem | message: Str {
   no_name         | "the pattern has no name"
@@ -21,6 +28,10 @@ pub table Problem | message: Str {
 }
 
 pub fn Pattern.new(name: Str, shape: Str, check: Method?) -> Pattern {
+  claim if succeeds {
+    result.name == name and result.shape == shape and result.check == check
+  }
+
   if name.is_blank() { fail Problem.no_name }
 
   slots = shape.upper_ascii().bytes.filter(byte => not dividers.has(byte))
@@ -35,6 +46,8 @@ pub fn Pattern.new(name: Str, shape: Str, check: Method?) -> Pattern {
 
 // Returns whether the code has this shape, whatever its check digit.
 pub fn Pattern.fits(self, code: Str) -> Bool {
+  claim result == @has_shape(code)
+
   if code.size != @slots.size { return false }
   for at, slot in @slots {
     may_be_ten = at == code.size - 1 and @check == :mod11
@@ -57,9 +70,21 @@ pub fn Pattern.accepts(self, code: Str) -> Bool {
   @fits(code) and (@check?.passes(code) else true)
 }
 
-pub spec fn Pattern.is_valid(self, code: Str) -> Bool {
-  @fits(code)
-    and if @check is some(method) { check_digit.is_balanced(method, code.bytes) } else { true }
+// What makes a code valid. It calls none of the code above, so that a slip there can't change it.
+pub spec fn Pattern.is_valid(self, code: [u8]) -> Bool {
+  @has_shape(code)
+    and if @check is some(method) { check_digit.is_balanced(method, code) } else { true }
+}
+
+pub spec fn Pattern.has_shape(self, code: [u8]) -> Bool {
+  code.size == @slots.size and every at in 0..code.size {
+    match (@slots[at], code[at]) {
+      ('#', '0'..='9') | ('@', 'A'..='Z' | 'a'..='z') => true
+      ('#', 'X') => @check == :mod11 and at + 1 == code.size
+      ('#' | '@', _) => false
+      (fixed, byte) => byte == fixed
+    }
+  }
 }
 
 // Writes a code with this shape's dividers, as it's printed on a carton.
