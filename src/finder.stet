@@ -3,18 +3,45 @@
 // Since spaces may divide a code, the same digits can often be read in several ways, as when a
 // quantity comes just before it. So each run of words that could be a code gets a score, and the
 // note is read in the way that has the highest total.
-import ./code { Code, code_of, is_code_byte }
+import ./code { Code, code_of, is_code_byte, spelled_by }
 import ./depot { Depot, Verdict }
 import ./pattern { dividers }
 
 // `start` and `end` are byte offsets in the note.
 pub data Finding { start: Size, end: Size, code: Code, verdict: Verdict }
 
+// The finding has the code that's written where it points, and the depot's verdict on that code.
+pub spec fn is_truthful(finding: Finding, depot: Depot, note: [u8]) -> Bool {
+  finding.start < finding.end <= note.size
+    and finding.code.bytes == spelled_by(note[finding.start..finding.end])
+    and finding.verdict == depot.judge(finding.code)
+}
+
+// No two findings overlap, so no character has two verdicts.
+pub spec fn are_in_order(findings: [Finding]) -> Bool {
+  every later in 0..findings.size {
+    every earlier in 0..later { findings[earlier].end <= findings[later].start }
+  }
+}
+
 // A run of digits and letters. It's joined if a code could carry on into it from the word before.
 data Word { start: Size, end: Size, has_digit: Bool, is_joined: Bool }
 
 // A run of words that could be a code. `next_word` is the position of the word after it.
 data Reading { finding: Finding, next_word: Size, score: Int }
+
+spec fn Reading.starts_at(self, first: Int, words: [Word]) -> Bool {
+  0 <= first < @next_word <= words.size
+    and @finding.start == words[first].start
+    and @finding.end == words[@next_word - 1].end
+}
+
+spec fn lie_in_order(words: [Word], end: Int) -> Bool {
+  every later in 0..words.size {
+    words[later].start < words[later].end <= end
+      and every earlier in 0..later { words[earlier].end <= words[later].start }
+  }
+}
 
 // What each character of a reading scores. Stocked is more than twice unknown, so that a stocked
 // code isn't torn in two to complete the stray numbers on either side of it.
@@ -31,14 +58,25 @@ const min_misshapen_size = 7
 
 // Returns the codes in the order that they're written.
 pub fn find_codes(depot: Depot, note: Str) -> List<Finding> {
+  claim every finding in result { is_truthful(finding, depot, note) }
+  claim are_in_order(result)
+
   words = split_words(depot, note)
 
   // Working backward, `totals` has the best score for the rest of the note from each word on, and
   // `chosen` has the reading that starts at that word, if the best score needs one.
   var totals = List.filled(words.size + 1, 0), chosen = Map<Size, Reading>()
   for first in reverse 0..words.size {
+    invariant every at, kept in chosen {
+      kept.starts_at(at, words) and is_truthful(kept.finding, depot, note)
+    }
+
     totals[first] = totals[first + 1]
     for reading in readings_from(depot, note, words, first) {
+      invariant every at, kept in chosen {
+        kept.starts_at(at, words) and is_truthful(kept.finding, depot, note)
+      }
+
       total = reading.score + totals[reading.next_word]
 
       // On a tie the shorter reading stays, so that a repair can't swallow a neighboring word.
@@ -51,6 +89,13 @@ pub fn find_codes(depot: Depot, note: Str) -> List<Finding> {
 
   var findings = List<Finding>(), at = 0
   while at < words.size {
+    invariant every finding in findings { is_truthful(finding, depot, note) }
+    invariant are_in_order(findings)
+    invariant 0 <= at
+      and if at < words.size {
+        every finding in findings { finding.end <= words[at].start }
+      }
+
     if chosen.get(at) is some(reading) {
       findings.push(reading.finding)
       at = reading.next_word
@@ -70,6 +115,11 @@ pub fn find_after_edit(
   findings: [Finding],
   edited: Str,
 ) -> List<Finding> {
+  proved require every finding in findings { is_truthful(finding, depot, original) }
+  proved require are_in_order(findings)
+  claim every finding in result { is_truthful(finding, depot, edited) }
+  claim are_in_order(result)
+
   prefix = original.common_prefix(edited)
   suffix = original[prefix.size..].common_suffix(edited[prefix.size..])
   start = prefix.bytes.find_last_where(byte => ends_clause(depot, byte)) else 0
@@ -93,6 +143,11 @@ fn ends_clause(depot: Depot, byte: u8) -> Bool {
 
 // Returns the readings that begin with the word at `first`, from the shortest to the longest.
 fn readings_from(depot: Depot, note: Str, words: [Word], first: Size) -> List<Reading> {
+  proved require lie_in_order(words, note.size)
+  claim every reading in result {
+    reading.starts_at(first, words) and is_truthful(reading.finding, depot, note)
+  }
+
   var readings = List<Reading>(), size = 0, has_digit = false
   start = words[first].start
   for last in first..words.size {
@@ -153,8 +208,12 @@ fn lone_letters_at_ends(written: Str) -> Int {
 }
 
 fn split_words(depot: Depot, note: Str) -> List<Word> {
+  claim lie_in_order(result, note.size)
+
   var words = List<Word>(), end = 0
   while note.bytes[end..].find_where(is_code_byte) is some(gap_size) {
+    invariant lie_in_order(words, end)
+
     start = end + gap_size
     is_joined = note[end..start].chars.all(char => may_divide_code(depot, char))
     rest = note.bytes[start..]

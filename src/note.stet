@@ -1,7 +1,7 @@
 // A note that's being edited, and what the proofreader makes of it.
 import extra/tui { Editor, Event }
 import ./depot { Depot }
-import ./finder { Finding, find_after_edit, find_codes }
+import ./finder { Finding, are_in_order, find_after_edit, find_codes, is_truthful }
 import ./repairs { Repair, is_sound, rank_repairs, rewrite }
 
 // `text` is the editor's text in one piece. `offers` are the repairs for the code at the cursor.
@@ -13,6 +13,10 @@ pub type Note {
   pub readonly findings: Frozen<List<Finding>>,
   pub readonly offers: List<Repair> = [],
 }
+  // What's said about each code is true of the text as it is now.
+  claim every finding in @findings.value { is_truthful(finding, @depot.value, @text) }
+  claim are_in_order(@findings.value)
+
   // Every offered repair passes its check and is in the stock list.
   claim every repair in @offers { is_sound(repair, @depot.value) }
 
