@@ -2,7 +2,7 @@
 import extra/tui { Editor, Event }
 import ./depot { Depot }
 import ./finder { Finding, are_in_order, find_after_edit, find_codes, is_truthful }
-import ./repairs { Repair, is_sound, rank_repairs, rewrite }
+import ./repairs { Repair, are_for_code, is_sound, rank_repairs, rewrite }
 
 // `text` is the editor's text in one piece. `offers` are the repairs for the code at the cursor.
 // The whole note is copied for each key, so the large parts are shared.
@@ -13,6 +13,8 @@ pub type Note {
   pub readonly findings: Frozen<List<Finding>>,
   pub readonly offers: List<Repair> = [],
 }
+  claim @text.bytes == @editor.contents()
+
   // What's said about each code is true of the text as it is now.
   claim every finding in @findings.value { is_truthful(finding, @depot.value, @text) }
   claim are_in_order(@findings.value)
@@ -20,40 +22,46 @@ pub type Note {
   // Every offered repair passes its check and is in the stock list.
   claim every repair in @offers { is_sound(repair, @depot.value) }
 
+  // The offers are for the code at the cursor, and never left over from another.
+  claim if position_at(@findings.value, @editor.before_cursor.size) is some(index) {
+    are_for_code(@offers, @depot.value, @findings[index].code)
+  } else {
+    @offers.is_empty()
+  }
+
 // How much of the note the screen has room for.
 pub data Page { columns: Size, rows: Size }
 
 // The cursor starts at the end.
 pub fn Note.new(take depot: Depot, text: Str) -> Note {
   findings = Frozen.of(find_codes(depot, text))
-  var note = Note { depot: Frozen.of(depot), editor: Editor.with_text(text, []), text, findings }
-  note.proofread()
-  note
+  offers = offers_at(depot, text, findings.value, text.size)
+  Note { depot: Frozen.of(depot), editor: Editor.with_text(text, []), text, findings, offers }
 }
 
 pub fn Note.cursor(self) -> Size { @editor.before_cursor.size }
 
 // Returns the position in `findings` of the code that the cursor is in, or just after.
-pub fn Note.current(self) -> Size? {
-  @findings.find_where(finding => finding.start <= @cursor() <= finding.end)
-}
+pub fn Note.current(self) -> Size? { position_at(@findings.value, @cursor()) }
 
 // Types, deletes or moves the cursor.
 pub fn Note.handle(edit self, event: Event, page: Page) {
-  match event {
-    :key(:enter, :plain) => _ = @editor.handle_event(:paste("\n"))
-    :key(:char('z'), :ctrl) => _ = @editor.undo()
-    :key(:char('y'), :ctrl) => _ = @editor.redo()
-    :key(:up, :plain) => move_rows(edit @editor, -1, page)
-    :key(:down, :plain) => move_rows(edit @editor, 1, page)
-    :key(:page_up, :plain) => move_rows(edit @editor, -page.rows, page)
-    :key(:page_down, :plain) => move_rows(edit @editor, page.rows, page)
-    :key(:home, :ctrl) => @editor.set_cursor(0)
-    :key(:end, :ctrl) => @editor.set_cursor(@text.size)
-    else => _ = @editor.handle_event(event)
-  }
+  @update((edit editor) => apply_event(edit editor, event, page))
+}
 
-  @proofread()
+fn apply_event(edit editor: Editor, event: Event, page: Page) {
+  match event {
+    :key(:enter, :plain) => _ = editor.handle_event(:paste("\n"))
+    :key(:char('z'), :ctrl) => _ = editor.undo()
+    :key(:char('y'), :ctrl) => _ = editor.redo()
+    :key(:up, :plain) => move_rows(edit editor, -1, page)
+    :key(:down, :plain) => move_rows(edit editor, 1, page)
+    :key(:page_up, :plain) => move_rows(edit editor, -page.rows, page)
+    :key(:page_down, :plain) => move_rows(edit editor, page.rows, page)
+    :key(:home, :ctrl) => editor.set_cursor(0)
+    :key(:end, :ctrl) => editor.set_cursor(editor.before_cursor.size + editor.after_cursor.size)
+    else => _ = editor.handle_event(event)
+  }
 }
 
 fn move_rows(edit editor: Editor, rows: Int, page: Page) {
@@ -73,8 +81,8 @@ pub fn Note.go_to_problem(edit self, direction: Direction) -> Bool {
     :backward => problems.last_where(problem => problem.end < @cursor()) else problems.last()
   }
 
-  @editor.set_cursor(nearest?.start else return false)
-  @proofread()
+  start = nearest?.start else return false
+  @update((edit editor) => editor.set_cursor(start))
   true
 }
 
@@ -84,21 +92,32 @@ pub fn Note.apply_repair(edit self, choice: Size) {
 
   finding = @findings[@current() else panic("repairs are only offered for a code")]
   repaired = rewrite(@text[finding.start..finding.end], @offers[choice].item.code)
-  @editor.set_text(@text[..finding.start] + repaired, @text[finding.end..])
-  @proofread()
+  (before, after) = (@text[..finding.start] + repaired, copy @text[finding.end..])
+  @update((edit editor) => editor.set_text(before, after))
 }
 
-// Catches up with the editor.
-fn Note.proofread(edit self) {
+// Changes the editor, and then proofreads what it holds.
+fn Note.update(edit self, change: fn(edit Editor)) {
+  change(edit @editor)
   text = @editor.text()
   if text != @text {
     @findings = Frozen.of(find_after_edit(@depot.value, @text, @findings.value, text))
     @text = text
   }
 
-  @offers = if @current() is some(index) {
-    rank_repairs(@depot.value, @text, @findings.value, index)
+  @offers = offers_at(@depot.value, @text, @findings.value, @editor.before_cursor.size)
+}
+
+fn offers_at(depot: Depot, text: Str, findings: [Finding], cursor: Size) -> List<Repair> {
+  rank_repairs(depot, text, findings, position_at(findings, cursor) else return [])
+}
+
+fn position_at(findings: [Finding], cursor: Size) -> Size? {
+  claim if result is some(index) {
+    index < findings.size and findings[index].start <= cursor <= findings[index].end
   } else {
-    []
+    every finding in findings { cursor < finding.start or cursor > finding.end }
   }
+
+  findings.find_where(finding => finding.start <= cursor <= finding.end)
 }

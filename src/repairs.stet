@@ -15,9 +15,20 @@ pub spec fn is_sound(repair: Repair, depot: Depot) -> Bool {
     and item.pattern.is_valid(item.code)
 }
 
+// The repairs are just those that the depot's search finds for this code, with the same slips.
+pub spec fn are_for_code(repairs: [Repair], depot: Depot, code: Str) -> Bool {
+  near = depot.near(code)
+  repairs.size == near.size
+    and every repair in repairs { near.get(repair.item.code) == repair.slips }
+    and every meant, _ in near {
+      any repair in repairs { repair.item.code == meant }
+    }
+}
+
 // Returns the repairs for `findings[index]`, with the likeliest first.
 pub fn rank_repairs(depot: Depot, note: Str, findings: [Finding], index: Size) -> List<Repair> {
   claim every repair in result { is_sound(repair, depot) }
+  claim are_for_code(result, depot, findings[index].code)
 
   near = depot.near(findings[index].code)
   if near.is_empty() { return [] }
@@ -25,6 +36,11 @@ pub fn rank_repairs(depot: Depot, note: Str, findings: [Finding], index: Size) -
   surroundings = Surroundings(note, findings, index)
   var repairs = List<Repair>()
   for code, slips in near {
+    invariant every repair in repairs { near.get(repair.item.code) == repair.slips }
+    invariant every meant, _ in near {
+      _rest.has(meant) or any repair in repairs { repair.item.code == meant }
+    }
+
     item = depot.items.get(code) else panic("only stocked codes are indexed")
     repairs.push(Repair { item, slips, mention: surroundings.mention_of(item.name) })
   }
