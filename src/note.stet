@@ -51,7 +51,8 @@ pub fn Note.handle(edit self, event: Event, page: Page) {
 
 fn apply_event(edit editor: Editor, event: Event, page: Page) {
   match event {
-    :key(:enter, :plain) => _ = editor.handle_event(:paste("\n"))
+    // The editor ignores a plain Enter, and drops a pasted LF that follows a pasted CR.
+    :key(:enter, :plain) => _ = editor.handle_event(:key(:enter, :shift))
     :key(:char('z'), :ctrl) => _ = editor.undo()
     :key(:char('y'), :ctrl) => _ = editor.redo()
     :key(:up, :plain) => move_rows(edit editor, -1, page)

@@ -26,6 +26,11 @@ test "a bad code stays as it was typed, even when only one repair fits" {
   expect note.text == "DP-489213-1 is flat.\n" and note.offers.is_empty()
 }
 
+// Terminals paste a line break as CR.
+test "Enter starts a new line even after a pasted one" {
+  expect typed("\x1b[200~Wet\r\x1b[201~\rDry").text == "Wet\n\nDry"
+}
+
 test "the cursor moves by rows and pages" {
   expect typed("a\rb\rc{up}{up}1{down}2").text == "a1\nb2\nc"
   expect typed("a\rb\rc\rd\x1b[5~1\x1b[6~2").text == "a\nb1\nc\nd2"
