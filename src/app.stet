@@ -29,6 +29,13 @@ pub fn App.handle(edit self, event: Event, page: Page) -> Request {
   // The note never changes without a key or a paste.
   claim if event is not :key(_, _) | :paste(_) { @note.text == old @note.text }
 
+  // While editing, a key makes only its own edit, and a command makes none. Nor does an answer.
+  spec is_command = event is :key(:char('s' | 'r' | 'q' | 'c'), :ctrl)
+  claim if old @mode is :editing and not is_command { (old @note).may_become(@note.text, event) }
+  claim if is_command or old @mode is :confirming_quit | :confirming_overwrite(_) {
+    @note.text == old @note.text
+  }
+
   // The list of repairs opens only at Ctrl-R, and a repair is made only by Enter in that list.
   claim if @mode is :choosing(_) {
     old @mode is :choosing(_) or event is :key(:char('r'), :ctrl)

@@ -13,7 +13,7 @@ pub type Note {
   pub readonly findings: Frozen<List<Finding>>,
   pub readonly offers: List<Repair> = [],
 }
-  claim @text.bytes == @editor.contents()
+  claim @editor.is_valid() and @text.bytes == @editor.contents()
 
   // What's said about each code is true of the text as it is now.
   claim every finding in @findings.value { is_truthful(finding, @depot.value, @text) }
@@ -34,6 +34,8 @@ pub data Page { columns: Size, rows: Size }
 
 // The cursor starts at the end.
 pub fn Note.new(take depot: Depot, text: Str) -> Note {
+  claim result.text == text and identical(result.depot.value, old depot)
+
   findings = Frozen.of(find_codes(depot, text))
   offers = offers_at(depot, text, findings.value, text.size)
   Note { depot: Frozen.of(depot), editor: Editor.with_text(text, []), text, findings, offers }
@@ -46,10 +48,47 @@ pub fn Note.current(self) -> Size? { position_at(@findings.value, @cursor()) }
 
 // Types, deletes or moves the cursor.
 pub fn Note.handle(edit self, event: Event, page: Page) {
+  claim (old self).may_become(@text, event)
+
   @update((edit editor) => apply_event(edit editor, event, page))
 }
 
+pub spec fn Note.may_become(self, edited: [u8], event: Event) -> Bool {
+  is_edit_for(event, @editor, edited)
+}
+
+// What a key may do to the text. Each makes its own edit, so nothing is corrected along the way.
+spec fn is_edit_for(event: Event, editor: Editor, edited: [u8]) -> Bool {
+  (text, cursor) = (editor.contents(), editor.before_cursor.size)
+  match event {
+    // The library specifies these: a character or a paste goes in, or one character comes out.
+    :key(:char(_) | :backspace | :delete, :plain) | :paste(_) => {
+      (from, to, added) = editor.splice_for(event) else return false
+      edited == text[..from] + added + text[to..]
+    }
+    :key(:enter, :plain) => edited == text[..cursor] + ['\n'] + text[cursor..]
+    :key(:char(_) | :enter | :backspace | :delete, _) =>
+      edited == after_shortcut(editor, event).bytes
+    else => edited == text
+  }
+}
+
+// What an editor with no proofreader would hold after undo, redo or a key such as Ctrl-W.
+fn after_shortcut(take editor: Editor, event: Event) -> Text {
+  _ = match event {
+    :key(:char('z'), :ctrl) => editor.undo()
+    :key(:char('y'), :ctrl) => editor.redo()
+    else => editor.handle_event(event)
+  }
+
+  editor.text()
+}
+
 fn apply_event(edit editor: Editor, event: Event, page: Page) {
+  proved require editor.is_valid()
+  claim editor.is_valid()
+  claim is_edit_for(event, old editor, editor.contents())
+
   match event {
     // The editor ignores a plain Enter, and drops a pasted LF that follows a pasted CR.
     :key(:enter, :plain) => _ = editor.handle_event(:key(:enter, :shift))
@@ -66,6 +105,9 @@ fn apply_event(edit editor: Editor, event: Event, page: Page) {
 }
 
 fn move_rows(edit editor: Editor, rows: Int, page: Page) {
+  claim editor.contents() == (old editor).contents()
+  claim if (old editor).is_valid() { editor.is_valid() }
+
   for _ in 0..rows.abs() {
     if not editor.move_by_row(rows > 0, page.columns) { return }
   }
@@ -76,6 +118,8 @@ pub type Direction = forward | backward
 // Moves to the nearest code that isn't stocked, going on past either end of the note. Returns false
 // if there's none.
 pub fn Note.go_to_problem(edit self, direction: Direction) -> Bool {
+  claim @text == old @text
+
   problems = @findings.filter(finding => finding.verdict is not :stocked(_))
   nearest = match direction {
     :forward => problems.first_where(problem => problem.start > @cursor()) else problems.first()
