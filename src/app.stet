@@ -45,6 +45,11 @@ pub fn App.handle(edit self, event: Event, page: Page) -> Request {
     event is :key(:enter, :plain) and old @mode == :choosing(choice)
   }
 
+  // Enter always makes the repair that's selected.
+  claim if old @mode is :choosing(choice) and event is :key(:enter, :plain) {
+    (old @note).is_repaired_in(@note.text, choice)
+  }
+
   // Looking at the repairs changes nothing, even if there's only one.
   claim if @mode is :choosing(_)
       or (old @mode is :choosing(_) and event is not :key(:enter, :plain)) {

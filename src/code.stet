@@ -20,7 +20,16 @@ pub fn is_code_byte(byte: u8) -> Bool { byte.is_digit() or byte.is_letter() }
 
 // The code that a reader sees in a piece of text.
 pub spec fn spelled_by(written: [u8]) -> [u8] {
+  claim is_code(result)
+
   written.filter(byte => is_alphanumeric(byte)).map(byte => byte.upper_ascii())
+}
+
+// All the rest: its spaces, line breaks and other dividers.
+pub spec fn layout_of(written: [u8]) -> [u8] { written.filter(byte => not is_alphanumeric(byte)) }
+
+pub spec fn is_code(code: [u8]) -> Bool {
+  every byte in code { byte is '0'..='9' | 'A'..='Z' }
 }
 
 pub spec fn is_alphanumeric(byte: u8) -> Bool { byte is '0'..='9' | 'A'..='Z' | 'a'..='z' }

@@ -1,11 +1,12 @@
 // The depot's code patterns and its stock list.
-import ./code { Code, code_of }
+import ./code { Code, code_of, is_code }
 import ./code_tree { CodeTree, NearCodes }
 import ./pattern { Pattern }
 
 pub type Item { pub readonly code: Code, pub readonly name: Text, pub readonly pattern: Pattern }
   // Every item's code passes its check.
   claim @pattern.is_valid(@code)
+  claim is_code(@code)
 
 pub fn Item.formatted_code(self) -> Text { @pattern.format(@code) }
 

@@ -14,6 +14,7 @@ pub data Finding { start: Size, end: Size, code: Code, verdict: Verdict }
 pub spec fn is_truthful(finding: Finding, depot: Depot, note: [u8]) -> Bool {
   finding.start < finding.end <= note.size
     and finding.code.bytes == spelled_by(note[finding.start..finding.end])
+    and finding.code.size > 0
     and finding.verdict == depot.judge(finding.code)
 }
 
@@ -36,9 +37,10 @@ spec fn Reading.starts_at(self, first: Int, words: [Word]) -> Bool {
     and @finding.end == words[@next_word - 1].end
 }
 
-spec fn lie_in_order(words: [Word], end: Int) -> Bool {
+spec fn lie_in_order(words: [Word], note: [u8], end: Int) -> Bool {
   every later in 0..words.size {
-    words[later].start < words[later].end <= end
+    words[later].start < words[later].end <= end <= note.size
+      and code.is_alphanumeric(note[words[later].start])
       and every earlier in 0..later { words[earlier].end <= words[later].start }
   }
 }
@@ -143,7 +145,7 @@ fn ends_clause(depot: Depot, byte: u8) -> Bool {
 
 // Returns the readings that begin with the word at `first`, from the shortest to the longest.
 fn readings_from(depot: Depot, note: Str, words: [Word], first: Size) -> List<Reading> {
-  proved require lie_in_order(words, note.size)
+  proved require lie_in_order(words, note, note.size)
   claim every reading in result {
     reading.starts_at(first, words) and is_truthful(reading.finding, depot, note)
   }
@@ -208,11 +210,11 @@ fn lone_letters_at_ends(written: Str) -> Int {
 }
 
 fn split_words(depot: Depot, note: Str) -> List<Word> {
-  claim lie_in_order(result, note.size)
+  claim lie_in_order(result, note, note.size)
 
   var words = List<Word>(), end = 0
   while note.bytes[end..].find_where(is_code_byte) is some(gap_size) {
-    invariant lie_in_order(words, end)
+    invariant lie_in_order(words, note, end)
 
     start = end + gap_size
     is_joined = note[end..start].chars.all(char => may_divide_code(depot, char))

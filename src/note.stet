@@ -1,5 +1,6 @@
 // A note that's being edited, and what the proofreader makes of it.
 import extra/tui { Editor, Event }
+import ./code { layout_of, spelled_by }
 import ./depot { Depot }
 import ./finder { Finding, are_in_order, find_after_edit, find_codes, is_truthful }
 import ./repairs { Repair, are_for_code, is_sound, rank_repairs, rewrite }
@@ -134,11 +135,34 @@ pub fn Note.go_to_problem(edit self, direction: Direction) -> Bool {
 // Replaces the code at the cursor with one of the offers, as an undo step of its own.
 pub fn Note.apply_repair(edit self, choice: Size) {
   require choice < @offers.size
+  claim (old self).is_repaired_in(@text, choice)
 
   finding = @findings[@current() else panic("repairs are only offered for a code")]
   repaired = rewrite(@text[finding.start..finding.end], @offers[choice].item.code)
   (before, after) = (@text[..finding.start] + repaired, copy @text[finding.end..])
-  @update((edit editor) => editor.set_text(before, after))
+  @update((edit editor) => set_text(edit editor, before, after))
+}
+
+// The library doesn't claim this itself.
+fn set_text(edit editor: Editor, before_cursor: Str, after_cursor: Str) {
+  claim editor.contents() == before_cursor.bytes + after_cursor.bytes
+
+  editor.set_text(before_cursor, after_cursor)
+}
+
+// `edited` has the chosen code in place of the one at the cursor, with the same dividers, and is
+// the same as this note on either side of it.
+pub spec fn Note.is_repaired_in(self, edited: [u8], choice: Int) -> Bool {
+  offer = @offers.get(choice) else return false
+  index = @current() else return false
+  finding = @findings[index]
+  text = @text.bytes
+  end = finding.end + edited.size - text.size
+  finding.start <= end
+    and edited[..finding.start] == text[..finding.start]
+    and edited[end..] == text[finding.end..]
+    and spelled_by(edited[finding.start..end]) == offer.item.code.bytes
+    and layout_of(edited[finding.start..end]) == layout_of(text[finding.start..finding.end])
 }
 
 // Changes the editor, and then proofreads what it holds.

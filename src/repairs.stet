@@ -1,5 +1,5 @@
 // What the typist may have meant by a code, and how to write it in place of what they typed.
-import ./code { code_of, is_code_byte }
+import ./code { code_of, is_code, is_code_byte, layout_of, spelled_by }
 import ./depot { Depot, Item }
 import ./finder { Finding }
 import ./mentions { Mention, Surroundings }
@@ -60,15 +60,28 @@ pub fn Repair.reason(self) -> Text {
 // letters, so does the result.
 pub fn rewrite(written: Str, meant: Str) -> Text {
   require (code_of(written).size - meant.size).abs() <= 1
+  proved require is_code(meant) and spelled_by(written).size > 0
+  claim spelled_by(result) == meant.bytes
+  claim layout_of(result) == layout_of(written)
 
   typed = code_of(written)
   first_slip = typed.common_prefix(meant).size
   letters = if written == written.upper_ascii() { copy meant } else { meant.lower_ascii() }
 
-  var rewritten = "", typed_at = 0, meant_at = 0
-  for char in written.chars {
-    if not (u8.of(Int(char)) is some(byte) and is_code_byte(byte)) {
-      rewritten.push_char(char)
+  prove letters.size == meant.size
+  prove every at in 0..meant.size {
+    code.is_alphanumeric(letters[at]) and letters[at].upper_ascii() == meant[at]
+  }
+
+  var rewritten = List<u8>(), typed_at = 0, meant_at = 0
+  for at, byte in written.bytes {
+    invariant typed_at == spelled_by(written.bytes[..at]).size
+    invariant 0 <= meant_at <= meant.size and if typed_at == typed.size { meant_at == meant.size }
+    invariant spelled_by(rewritten) == meant.bytes[..meant_at]
+    invariant layout_of(rewritten) == layout_of(written.bytes[..at])
+
+    if not is_code_byte(byte) {
+      rewritten.push(byte)
       continue
     }
 
@@ -76,9 +89,11 @@ pub fn rewrite(written: Str, meant: Str) -> Text {
     typed_at += 1
     is_past_slip = typed_at > first_slip or typed_at == typed.size
     end = if is_past_slip { typed_at + meant.size - typed.size } else { typed_at }
-    rewritten.add(letters[meant_at..end])
+    rewritten.extend(letters.bytes[meant_at..end])
+    prove spelled_by(letters.bytes[meant_at..end]) == meant.bytes[meant_at..end]
+    prove layout_of(letters.bytes[meant_at..end]).size == 0
     meant_at = end
   }
 
-  rewritten
+  rewritten.into_text() else panic("only ASCII characters were replaced")
 }
