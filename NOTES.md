@@ -20,7 +20,9 @@
 - Codes are ASCII, in either case, and begin and end at the edges of words, so `REF9521234107408`
   isn't one.
 - Any white space or hyphen may divide a code. Each of `. / _ :` may only if some shape has it.
-- If digits can be read in several ways, long readings that are in or near the stock list win.
+- If digits can be read in several ways, long readings that are in or near the stock list win. But a
+  code that's divided just like its pattern isn't cut down to a shorter one, unless that one is in
+  one piece or is divided like its own pattern.
 - Seven or more characters that fit no pattern are an invalid code if they're one slip from a
   stocked one. A slip is two neighbors swapped, or a character mistyped, left out or added.
 - An invalid or unknown code is offered the stocked codes that are one slip away. One that fails its

@@ -2,7 +2,8 @@
 //
 // Since spaces may divide a code, the same digits can often be read in several ways, as when a
 // quantity comes just before it. So each run of words that could be a code gets a score, and the
-// note is read in the way that has the highest total.
+// note is read in the way that has the highest total. A reading that turns out to be part of a code
+// that's written as it's printed then gives way to that code.
 import ./code { Code, code_of, is_code_byte, spelled_by }
 import ./depot { Depot, Verdict }
 import ./pattern { dividers }
@@ -64,6 +65,38 @@ pub fn find_codes(depot: Depot, note: Str) -> List<Finding> {
   claim are_in_order(result)
 
   words = split_words(depot, note)
+  chosen = best_readings(depot, note, words)
+  var findings = List<Finding>(), first_free = 0
+  for at in 0..words.size {
+    invariant every finding in findings { is_truthful(finding, depot, note) }
+    invariant are_in_order(findings)
+    invariant 0 <= first_free
+      and if first_free < words.size {
+        every finding in findings { finding.end <= words[first_free].start }
+      }
+
+    if at < first_free { continue }
+    best = chosen.get(at) else continue
+    reading = if printed_code_around(depot, note, words, first_free, at, best) is some(whole)
+        and not any later in best.next_word..whole.next_word { chosen.has(later) } {
+      whole
+    } else {
+      best
+    }
+
+    findings.push(reading.finding)
+    first_free = reading.next_word
+  }
+
+  findings
+}
+
+// Returns the reading to take at each word, if none before it has taken that word.
+fn best_readings(depot: Depot, note: Str, words: [Word]) -> Map<Size, Reading> {
+  proved require lie_in_order(words, note, note.size)
+  claim every at, reading in result {
+    reading.starts_at(at, words) and is_truthful(reading.finding, depot, note)
+  }
 
   // Working backward, `totals` has the best score for the rest of the note from each word on, and
   // `chosen` has the reading that starts at that word, if the best score needs one.
@@ -89,24 +122,49 @@ pub fn find_codes(depot: Depot, note: Str) -> List<Finding> {
     }
   }
 
-  var findings = List<Finding>(), at = 0
-  while at < words.size {
-    invariant every finding in findings { is_truthful(finding, depot, note) }
-    invariant are_in_order(findings)
-    invariant 0 <= at
-      and if at < words.size {
-        every finding in findings { finding.end <= words[at].start }
-      }
+  chosen
+}
 
-    if chosen.get(at) is some(reading) {
-      findings.push(reading.finding)
-      at = reading.next_word
-    } else {
-      at += 1
+// Part of a carton code can score more as a product code, though nobody would divide one that way.
+// So unless `part`, which begins at word `at`, is in one piece or is divided like its own pattern,
+// this returns a code around it that is divided like its pattern.
+fn printed_code_around(
+  depot: Depot,
+  note: Str,
+  words: [Word],
+  first_free: Size,
+  at: Size,
+  part: Reading,
+) -> Reading? {
+  proved require lie_in_order(words, note, note.size) and part.starts_at(at, words)
+  claim if result is some(whole) {
+    is_truthful(whole.finding, depot, note)
+      and whole.next_word >= part.next_word
+      and any first in first_free..=at { whole.starts_at(first, words) }
+  }
+
+  if part.next_word == at + 1 { return none }
+  is_as_printed = depot.patterns.any(pattern => {
+    pattern.fits(part.finding.code) and have_sizes(words[at..part.next_word], pattern.group_sizes())
+  })
+
+  if is_as_printed { return none }
+  for pattern in depot.patterns {
+    sizes = pattern.group_sizes()
+    for first in max(first_free, part.next_word - sizes.size)..=min(at, words.size - sizes.size) {
+      next_word = first + sizes.size
+      if not have_sizes(words[first..next_word], sizes) { continue }
+      for whole in readings_from(depot, note, words, first) {
+        if whole.next_word == next_word and pattern.fits(whole.finding.code) { return whole }
+      }
     }
   }
 
-  findings
+  none
+}
+
+fn have_sizes(words: [Word], sizes: [Int]) -> Bool {
+  words.size == sizes.size and every at, word in words { word.end - word.start == sizes[at] }
 }
 
 // Returns the codes in `edited`, given the `findings` from before the edit. No reading crosses

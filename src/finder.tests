@@ -55,6 +55,33 @@ test "a stocked code isn't torn apart by the numbers around it" {
   expect found("lot 400638 9521234 107408 1333931") == ["9521234 107408 = Surgical masks"]
 }
 
+// Without its first digit, each of these is a product code with another status.
+test "a carton code that's written as it's printed isn't cut down to a product code" {
+  (written, label) = each(
+    ("1 95 21234 10740 5", "unknown"),
+    ("0 95 21234\n10740 8", "unknown"),
+    ("1-95-21234-77015-2", "wrong"),
+    ("1 95 21234 33860 4", "wrong"),
+  )
+  expect found("See {written} today.") == ["{written} = {label}"]
+}
+
+test "a code that's written as it's printed doesn't take a digit from its neighbor" {
+  expect found("SH-C12-04-1 95 21234 33860 4")
+    == ["SH-C12-04-1 = Cold room rack", "95 21234 33860 4 = Saline 0.9% 500 ml"]
+  expect found("9 52 12341 07408 9 521234 104728")
+    == ["9 52 12341 07408 = Surgical masks", "9 521234 104728 = Nitrile gloves, medium"]
+}
+
+test "a stocked code that's in one piece or as it's printed doesn't grow into a longer one" {
+  depot = depot_of(
+    "name,shape,check\nBin,##-##,none\nBay,# ## ##,none\nAisle,# ####,none",
+    "code,name\n1234,Top bin",
+  )
+  written = each("1234", "12-34")
+  expect found_in(depot, "ward 5 {written}") == ["{written} = Top bin"]
+}
+
 test "a short stocked code doesn't hide a slip in a long one" {
   depot = depot_of(
     "name,shape,check\nBin,####,none\nProduct,#############,gs1",

@@ -103,3 +103,8 @@ pub fn Pattern.format(self, code: Str) -> Text {
 
   formatted
 }
+
+// Returns how many characters there are in each part of the shape.
+pub fn Pattern.group_sizes(self) -> List<Int> {
+  @shape.split_in(dividers).map(group => group.size).filter(size => size > 0)
+}
