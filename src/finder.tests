@@ -1,4 +1,6 @@
+import ./check_digit { Method }
 import ./helpers { demo_depot, depot_of }
+import ./pattern { Pattern }
 
 // Returns each code as it's written, and its item's name or what's wrong with it.
 fn found_in(depot: Depot, note: Str) -> List<Text> {
@@ -108,23 +110,140 @@ test "a slash divides a code only if one of the depot's shapes has it" {
 
 const gaps = ["", " ", "\n", "\r\n", "\t", "-", "-\n  ", "\n\n", "\u{a0}", "\u{2009}", "\u{2011}"]
 
+// Puts a gap before each character but the first.
+fn divided(code: Str, gap_picks: [u8]) -> Text {
+  var written = ""
+  for at, byte in code.bytes {
+    if at > 0 { written.add(gaps[gap_picks[at] % gaps.size]) }
+    written.push(byte)
+  }
+
+  written
+}
+
 test "stocked codes are found however they're divided" (picks: List<(u8, [u8; 14])>) {
   depot = demo_depot()
   items = depot.items.values()
   var note = "", expected = List<Text>()
   for (pick, gap_picks) in picks {
     item = items[pick % items.size]
-    var written = ""
-    for at, byte in item.code.bytes {
-      if at > 0 { written.add(gaps[gap_picks[at] % gaps.size]) }
-      written.push(byte)
-    }
-
+    written = divided(item.code, gap_picks)
     note.add("{written} ")
     expected.push("{written} = {item.name}")
   }
 
   expect found_in(depot, note) == expected
+}
+
+// A pick for each character of a code.
+type Picks = [u8; 16]
+
+data DrawnPattern { size: u8, shape: Picks, check: Method?, stocked: Picks }
+type DrawnPatterns = List<DrawnPattern> where 1 <= it.size <= 3
+
+// Each pattern has one code in stock.
+fn drawn_depot(drawn: [DrawnPattern]) -> Depot {
+  symbols = "######@K7 -/"
+  var depot = Depot(drawn.map(each => {
+    start = each.shape[..each.size % 15].map(pick => "{Char(symbols[pick % symbols.size])}")
+    Pattern("Drawn", "{start.join("")}##", each.check)
+  }))
+
+  for at, each in drawn {
+    code = valid_code(depot.patterns[at], each.stocked)
+    if not depot.items.has(code) { depot.add_item(code, "Item {at}") }
+  }
+
+  depot
+}
+
+fn valid_code(kind: Pattern, picks: Picks) -> Code {
+  var code = ""
+  for at, slot in kind.slots {
+    code.push(match slot {
+      _ if at + 1 == kind.slots.size and kind.check is some(method) => method.digit_for(code)
+      '#' => '0' + picks[at] % 10
+      '@' => 'A' + picks[at] % 26
+      else => slot
+    })
+  }
+
+  code
+}
+
+// Returns a drawn code and the first stocked one, each with every digit at its end too. So there
+// are stocked, unknown and invalid codes, both near the stock list and far from it.
+fn codes_of_every_status(depot: Depot, kind: Pattern, picks: Picks) -> List<Code> {
+  stocked = depot.items.keys().filter(code => kind.fits(code))
+  [valid_code(kind, picks), stocked[0]].flat_map(code => {
+    [code] + List.filled_by(10, digit => "{code[..code.size - 1]}{digit}")
+  })
+}
+
+fn expect_found_whole(depot: Depot, written: Str) {
+  code = code_of(written)
+  whole = Finding { start: 5, end: 5 + written.size, code, verdict: depot.judge(code) }
+  expect find_codes(depot, "Wet ({written}) today.") == [whole]
+}
+
+// Returns whether some of a code's pieces make a shorter code that could fairly be read instead:
+// one that's valid or near the stock list, or that leaves room for a second.
+fn has_rival_inside(depot: Depot, written: Str) -> Bool {
+  pieces = written.bytes.split_where(byte => not is_code_byte(byte)).filter(piece => piece.size > 0)
+  for first in 0..pieces.size {
+    for end in first + 1..=min(pieces.size, first + pieces.size - 1) {
+      part = pieces[first..end].join("").upper_ascii().utf8_lossy()
+      is_rival = match depot.judge(part) {
+        :stocked(_) | :unknown(_) => true
+        :wrong_check_digit(_) => depot.near(part).size > 0 or 2 * part.size <= code_of(written).size
+        :no_pattern => depot.near(part).size > 0 and part.size >= 7
+      }
+
+      if is_rival { return true }
+    }
+  }
+
+  false
+}
+
+test "a code of any status and pattern is found however it's divided" (
+  drawn: DrawnPatterns,
+  picks: Picks,
+  gap_picks: Picks,
+  is_lower: Bool,
+) {
+  depot = each(demo_depot(), drawn_depot(drawn))
+
+  // About half of the places get no gap, so that the pieces differ in size.
+  sparse_picks = gap_picks.map(pick => if pick % 2 == 0 { 0 } else { pick / 2 })
+  for code in depot.patterns.flat_map(kind => codes_of_every_status(depot, kind, picks)) {
+    written = divided(if is_lower { code.lower_ascii() } else { code }, sparse_picks)
+    if has_rival_inside(depot, written) {
+      expect not find_codes(depot, written).is_empty()
+    } else {
+      expect_found_whole(depot, written)
+    }
+  }
+}
+
+test "any of the demo's codes is found whole if it's divided where it's printed" (picks: Picks) {
+  depot = demo_depot()
+  gap = each(gaps)
+  for kind in depot.patterns {
+    for code in codes_of_every_status(depot, kind, picks) {
+      expect_found_whole(depot, kind.format(code).replace("-", " ").replace(" ", gap))
+    }
+  }
+}
+
+test "the carton code for any stocked product is found whole as it's printed, valid or not" {
+  depot = demo_depot()
+  carton = depot.patterns[1]
+  for product in depot.items.keys().filter(code => code.size == 13) {
+    for ends in 0..100 {
+      expect_found_whole(depot, carton.format("{ends / 10}{product[..12]}{ends % 10}"))
+    }
+  }
 }
 
 const fragments = [
