@@ -4,6 +4,9 @@
 - Which check digits does the depot use? The spec doesn't say, so each pattern chooses among GS1,
   Luhn, modulus 11 and none. All of them are calculated from a code's digits, and skip its letters.
 - What form do the depot's patterns and stock list take? Each is taken to be a CSV file.
+- Is `9521234770153 5` a bad product code and a quantity, or a valid carton code that a space
+  divides? Rules 3 and 4 can't hold for both readings. It's taken as the carton code, so that slip
+  shows as unknown and not as invalid. README.md has the other cases.
 
 ## Rules that must always hold
 1. Every repair that I'm offered passes its check and is in the stock list.

@@ -54,6 +54,17 @@ and is calculated from the digits before it, weighted from the right:
     9521234107408,Surgical masks
     SH-C12-04-1,Cold room rack
 
+## When a code can be read in two ways
+
+Since a space may divide a code, a number beside one can be taken for part of it. With the demo
+depot, `9521234770153` fails its check, but in `9521234770153 5 boxes` it's shown as part of a valid
+carton code. `1 9521234338601` is even a stocked one, though it could be a quantity and a mistyped
+product code. **Put a comma between a code and a quantity** to keep them apart.
+
+The reverse can happen too. `1 9521234107405` is a valid carton code, but it's read as a 1 and a slip
+in the masks' code. It's read whole if it's written in one piece, or as it's printed:
+`1 95 21234 10740 5`.
+
 ## What's proved
 
 - Every offered repair is in the stock list, and passes the check of one of the depot's patterns.

@@ -32,13 +32,73 @@ test "ordinary words and numbers aren't codes" {
   expect found(each("952123410740812345", "9521234, 107408", "9521234. 107408")) == []
 }
 
-test "a quantity beside a code isn't part of it" {
+test "a code is picked out from between these two quantities" {
   (written, label) = each(
     ("9521234107408", "Surgical masks"),
     ("9521234107428", "wrong"),
     ("9521234770152", "unknown"),
   )
   expect found("ward 2 {written} 3 boxes") == ["{written} = {label}"]
+}
+
+// Returns the code with each number up to `most` before it, and then with each after it.
+fn beside_quantities(written: Str, most: Size) -> List<Text> {
+  List.filled_by(most + 1, number => "{number} {written}")
+    + List.filled_by(most + 1, number => "{written} {number}")
+}
+
+// Returns what's found in each case where a quantity beside the code changes that.
+fn misreadings(depot: Depot, written: Str) -> List<Text> {
+  alone = found_in(depot, written)
+  beside_quantities(written, 120)
+    .map(numbers => found_in(depot, "ward {numbers} boxes"))
+    .filter(reading => reading != alone)
+    .map(reading => reading.join(", "))
+}
+
+test "no quantity becomes part of one of the demo's stocked codes" {
+  depot = demo_depot()
+  for code, item in depot.items {
+    expect misreadings(depot, code) == [] and misreadings(depot, item.formatted_code()) == []
+  }
+}
+
+test "a quantity joins a stocked code if that makes a longer one in or near the stock list" {
+  bins = depot_of("name,shape,check\nBin,###,none\nBay,####,none", "code,name\n777,Bin\n7772,Bay")
+  expect misreadings(bins, "777").filter(reading => not reading.contains("777 = Bin"))
+    == ["7 777 = unknown"]
+      + List.filled_by(10, digit => "777 {digit} = {if digit == 2 { "Bay" } else { "unknown" }}")
+}
+
+test "a digit beside a mistyped stocked code hides the slip only by making another stocked code" {
+  depot = demo_depot()
+  var hidden = List<Text>()
+  for code, _ in depot.items {
+    for at, meant in code.bytes {
+      for key in "0123456789".bytes.filter(key => meant.is_digit() and key != meant) {
+        typed = "{code[..at]}{Char(key)}{code[at + 1..]}"
+        hidden += beside_quantities(typed, 9).filter(note => {
+          find_codes(depot, note) is not [Finding { verdict: :wrong_check_digit(_), .. }]
+        })
+      }
+    }
+  }
+
+  expect hidden == ["1 9521234338601"]
+}
+
+// README.md gives this limit. It's what a carton code that's divided by one space looks like.
+test "a digit beside a product code that's far from any in stock can make a carton code of it" {
+  depot = demo_depot()
+  expect misreadings(depot, "9521234770152")
+    == ["0 9521234770152 = unknown", "9521234770152 8 = unknown"]
+
+  bad = "9521234770153"
+  before =
+    List.filled_by(10, digit => "{digit} {bad} = {if digit == 3 { "unknown" } else { "wrong" }}")
+  after =
+    List.filled_by(10, digit => "{bad} {digit} = {if digit == 5 { "unknown" } else { "wrong" }}")
+  expect misreadings(depot, bad) == before + after
 }
 
 test "a number after a bad code isn't taken for its check digit" {
