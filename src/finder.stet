@@ -4,7 +4,9 @@
 // quantity comes just before it. So each run of words that could be a code gets a score, and the
 // note is read in the way that has the highest total. A reading that turns out to be part of a code
 // that's written as it's printed then gives way to that code.
-import ./code { Code, code_of, is_code_byte, spelled_by }
+part finder_proofs
+
+import ./code { Code, code_of, is_alphanumeric, is_code_byte, spelled_by }
 import ./depot { Depot, Verdict }
 import ./pattern { dividers }
 
@@ -26,25 +28,38 @@ pub spec fn are_in_order(findings: [Finding]) -> Bool {
   }
 }
 
+// Whatever looks like a code is marked, though it may be read as a longer or a shorter one.
+pub spec fn overlook_nothing(findings: [Finding], depot: Depot, note: [u8]) -> Bool {
+  every start in 0..note.size {
+    every end in start + 1..=note.size {
+      if looks_like_code(depot, note, start, end) { is_marked(findings, start, end) }
+    }
+  }
+}
+
+spec fn is_marked(findings: [Finding], start: Int, end: Int) -> Bool {
+  any finding in findings { finding.start < end and start < finding.end }
+}
+
+// The range is whole words, which have a pattern's shape but for spaces, line breaks and hyphens.
+spec fn looks_like_code(depot: Depot, note: [u8], start: Int, end: Int) -> Bool {
+  0 <= start < end <= note.size
+    and is_alphanumeric(note[start])
+    and is_alphanumeric(note[end - 1])
+    and (start == 0 or not is_alphanumeric(note[start - 1]))
+    and (end == note.size or not is_alphanumeric(note[end]))
+    and every at in start..end { is_alphanumeric(note[at]) or is_plain_gap(note[at]) }
+    and any at in start..end { note[at].is_digit() }
+    and depot.patterns.any(pattern => pattern.has_shape(spelled_by(note[start..end])))
+}
+
+spec fn is_plain_gap(byte: u8) -> Bool { byte is ' ' | '\t' | '\r' | '\n' | '-' }
+
 // A run of digits and letters. It's joined if a code could carry on into it from the word before.
 data Word { start: Size, end: Size, has_digit: Bool, is_joined: Bool }
 
 // A run of words that could be a code. `next_word` is the position of the word after it.
 data Reading { finding: Finding, next_word: Size, score: Int }
-
-spec fn Reading.starts_at(self, first: Int, words: [Word]) -> Bool {
-  0 <= first < @next_word <= words.size
-    and @finding.start == words[first].start
-    and @finding.end == words[@next_word - 1].end
-}
-
-spec fn lie_in_order(words: [Word], note: [u8], end: Int) -> Bool {
-  every later in 0..words.size {
-    words[later].start < words[later].end <= end <= note.size
-      and code.is_alphanumeric(note[words[later].start])
-      and every earlier in 0..later { words[earlier].end <= words[later].start }
-  }
-}
 
 // What each character of a reading scores. Stocked is more than twice unknown, so that a stocked
 // code isn't torn in two to complete the stray numbers on either side of it.
@@ -63,6 +78,7 @@ const min_misshapen_size = 7
 pub fn find_codes(depot: Depot, note: Str) -> List<Finding> {
   claim every finding in result { is_truthful(finding, depot, note) }
   claim are_in_order(result)
+  claim overlook_nothing(result, depot, note)
 
   words = split_words(depot, note)
   chosen = best_readings(depot, note, words)
@@ -70,6 +86,11 @@ pub fn find_codes(depot: Depot, note: Str) -> List<Finding> {
   for at in 0..words.size {
     invariant every finding in findings { is_truthful(finding, depot, note) }
     invariant are_in_order(findings)
+    invariant first_free <= words.size
+    invariant every done in 0..max(at, first_free) {
+      if chosen.has(done) { is_marked(findings, words[done].start, words[done].end) }
+    }
+
     invariant 0 <= first_free
       and if first_free < words.size {
         every finding in findings { finding.end <= words[first_free].start }
@@ -88,26 +109,46 @@ pub fn find_codes(depot: Depot, note: Str) -> List<Finding> {
     first_free = reading.next_word
   }
 
+  proof marking_chosen_words_is_enough(depot, note, words, chosen, findings)
   findings
 }
 
 // Returns the reading to take at each word, if none before it has taken that word.
 fn best_readings(depot: Depot, note: Str, words: [Word]) -> Map<Size, Reading> {
-  proved require lie_in_order(words, note, note.size)
+  proved require are_all_words(words, note)
   claim every at, reading in result {
     reading.starts_at(at, words) and is_truthful(reading.finding, depot, note)
   }
 
+  claim every first in 0..words.size { is_settled(depot, note, words, result, first) }
+
   // Working backward, `totals` has the best score for the rest of the note from each word on, and
   // `chosen` has the reading that starts at that word, if the best score needs one.
   var totals = List.filled(words.size + 1, 0), chosen = Map<Size, Reading>()
+  spec var next_chosen = words.size
   for first in reverse 0..words.size {
+    invariant every later in first..words.size { is_settled(depot, note, words, chosen, later) }
+    invariant first <= next_chosen <= words.size
+      and (next_chosen == words.size or chosen.has(next_chosen))
+    invariant totals.size == words.size + 1
+    invariant every at in first..=next_chosen { totals[at] == totals[next_chosen] }
     invariant every at, kept in chosen {
       kept.starts_at(at, words) and is_truthful(kept.finding, depot, note)
     }
 
     totals[first] = totals[first + 1]
-    for reading in readings_from(depot, note, words, first) {
+    readings = readings_from(depot, note, words, first)
+    for tried, reading in readings {
+      invariant every later in first + 1..words.size {
+        is_settled(depot, note, words, chosen, later)
+      }
+
+      invariant next_chosen == words.size or chosen.has(next_chosen)
+      invariant totals.size == words.size + 1
+      invariant chosen.has(first)
+        or every at in first..=next_chosen { totals[at] == totals[next_chosen] }
+      invariant chosen.has(first)
+        or every loser in readings[..tried] { loser.score <= 0 or loser.next_word > next_chosen }
       invariant every at, kept in chosen {
         kept.starts_at(at, words) and is_truthful(kept.finding, depot, note)
       }
@@ -120,6 +161,9 @@ fn best_readings(depot: Depot, note: Str, words: [Word]) -> Map<Size, Reading> {
         chosen[first] = reading
       }
     }
+
+    prove is_settled(depot, note, words, chosen, first)
+    spec next_chosen = if chosen.has(first) { first } else { next_chosen }
   }
 
   chosen
@@ -136,7 +180,7 @@ fn printed_code_around(
   at: Size,
   part: Reading,
 ) -> Reading? {
-  proved require lie_in_order(words, note, note.size) and part.starts_at(at, words)
+  proved require are_all_words(words, note) and part.starts_at(at, words)
   claim if result is some(whole) {
     is_truthful(whole.finding, depot, note)
       and whole.next_word >= part.next_word
@@ -203,19 +247,42 @@ fn ends_clause(depot: Depot, byte: u8) -> Bool {
 
 // Returns the readings that begin with the word at `first`, from the shortest to the longest.
 fn readings_from(depot: Depot, note: Str, words: [Word], first: Size) -> List<Reading> {
-  proved require lie_in_order(words, note, note.size)
+  proved require are_all_words(words, note)
   claim every reading in result {
     reading.starts_at(first, words) and is_truthful(reading.finding, depot, note)
+  }
+
+  claim every last in first..words.size {
+    if is_candidate(depot, note, words, first, last) { has_reading_to(result, last) }
   }
 
   var readings = List<Reading>(), size = 0, has_digit = false
   start = words[first].start
   for last in first..words.size {
+    invariant size
+      == if last == first { 0 } else { spelled_by(note.bytes[start..words[last - 1].end]).size }
+    invariant has_digit or every at in first..last { not words[at].has_digit }
+    invariant every at in first..last {
+      if is_candidate(depot, note, words, first, at) { has_reading_to(readings, at) }
+    }
+
+    invariant every reading in readings {
+      reading.starts_at(first, words) and is_truthful(reading.finding, depot, note)
+    }
+
     word = words[last]
     if last > first and not word.is_joined { break }
 
     // A slip can make a code one character longer or shorter.
     size += word.end - word.start
+    proof word_adds_its_size(note, words, first, last)
+    prove size == spelled_by(note.bytes[start..word.end]).size
+    prove every later in last..words.size {
+      size <= spelled_by(note.bytes[start..words[later].end]).size
+    } by {
+      spelled_sizes_add(note, start, word.end, words[later].end)
+    }
+
     if depot.patterns.all(pattern => size > pattern.slots.size + 1) { break }
     has_digit = has_digit or word.has_digit
     if not has_digit or depot.patterns.all(pattern => (size - pattern.slots.size).abs() > 1) {
@@ -236,12 +303,18 @@ fn readings_from(depot: Depot, note: Str, words: [Word], first: Size) -> List<Re
 // Returns none if there's no reason to take it for a code. Something that fits no pattern is a code
 // only if it's a slip away from a stocked one.
 fn score_of(depot: Depot, finding: Finding, written: Str) -> Int? {
+  claim if finding.verdict is not :no_pattern and finding.code.size > 0 {
+    result is some(score) and score > 0
+  }
+
   size = finding.code.size
   match finding.verdict {
     :stocked(_) => size * Evidence.stocked.points
-    :unknown(_) => near_miss_score(depot, finding.code) else (size * Evidence.passes_check.points)
+    :unknown(_) => {
+      max(size * Evidence.passes_check.points, near_miss_score(depot, finding.code) else 0)
+    }
     :wrong_check_digit(_) => {
-      near_miss_score(depot, finding.code) else (size * Evidence.has_shape.points)
+      max(size * Evidence.has_shape.points, near_miss_score(depot, finding.code) else 0)
     }
     :no_pattern if size < min_misshapen_size => none
     :no_pattern => {
@@ -268,18 +341,21 @@ fn lone_letters_at_ends(written: Str) -> Int {
 }
 
 fn split_words(depot: Depot, note: Str) -> List<Word> {
-  claim lie_in_order(result, note, note.size)
+  claim are_all_words(result, note)
 
   var words = List<Word>(), end = 0
   while note.bytes[end..].find_where(is_code_byte) is some(gap_size) {
-    invariant lie_in_order(words, note, end)
+    invariant lie_in_order(words) and end == gap_start(words, words.size)
+    invariant every at in 0..words.size { is_next_word(words[at], note, gap_start(words, at)) }
 
     start = end + gap_size
     is_joined = note[end..start].chars.all(char => may_divide_code(depot, char))
+    prove is_joined or any at in end..start { not is_plain_gap(note[at]) }
     rest = note.bytes[start..]
     end = start + (rest.find_where(byte => not is_code_byte(byte)) else rest.size)
     has_digit = note.bytes[start..end].any(byte => byte.is_digit())
     words.push(Word { start, end, has_digit, is_joined })
+    prove is_next_word(words[words.size - 1], note, gap_start(words, words.size - 1))
   }
 
   words

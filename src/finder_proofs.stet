@@ -1,0 +1,163 @@
+// Why the finder overlooks nothing.
+//
+// Whatever looks like a code is a run of words, called a candidate, whose reading scores more than
+// nothing. So a best total can't leave all of those words unread.
+part of finder
+
+spec fn gap_start(words: [Word], at: Int) -> Int {
+  if 0 < at <= words.size { words[at - 1].end } else { 0 }
+}
+
+// `word` is the first one from `from` on.
+spec fn is_next_word(word: Word, note: [u8], from: Int) -> Bool {
+  0 <= from <= word.start < word.end <= note.size
+    and every at in from..word.start { not is_alphanumeric(note[at]) }
+    and every at in word.start..word.end { is_alphanumeric(note[at]) }
+    and (word.end == note.size or not is_alphanumeric(note[word.end]))
+    and (word.has_digit or every at in word.start..word.end { not note[at].is_digit() })
+    and (word.is_joined or any at in from..word.start { not is_plain_gap(note[at]) })
+}
+
+spec fn lie_in_order(words: [Word]) -> Bool {
+  every later in 0..words.size {
+    every earlier in 0..later { words[earlier].end <= words[later].start }
+  }
+}
+
+spec fn are_all_words(words: [Word], note: [u8]) -> Bool {
+  lie_in_order(words)
+    and every at in 0..words.size { is_next_word(words[at], note, gap_start(words, at)) }
+    and every at in gap_start(words, words.size)..note.size { not is_alphanumeric(note[at]) }
+}
+
+// This is `looks_like_code`, for the words from `first` to `last`.
+spec fn is_candidate(depot: Depot, note: [u8], words: [Word], first: Int, last: Int) -> Bool {
+  0 <= first <= last < words.size
+    and words[first].start <= words[last].end <= note.size
+    and every at in first + 1..=last { words[at].is_joined }
+    and any at in first..=last { words[at].has_digit }
+    and depot.patterns.any(
+      pattern => pattern.has_shape(spelled_by(note[words[first].start..words[last].end]))
+    )
+}
+
+spec fn Reading.starts_at(self, first: Int, words: [Word]) -> Bool {
+  0 <= first < @next_word <= words.size
+    and @finding.start == words[first].start
+    and @finding.end == words[@next_word - 1].end
+}
+
+spec fn has_reading_to(readings: [Reading], last: Int) -> Bool {
+  any reading in readings { reading.next_word == last + 1 and reading.score > 0 }
+}
+
+// A chosen reading starts somewhere in each candidate that begins at `first`.
+spec fn is_settled(
+  depot: Depot,
+  note: [u8],
+  words: [Word],
+  chosen: Map<Size, Reading>,
+  first: Int,
+) -> Bool {
+  every last in first..words.size {
+    if is_candidate(depot, note, words, first, last) {
+      any at, _ in chosen { first <= at <= last }
+    }
+  }
+}
+
+proof fn spelled_sizes_add(note: [u8], start: Int, middle: Int, end: Int) {
+  require 0 <= start <= middle <= end <= note.size
+  claim spelled_by(note[start..end]).size
+    == spelled_by(note[start..middle]).size + spelled_by(note[middle..end]).size
+
+  prove note[start..end] == note[start..middle] + note[middle..end]
+}
+
+proof fn word_adds_its_size(note: [u8], words: [Word], first: Int, last: Int) {
+  require are_all_words(words, note), are_all_words(words, note), 0 <= first <= last < words.size
+
+  spec start = words[first].start
+  spec earlier = if last == first { 0 } else { spelled_by(note[start..words[last - 1].end]).size }
+  claim spelled_by(note[start..words[last].end]).size
+    == earlier + words[last].end - words[last].start
+
+  word = words[last]
+  prove is_next_word(word, note, gap_start(words, last))
+  prove spelled_by(note[word.start..word.end]).size == word.end - word.start
+  if last > first {
+    prove spelled_by(note[words[last - 1].end..word.start]).size == 0
+    spelled_sizes_add(note, start, words[last - 1].end, word.start)
+    spelled_sizes_add(note, start, word.start, word.end)
+  }
+}
+
+// Each digit or letter before the gap at `count` is in a word.
+proof fn is_in_a_word(note: [u8], words: [Word], at: Int, count: Int) {
+  require are_all_words(words, note), 0 <= count <= words.size
+  require 0 <= at < note.size, at < gap_start(words, count), is_alphanumeric(note[at])
+  claim any word in words { word.start <= at < word.end }
+  decreases count
+
+  prove is_next_word(words[count - 1], note, gap_start(words, count - 1))
+
+  if at < gap_start(words, count - 1) { is_in_a_word(note, words, at, count - 1) }
+}
+
+proof fn code_is_a_candidate(depot: Depot, note: [u8], words: [Word], start: Int, end: Int) {
+  require are_all_words(words, note)
+  require looks_like_code(depot, note, start, end)
+  claim any first in 0..words.size {
+    any last in first..words.size {
+      words[first].start == start
+        and words[last].end == end
+        and is_candidate(depot, note, words, first, last)
+    }
+  }
+
+  digit = start + (note[start..end].find_where(byte => byte.is_digit()) else 0)
+  prove start <= digit < end and note[digit].is_digit()
+  is_in_a_word(note, words, start, words.size)
+  is_in_a_word(note, words, end - 1, words.size)
+  is_in_a_word(note, words, digit, words.size)
+  first = words.find_where(word => word.start <= start < word.end) else 0
+  last = words.find_where(word => word.start <= end - 1 < word.end) else 0
+  numbered = words.find_where(word => word.start <= digit < word.end) else 0
+  prove first <= numbered <= last < words.size
+  prove is_next_word(words[first], note, gap_start(words, first))
+  prove is_next_word(words[last], note, gap_start(words, last))
+  prove is_next_word(words[numbered], note, gap_start(words, numbered))
+  prove words[first].start == start and words[last].end == end and words[numbered].has_digit
+  prove every at in first + 1..=last { words[at].is_joined } by {
+    prove is_next_word(words[at], note, gap_start(words, at))
+    prove start <= gap_start(words, at) and words[at].start <= end
+  }
+
+  prove is_candidate(depot, note, words, first, last)
+}
+
+proof fn marking_chosen_words_is_enough(
+  depot: Depot,
+  note: [u8],
+  words: [Word],
+  chosen: Map<Size, Reading>,
+  findings: [Finding],
+) {
+  require are_all_words(words, note)
+  require every first in 0..words.size { is_settled(depot, note, words, chosen, first) }
+  require every at, _ in chosen {
+    at < words.size and is_marked(findings, words[at].start, words[at].end)
+  }
+
+  claim overlook_nothing(findings, depot, note)
+
+  prove every start in 0..note.size {
+    every end in start + 1..=note.size {
+      if looks_like_code(depot, note, start, end) { is_marked(findings, start, end) }
+    }
+  } by {
+    if looks_like_code(depot, note, start, end) {
+      code_is_a_candidate(depot, note, words, start, end)
+    }
+  }
+}
