@@ -19,6 +19,7 @@ pub spec fn is_truthful(finding: Finding, depot: Depot, note: [u8]) -> Bool {
     and finding.code.bytes == spelled_by(note[finding.start..finding.end])
     and finding.code.size > 0
     and finding.verdict == depot.judge(finding.code)
+    and is_in_one_clause(depot, note, finding.start, finding.end)
 }
 
 // No two findings overlap, so no character has two verdicts.
@@ -115,7 +116,7 @@ pub fn find_codes(depot: Depot, note: Str) -> List<Finding> {
 
 // Returns the reading to take at each word, if none before it has taken that word.
 fn best_readings(depot: Depot, note: Str, words: [Word]) -> Map<Size, Reading> {
-  proved require are_all_words(words, note)
+  proved require are_all_words(depot, words, note)
   claim every at, reading in result {
     reading.starts_at(at, words) and is_truthful(reading.finding, depot, note)
   }
@@ -180,7 +181,7 @@ fn printed_code_around(
   at: Size,
   part: Reading,
 ) -> Reading? {
-  proved require are_all_words(words, note) and part.starts_at(at, words)
+  proved require are_all_words(depot, words, note) and part.starts_at(at, words)
   claim if result is some(whole) {
     is_truthful(whole.finding, depot, note)
       and whole.next_word >= part.next_word
@@ -221,8 +222,10 @@ pub fn find_after_edit(
 ) -> List<Finding> {
   proved require every finding in findings { is_truthful(finding, depot, original) }
   proved require are_in_order(findings)
+  proved require overlook_nothing(findings, depot, original)
   claim every finding in result { is_truthful(finding, depot, edited) }
   claim are_in_order(result)
+  claim overlook_nothing(result, depot, edited)
 
   prefix = original.common_prefix(edited)
   suffix = original[prefix.size..].common_suffix(edited[prefix.size..])
@@ -234,7 +237,9 @@ pub fn find_after_edit(
   earlier = findings.filter(finding => finding.end <= start)
   touched = find_codes(depot, edited[start..end])
   later = findings.filter(finding => finding.start + growth >= end)
-  earlier + shifted(touched, start) + shifted(later, growth)
+  updated = earlier + shifted(touched, start) + shifted(later, growth)
+  proof edit_overlooks_nothing(depot, original, edited, start, end, findings, touched, updated)
+  updated
 }
 
 fn shifted(findings: [Finding], offset: Int) -> List<Finding> {
@@ -247,7 +252,7 @@ fn ends_clause(depot: Depot, byte: u8) -> Bool {
 
 // Returns the readings that begin with the word at `first`, from the shortest to the longest.
 fn readings_from(depot: Depot, note: Str, words: [Word], first: Size) -> List<Reading> {
-  proved require are_all_words(words, note)
+  proved require are_all_words(depot, words, note)
   claim every reading in result {
     reading.starts_at(first, words) and is_truthful(reading.finding, depot, note)
   }
@@ -261,6 +266,7 @@ fn readings_from(depot: Depot, note: Str, words: [Word], first: Size) -> List<Re
   for last in first..words.size {
     invariant size
       == if last == first { 0 } else { spelled_by(note.bytes[start..words[last - 1].end]).size }
+    invariant last == first or is_in_one_clause(depot, note, start, words[last - 1].end)
     invariant has_digit or every at in first..last { not words[at].has_digit }
     invariant every at in first..last {
       if is_candidate(depot, note, words, first, at) { has_reading_to(readings, at) }
@@ -275,7 +281,7 @@ fn readings_from(depot: Depot, note: Str, words: [Word], first: Size) -> List<Re
 
     // A slip can make a code one character longer or shorter.
     size += word.end - word.start
-    proof word_adds_its_size(note, words, first, last)
+    proof word_adds_its_size(depot, note, words, first, last)
     prove size == spelled_by(note.bytes[start..word.end]).size
     prove every later in last..words.size {
       size <= spelled_by(note.bytes[start..words[later].end]).size
@@ -341,24 +347,36 @@ fn lone_letters_at_ends(written: Str) -> Int {
 }
 
 fn split_words(depot: Depot, note: Str) -> List<Word> {
-  claim are_all_words(result, note)
+  claim are_all_words(depot, result, note)
 
   var words = List<Word>(), end = 0
   while note.bytes[end..].find_where(is_code_byte) is some(gap_size) {
     invariant lie_in_order(words) and end == gap_start(words, words.size)
-    invariant every at in 0..words.size { is_next_word(words[at], note, gap_start(words, at)) }
+    invariant every at in 0..words.size {
+      is_next_word(depot, words[at], note, gap_start(words, at))
+    }
 
     start = end + gap_size
-    is_joined = note[end..start].chars.all(char => may_divide_code(depot, char))
-    prove is_joined or any at in end..start { not is_plain_gap(note[at]) }
+    is_joined = may_be_inside_code(depot, note[end..start])
     rest = note.bytes[start..]
     end = start + (rest.find_where(byte => not is_code_byte(byte)) else rest.size)
     has_digit = note.bytes[start..end].any(byte => byte.is_digit())
     words.push(Word { start, end, has_digit, is_joined })
-    prove is_next_word(words[words.size - 1], note, gap_start(words, words.size - 1))
+    prove is_next_word(depot, words[words.size - 1], note, gap_start(words, words.size - 1))
   }
 
   words
+}
+
+fn may_be_inside_code(depot: Depot, gap: Str) -> Bool {
+  claim if result {
+    every byte in gap.bytes { not ends_clause(depot, byte) }
+  } else {
+    any byte in gap.bytes { not is_plain_gap(byte) }
+  }
+
+  if gap.bytes.any(byte => ends_clause(depot, byte)) { return false }
+  gap.is_ascii() or gap.chars.all(char => may_divide_code(depot, char))
 }
 
 fn may_divide_code(depot: Depot, char: Char) -> Bool {

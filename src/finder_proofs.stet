@@ -9,13 +9,14 @@ spec fn gap_start(words: [Word], at: Int) -> Int {
 }
 
 // `word` is the first one from `from` on.
-spec fn is_next_word(word: Word, note: [u8], from: Int) -> Bool {
+spec fn is_next_word(depot: Depot, word: Word, note: [u8], from: Int) -> Bool {
   0 <= from <= word.start < word.end <= note.size
     and every at in from..word.start { not is_alphanumeric(note[at]) }
     and every at in word.start..word.end { is_alphanumeric(note[at]) }
     and (word.end == note.size or not is_alphanumeric(note[word.end]))
     and (word.has_digit or every at in word.start..word.end { not note[at].is_digit() })
     and (word.is_joined or any at in from..word.start { not is_plain_gap(note[at]) })
+    and (not word.is_joined or is_in_one_clause(depot, note, from, word.start))
 }
 
 spec fn lie_in_order(words: [Word]) -> Bool {
@@ -24,9 +25,9 @@ spec fn lie_in_order(words: [Word]) -> Bool {
   }
 }
 
-spec fn are_all_words(words: [Word], note: [u8]) -> Bool {
+spec fn are_all_words(depot: Depot, words: [Word], note: [u8]) -> Bool {
   lie_in_order(words)
-    and every at in 0..words.size { is_next_word(words[at], note, gap_start(words, at)) }
+    and every at in 0..words.size { is_next_word(depot, words[at], note, gap_start(words, at)) }
     and every at in gap_start(words, words.size)..note.size { not is_alphanumeric(note[at]) }
 }
 
@@ -74,8 +75,10 @@ proof fn spelled_sizes_add(note: [u8], start: Int, middle: Int, end: Int) {
   prove note[start..end] == note[start..middle] + note[middle..end]
 }
 
-proof fn word_adds_its_size(note: [u8], words: [Word], first: Int, last: Int) {
-  require are_all_words(words, note), are_all_words(words, note), 0 <= first <= last < words.size
+proof fn word_adds_its_size(depot: Depot, note: [u8], words: [Word], first: Int, last: Int) {
+  require are_all_words(depot, words, note),
+    are_all_words(depot, words, note),
+    0 <= first <= last < words.size
 
   spec start = words[first].start
   spec earlier = if last == first { 0 } else { spelled_by(note[start..words[last - 1].end]).size }
@@ -83,7 +86,7 @@ proof fn word_adds_its_size(note: [u8], words: [Word], first: Int, last: Int) {
     == earlier + words[last].end - words[last].start
 
   word = words[last]
-  prove is_next_word(word, note, gap_start(words, last))
+  prove is_next_word(depot, word, note, gap_start(words, last))
   prove spelled_by(note[word.start..word.end]).size == word.end - word.start
   if last > first {
     prove spelled_by(note[words[last - 1].end..word.start]).size == 0
@@ -93,19 +96,19 @@ proof fn word_adds_its_size(note: [u8], words: [Word], first: Int, last: Int) {
 }
 
 // Each digit or letter before the gap at `count` is in a word.
-proof fn is_in_a_word(note: [u8], words: [Word], at: Int, count: Int) {
-  require are_all_words(words, note), 0 <= count <= words.size
+proof fn is_in_a_word(depot: Depot, note: [u8], words: [Word], at: Int, count: Int) {
+  require are_all_words(depot, words, note), 0 <= count <= words.size
   require 0 <= at < note.size, at < gap_start(words, count), is_alphanumeric(note[at])
   claim any word in words { word.start <= at < word.end }
   decreases count
 
-  prove is_next_word(words[count - 1], note, gap_start(words, count - 1))
+  prove is_next_word(depot, words[count - 1], note, gap_start(words, count - 1))
 
-  if at < gap_start(words, count - 1) { is_in_a_word(note, words, at, count - 1) }
+  if at < gap_start(words, count - 1) { is_in_a_word(depot, note, words, at, count - 1) }
 }
 
 proof fn code_is_a_candidate(depot: Depot, note: [u8], words: [Word], start: Int, end: Int) {
-  require are_all_words(words, note)
+  require are_all_words(depot, words, note)
   require looks_like_code(depot, note, start, end)
   claim any first in 0..words.size {
     any last in first..words.size {
@@ -117,19 +120,19 @@ proof fn code_is_a_candidate(depot: Depot, note: [u8], words: [Word], start: Int
 
   digit = start + (note[start..end].find_where(byte => byte.is_digit()) else 0)
   prove start <= digit < end and note[digit].is_digit()
-  is_in_a_word(note, words, start, words.size)
-  is_in_a_word(note, words, end - 1, words.size)
-  is_in_a_word(note, words, digit, words.size)
+  is_in_a_word(depot, note, words, start, words.size)
+  is_in_a_word(depot, note, words, end - 1, words.size)
+  is_in_a_word(depot, note, words, digit, words.size)
   first = words.find_where(word => word.start <= start < word.end) else 0
   last = words.find_where(word => word.start <= end - 1 < word.end) else 0
   numbered = words.find_where(word => word.start <= digit < word.end) else 0
   prove first <= numbered <= last < words.size
-  prove is_next_word(words[first], note, gap_start(words, first))
-  prove is_next_word(words[last], note, gap_start(words, last))
-  prove is_next_word(words[numbered], note, gap_start(words, numbered))
+  prove is_next_word(depot, words[first], note, gap_start(words, first))
+  prove is_next_word(depot, words[last], note, gap_start(words, last))
+  prove is_next_word(depot, words[numbered], note, gap_start(words, numbered))
   prove words[first].start == start and words[last].end == end and words[numbered].has_digit
   prove every at in first + 1..=last { words[at].is_joined } by {
-    prove is_next_word(words[at], note, gap_start(words, at))
+    prove is_next_word(depot, words[at], note, gap_start(words, at))
     prove start <= gap_start(words, at) and words[at].start <= end
   }
 
@@ -143,7 +146,7 @@ proof fn marking_chosen_words_is_enough(
   chosen: Map<Size, Reading>,
   findings: [Finding],
 ) {
-  require are_all_words(words, note)
+  require are_all_words(depot, words, note)
   require every first in 0..words.size { is_settled(depot, note, words, chosen, first) }
   require every at, _ in chosen {
     at < words.size and is_marked(findings, words[at].start, words[at].end)
@@ -159,5 +162,85 @@ proof fn marking_chosen_words_is_enough(
     if looks_like_code(depot, note, start, end) {
       code_is_a_candidate(depot, note, words, start, end)
     }
+  }
+}
+
+spec fn is_in_one_clause(depot: Depot, note: [u8], start: Int, end: Int) -> Bool {
+  0 <= start <= end <= note.size and every at in start..end { not ends_clause(depot, note[at]) }
+}
+
+// `other` has the same code `offset` bytes earlier, with the same neighbors or with none.
+proof fn looks_the_same(depot: Depot, note: [u8], other: [u8], start: Int, end: Int, offset: Int) {
+  require looks_like_code(depot, note, start, end), offset <= start, end - offset <= other.size
+  require every at in start..end { other[at - offset] == note[at] }
+  require start == offset or (start > 0 and other[start - offset - 1] == note[start - 1])
+  require end - offset == other.size or (end < note.size and other[end - offset] == note[end])
+  claim looks_like_code(depot, other, start - offset, end - offset)
+
+  prove other[start - offset..end - offset] == note[start..end]
+}
+
+// Only the clauses from `start` to `end` of `edited` have changed. A code lies before them, among
+// them or after them, and in each case `updated` has the finding that marks it.
+proof fn edit_overlooks_nothing(
+  depot: Depot,
+  original: [u8],
+  edited: [u8],
+  start: Int,
+  end: Int,
+  findings: [Finding],
+  touched: [Finding],
+  updated: [Finding],
+) {
+  spec growth = edited.size - original.size
+
+  require 0 <= start <= end <= edited.size, start <= end - growth
+  require start == 0
+    or (start < min(end, original.size)
+      and ends_clause(depot, edited[start])
+      and edited[..start + 1] == original[..start + 1])
+  require end == edited.size or ends_clause(depot, edited[end])
+  require edited[end..] == original[end - growth..]
+  require every each in findings { is_in_one_clause(depot, original, each.start, each.end) }
+  require overlook_nothing(findings, depot, original)
+  require overlook_nothing(touched, depot, edited[start..end])
+  require every each in findings { each.end > start or has_shifted(updated, each, 0) }
+  require every each in touched { has_shifted(updated, each, start) }
+  require every each in findings {
+    each.start + growth < end or has_shifted(updated, each, growth)
+  }
+
+  claim overlook_nothing(updated, depot, edited)
+
+  prove every from in 0..edited.size {
+    every to in from + 1..=edited.size {
+      if looks_like_code(depot, edited, from, to) { is_marked(updated, from, to) }
+    }
+  } by {
+    if looks_like_code(depot, edited, from, to) {
+      prove is_in_one_clause(depot, edited, from, to)
+      if to <= start {
+        looks_the_same(depot, edited, original, from, to, 0)
+        prove is_marked(findings, from, to) and ends_clause(depot, original[start])
+        prove is_marked(updated, from, to)
+      } else if to <= end {
+        prove start == 0 or start < from
+        looks_the_same(depot, edited, edited[start..end], from, to, start)
+        prove is_marked(touched, from - start, to - start)
+        prove is_marked(updated, from, to)
+      } else {
+        prove end < from
+        looks_the_same(depot, edited, original, from, to, growth)
+        prove is_marked(findings, from - growth, to - growth)
+          and ends_clause(depot, original[end - growth])
+        prove is_marked(updated, from, to)
+      }
+    }
+  }
+}
+
+spec fn has_shifted(findings: [Finding], source: Finding, offset: Int) -> Bool {
+  any each in findings {
+    each.start == source.start + offset and each.end == source.end + offset
   }
 }

@@ -2,7 +2,9 @@
 import extra/tui { Editor, Event }
 import ./code { layout_of, spelled_by }
 import ./depot { Depot }
-import ./finder { Finding, are_in_order, find_after_edit, find_codes, is_truthful }
+import ./finder {
+  Finding, are_in_order, find_after_edit, find_codes, is_truthful, overlook_nothing,
+}
 import ./repairs { Repair, are_for_code, is_sound, rank_repairs, rewrite }
 
 // `text` is the editor's text in one piece. `offers` are the repairs for the code at the cursor.
@@ -19,6 +21,7 @@ pub type Note {
   // What's said about each code is true of the text as it is now.
   claim every finding in @findings.value { is_truthful(finding, @depot.value, @text) }
   claim are_in_order(@findings.value)
+  claim overlook_nothing(@findings.value, @depot.value, @text)
 
   // Every offered repair passes its check and is in the stock list.
   claim every repair in @offers { is_sound(repair, @depot.value) }
