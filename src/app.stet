@@ -62,7 +62,7 @@ pub fn App.handle(edit self, event: Event, page: Page) -> Request {
   }
 
   claim if result is :save(replacing) and replacing != @saved.bytes {
-    old @mode is :confirming_overwrite(_) and event is :key(:char('o'), :ctrl)
+    old @mode == :confirming_overwrite(replacing) and event is :key(:char('o'), :ctrl)
   }
 
   claim @saved == old @saved

@@ -22,6 +22,10 @@ data Options {
 
 Options is cli.Cli { depot as "DEPOT", note as "NOTE" }
 
+// Nothing goes around the claims about keys, or around the check for a colleague's changes.
+claim never uses Note.update except [App.handle]
+claim never uses files except [io.read_text, note_file.save]
+
 // How long the program has to finish after a signal such as SIGTERM.
 const time_to_stop = 5s
 
@@ -38,6 +42,11 @@ fn load_depot(folder: Path) -> Depot {
 }
 
 fn save(edit app: App, path: Path, replacing: [u8]) {
+  // A note counts as saved only once its whole text has been written.
+  claim before App.mark_saved(_) {
+    any note_file.save(_, text, _) returned _ { text == old app.note.text }
+  }
+
   note_file.save(path, app.note.text, replacing) catch e {
     return match e {
       note_file.Changed(changed) => app.ask_to_overwrite(changed.contents)

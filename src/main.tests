@@ -112,6 +112,55 @@ test "a signal saves the note, without the repair that was being considered" {
   })
 }
 
+test "a terminal that goes away saves the note" {
+  is_output_lost_first = each(true, false)
+  in_depot(() => {
+    editor = open_editor()
+    press(editor, "Wet masks", "Wet masks")
+    if is_output_lost_first {
+      editor.close_output()
+      editor.resize(70, 24)  // This makes it draw.
+      scenarios.wait(1s)
+    }
+
+    editor.close_input()
+    expect editor.wait_for_exit(10s) is not none and read_file("fault.txt") == "Wet masks"
+  })
+}
+
+test "Ctrl-O overwrites only the version that it asked about" {
+  in_depot(() => {
+    editor = open_editor()
+    write_file("fault.txt", "Theirs")
+    press(editor, "Mine{ctrl_q}{ctrl_s}", "someone else has changed")
+    write_file("fault.txt", "Theirs, and more")
+    editor.type_text(ctrl_o)
+    scenarios.wait(5s)
+    expect read_file("fault.txt") == "Theirs, and more"
+    expect screen(editor).contains("someone else has changed")
+
+    press(editor, ctrl_o, "Saved.")
+    expect read_file("fault.txt") == "Mine"
+  })
+}
+
+test "whatever fails in a save, the file has the old note or the new, and the new if it says so" {
+  in_depot(() => {
+    write_file("fault.txt", "Wet")
+    editor = open_editor()
+    press(editor, " masks", "Wet masks")
+    simulate(() => {
+      editor.type_text(ctrl_s)
+      scenarios.wait(10s)
+    })
+
+    says_saved = screen(editor).contains("Saved.")
+    scenarios.power_loss()
+    kept = read_file("fault.txt")
+    expect kept == "Wet masks" or (kept == "Wet" and not says_saved)
+  })
+}
+
 test "a save that fails is reported, and can be tried again" {
   in_depot(() => {
     write_file("fault.txt", "Wet")
