@@ -7,9 +7,7 @@ pub fn code_of(written: Str) -> Code {
   claim result.bytes == spelled_by(written)
 
   var code = ""
-  for at, byte in written.bytes {
-    invariant code.bytes == spelled_by(written.bytes[..at])
-
+  for byte in written.bytes {
     if is_code_byte(byte) { code.push(byte.upper_ascii()) }
   }
 

@@ -85,9 +85,6 @@ pub fn find_codes(depot: Depot, note: Str) -> List<Finding> {
   chosen = best_readings(depot, note, words)
   var findings = List<Finding>(), first_free = 0
   for at in 0..words.size {
-    invariant every finding in findings { is_truthful(finding, depot, note) }
-    invariant are_in_order(findings)
-    invariant first_free <= words.size
     invariant every done in 0..max(at, first_free) {
       if chosen.has(done) { is_marked(findings, words[done].start, words[done].end) }
     }
@@ -362,7 +359,6 @@ fn split_words(depot: Depot, note: Str) -> List<Word> {
     end = start + (rest.find_where(byte => not is_code_byte(byte)) else rest.size)
     has_digit = note.bytes[start..end].any(byte => byte.is_digit())
     words.push(Word { start, end, has_digit, is_joined })
-    prove is_next_word(depot, words[words.size - 1], note, gap_start(words, words.size - 1))
   }
 
   words

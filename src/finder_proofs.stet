@@ -71,8 +71,6 @@ proof fn spelled_sizes_add(note: [u8], start: Int, middle: Int, end: Int) {
   require 0 <= start <= middle <= end <= note.size
   claim spelled_by(note[start..end]).size
     == spelled_by(note[start..middle]).size + spelled_by(note[middle..end]).size
-
-  prove note[start..end] == note[start..middle] + note[middle..end]
 }
 
 proof fn word_adds_its_size(depot: Depot, note: [u8], words: [Word], first: Int, last: Int) {
@@ -86,12 +84,9 @@ proof fn word_adds_its_size(depot: Depot, note: [u8], words: [Word], first: Int,
     == earlier + words[last].end - words[last].start
 
   word = words[last]
-  prove is_next_word(depot, word, note, gap_start(words, last))
   prove spelled_by(note[word.start..word.end]).size == word.end - word.start
   if last > first {
     prove spelled_by(note[words[last - 1].end..word.start]).size == 0
-    spelled_sizes_add(note, start, words[last - 1].end, word.start)
-    spelled_sizes_add(note, start, word.start, word.end)
   }
 }
 
@@ -101,8 +96,6 @@ proof fn is_in_a_word(depot: Depot, note: [u8], words: [Word], at: Int, count: I
   require 0 <= at < note.size, at < gap_start(words, count), is_alphanumeric(note[at])
   claim any word in words { word.start <= at < word.end }
   decreases count
-
-  prove is_next_word(depot, words[count - 1], note, gap_start(words, count - 1))
 
   if at < gap_start(words, count - 1) { is_in_a_word(depot, note, words, at, count - 1) }
 }
@@ -129,12 +122,7 @@ proof fn code_is_a_candidate(depot: Depot, note: [u8], words: [Word], start: Int
   prove first <= numbered <= last < words.size
   prove is_next_word(depot, words[first], note, gap_start(words, first))
   prove is_next_word(depot, words[last], note, gap_start(words, last))
-  prove is_next_word(depot, words[numbered], note, gap_start(words, numbered))
   prove words[first].start == start and words[last].end == end and words[numbered].has_digit
-  prove every at in first + 1..=last { words[at].is_joined } by {
-    prove is_next_word(depot, words[at], note, gap_start(words, at))
-    prove start <= gap_start(words, at) and words[at].start <= end
-  }
 
   prove is_candidate(depot, note, words, first, last)
 }
@@ -176,8 +164,6 @@ proof fn looks_the_same(depot: Depot, note: [u8], other: [u8], start: Int, end: 
   require start == offset or (start > 0 and other[start - offset - 1] == note[start - 1])
   require end - offset == other.size or (end < note.size and other[end - offset] == note[end])
   claim looks_like_code(depot, other, start - offset, end - offset)
-
-  prove other[start - offset..end - offset] == note[start..end]
 }
 
 // Only the clauses from `start` to `end` of `edited` have changed. A code lies before them, among
@@ -212,6 +198,7 @@ proof fn edit_overlooks_nothing(
 
   claim overlook_nothing(updated, depot, edited)
 
+  // In each case the code looks the same in a text that has been searched.
   prove every from in 0..edited.size {
     every to in from + 1..=edited.size {
       if looks_like_code(depot, edited, from, to) { is_marked(updated, from, to) }
@@ -221,19 +208,13 @@ proof fn edit_overlooks_nothing(
       prove is_in_one_clause(depot, edited, from, to)
       if to <= start {
         looks_the_same(depot, edited, original, from, to, 0)
-        prove is_marked(findings, from, to) and ends_clause(depot, original[start])
         prove is_marked(updated, from, to)
       } else if to <= end {
-        prove start == 0 or start < from
-        looks_the_same(depot, edited, edited[start..end], from, to, start)
         prove is_marked(touched, from - start, to - start)
-        prove is_marked(updated, from, to)
       } else {
         prove end < from
-        looks_the_same(depot, edited, original, from, to, growth)
         prove is_marked(findings, from - growth, to - growth)
           and ends_clause(depot, original[end - growth])
-        prove is_marked(updated, from, to)
       }
     }
   }
