@@ -61,27 +61,48 @@ depot, `9521234770153` fails its check, but in `9521234770153 5 boxes` it's show
 carton code. `1 9521234338601` is even a stocked one, though it could be a quantity and a mistyped
 product code. **Put a comma between a code and a quantity** to keep them apart.
 
-The reverse can happen too. `1 9521234107405` is a valid carton code, but it's read as a 1 and a slip
-in the masks' code. It's read whole if it's written in one piece, or as it's printed:
+The reverse can happen too. `1 9521234107405` is a valid carton code, but it's read as a 1 and a
+slip in the masks' code. It's read whole if it's written in one piece, or as it's printed:
 `1 95 21234 10740 5`.
 
 ## What's proved
 
-- Every offered repair is in the stock list, and passes the check of one of the depot's patterns.
-- Each check agrees with its definition as a weighted sum, and exposes any one mistyped digit.
-- Of all the terminal's events, only a key or a paste changes the note. A repair is made only by
-  Enter in the list that Ctrl-R opens, even if it's the only one.
-- A code that has been found counts as invalid just when no pattern accepts it, and as stocked just
-  when it's in the list, and then it gets its own item. The three kinds have different marks and
-  styles, even without color.
-- The only key that asks to discard unsaved changes, or to overwrite someone else's, is the one
-  that answers a question about it.
+The numbers are those of the rules in NOTES.md.
 
-## What's only tested
+1. Every offered repair is in the stock list, and has the shape and passes the check of one of the
+   depot's patterns. The offers are just what the search for near codes gives for the code at the
+   cursor. *That search, and the order of the offers, are only tested.*
+2. Only a key or a paste changes the note, and proofreading adds nothing to the edit that it makes.
+   Tab, the keys that move the cursor, Ctrl-S, Ctrl-Q, answering a question and looking through the
+   repairs leave the text alone. A repair is made only by Enter in the list that Ctrl-R opens, even
+   if it's the only one. *Undo, redo and shortcuts such as Ctrl-W are only proved to do what the
+   editor library does.*
+3. After every key, each code that has been found has the verdict for the very text that it covers,
+   and no two overlap. It counts as invalid just when no pattern accepts it, and as stocked just
+   when it's in the list, and then it gets its own item. The three kinds have different marks and
+   styles, even without color. Shapes are matched as described above. Each check agrees with its
+   definition as a weighted sum, and exposes any one mistyped digit. *Drawing all this is only
+   tested.*
+4. If whole words have a pattern's shape, at least part of them is always found as a code, however
+   plain spaces, tabs, line breaks or hyphens divide them. *It's only tested that the code is found
+   whole, and apart from its neighbors, and that has the limits above. Other dividers, and codes
+   that fit no pattern, are only tested too.*
+5. Enter puts the selected code in place of the one at the cursor, with the same dividers in the
+   same order, and every byte before and after it stays. *Where the dividers fall in the new code,
+   and whether its letters are small, are only tested.*
+6. The only key that asks to discard unsaved changes, or to overwrite someone else's, is the one
+   that answers a question about it, and Ctrl-O names only the version that it was asked about. A
+   save counts only once the whole text has been written. *Noticing a colleague's change, acting on
+   a request to quit, and saving after a signal, a lost terminal or a disk fault are only tested.*
 
-Reading the CSV files, matching shapes, finding codes and keeping up with edits, finding all the
-likely repairs and ranking them, writing the chosen one in without disturbing the rest of the note,
-drawing the screen, and saving.
+The proofs rely on the claims of Stet's libraries, including the editor's. They don't rule out a
+panic. For instance, it's checked at run time that a near code is stocked, and that its length is
+within one of what was typed. A key that panics is undone and reported, and the note stays open.
+
+Reading the CSV files is only tested, and so is that searching after an edit chooses the same
+readings as a full search would.
+
+## Speed
 
 With 200,000 items and a 1 MB note, it starts in 3 s and handles a key in about 30 ms. Each key
 searches its clause again, so typing among thousands of numbers with no punctuation is slow.
