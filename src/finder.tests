@@ -113,6 +113,16 @@ test "codes in a column are told apart, even those that aren't stocked" {
   ]
 }
 
+test "a code doesn't lose a digit to the one on the next line" {
+  expect found("2 68 48253 38618 6\n2376475135043")
+    == ["2 68 48253 38618 6 = unknown", "2376475135043 = wrong"]
+  expect found("DP-730458-8\n6299696091472") == ["DP-730458-8 = wrong", "6299696091472 = wrong"]
+}
+
+test "a code that's written as it's printed doesn't trade its first digit for a quantity" {
+  expect found("9 521234 770153 15 boxes") == ["9 521234 770153 = wrong"]
+}
+
 test "a stocked code isn't torn apart by the numbers around it" {
   expect found("lot 400638 9521234 107408 1333931") == ["9521234 107408 = Surgical masks"]
 }
