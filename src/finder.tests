@@ -1,5 +1,5 @@
 import ./check_digit { Method }
-import ./helpers { demo_depot, depot_of }
+import ./helpers { demo_depot, demo_patterns, depot_of }
 import ./pattern { Pattern }
 
 // Returns each code as it's written, and its item's name or what's wrong with it.
@@ -312,6 +312,62 @@ test "the carton code for any stocked product is found whole as it's printed, va
   for product in depot.items.keys().filter(code => code.size == 13) {
     for ends in 0..100 {
       expect_found_whole(depot, carton.format("{ends / 10}{product[..12]}{ends % 10}"))
+    }
+  }
+}
+
+// The second depot stocks a carton but not the product in it, so each is near the other's code.
+fn demo_or_cartons_only() -> Depot {
+  cartons_only = depot_of(demo_patterns, """
+    code,name
+    19521234338601,Saline case
+    4006381333931,Markers
+    DP-482913-1,Battery
+    SH-C12-04-1,Rack
+    """)
+  each(demo_depot(), cartons_only)
+}
+
+// Returns codes of every pattern and status, as they're printed. Some of the cartons are for a
+// stocked product, and some of the products are from a stocked carton.
+fn printed_codes(depot: Depot, picks: Picks) -> List<Text> {
+  (product, carton) = (depot.patterns[0], depot.patterns[1])
+  depot.patterns.flat_map(
+    kind => codes_of_every_status(depot, kind, picks).map(c => kind.format(c))
+  )
+    + List.filled_by(10, digit => product.format("952123433860{digit}"))
+    + List.filled_by(10, digit => carton.format("{picks[0] % 2}952123410740{digit}"))
+}
+
+data ListedCode { pick: u8, is_divided: Bool, gap_pick: u8 }
+
+test "each code in a list is found whole, if it's in one piece or as it's printed" (
+  picks: Picks,
+  list: List<ListedCode>,
+) {
+  depot = demo_or_cartons_only()
+  codes = printed_codes(depot, picks)
+  var note = "", expected = List<Text>()
+  for listed in list {
+    printed = codes[listed.pick % codes.size]
+    written = if listed.is_divided { copy printed } else { code_of(printed) }
+    note.add(written + gaps[1 + listed.gap_pick % (gaps.size - 1)])
+    expected.push(written)
+  }
+
+  expect find_codes(depot, note).map(finding => copy note[finding.start..finding.end]) == expected
+}
+
+// The quantity may still be taken for one more part of it, as README.md says.
+test "no quantity cuts a part off a code that's written as it's printed" (
+  picks: Picks,
+  quantity: u8,
+) {
+  depot = demo_or_cartons_only()
+  for written in printed_codes(depot, picks) {
+    for note in ["ward {quantity} {written} today", "ward {written} {quantity} boxes"] {
+      expect find_codes(depot, note) is [finding]
+        and note[finding.start..finding.end].contains(written)
     }
   }
 }
