@@ -24,8 +24,9 @@
   isn't one.
 - Any white space or hyphen may divide a code. Each of `. / _ :` may only if some shape has it.
 - If digits can be read in several ways, long readings that are in or near the stock list win. But a
-  code that's divided just like its pattern isn't cut down to a shorter one, unless that one is in
-  one piece or is divided like its own pattern.
+  code that's written plainly, in one piece or divided just like its pattern, isn't torn apart for a
+  reading that isn't plain and is mostly made of plain codes' digits, or wholly if it's stocked.
+  That doesn't protect a code that's half the reading's length or less, or two that partly overlap.
 - Seven or more characters that fit no pattern are an invalid code if they're one slip from a
   stocked one. A slip is two neighbors swapped, or a character mistyped, left out or added.
 - An invalid or unknown code is offered the stocked codes that are one slip away. One that fails its

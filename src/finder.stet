@@ -2,9 +2,9 @@
 //
 // Since spaces may divide a code, the same digits can often be read in several ways, as when a
 // quantity comes just before it. So each run of words that could be a code gets a score, and the
-// note is read in the way that has the highest total. A reading that turns out to be part of a code
-// that's written as it's printed then gives way to that code.
-part finder_proofs
+// note is read in the way that has the highest total. A reading that would tear a plainly written
+// code apart is only a last resort.
+part finder_proofs, plain_codes
 
 import ./code { Code, code_of, is_alphanumeric, is_code_byte, spelled_by }
 import ./depot { Depot, Verdict }
@@ -95,14 +95,7 @@ pub fn find_codes(depot: Depot, note: Str) -> List<Finding> {
       }
 
     if at < first_free { continue }
-    best = chosen.get(at) else continue
-    reading = if printed_code_around(depot, note, words, first_free, at, best) is some(whole)
-        and not any later in best.next_word..whole.next_word { chosen.has(later) } {
-      whole
-    } else {
-      best
-    }
-
+    reading = chosen.get(at) else continue
     findings.push(reading.finding)
     first_free = reading.next_word
   }
@@ -119,6 +112,8 @@ fn best_readings(depot: Depot, note: Str, words: [Word]) -> Map<Size, Reading> {
   }
 
   claim every first in 0..words.size { is_settled(depot, note, words, result, first) }
+
+  plain_codes = PlainCodes(depot, note, words)
 
   // Working backward, `totals` has the best score for the rest of the note from each word on, and
   // `chosen` has the reading that starts at that word, if the best score needs one.
@@ -151,7 +146,8 @@ fn best_readings(depot: Depot, note: Str, words: [Word]) -> Map<Size, Reading> {
         kept.starts_at(at, words) and is_truthful(kept.finding, depot, note)
       }
 
-      total = reading.score + totals[reading.next_word]
+      is_last_resort = plain_codes.are_torn_by(reading, first, words)
+      total = totals[reading.next_word] + if is_last_resort { 1 } else { reading.score }
 
       // On a tie the shorter reading stays, so that a repair can't swallow a neighboring word.
       if total > totals[first] {
@@ -165,48 +161,6 @@ fn best_readings(depot: Depot, note: Str, words: [Word]) -> Map<Size, Reading> {
   }
 
   chosen
-}
-
-// Part of a carton code can score more as a product code, though nobody would divide one that way.
-// So unless `part`, which begins at word `at`, is in one piece or is divided like its own pattern,
-// this returns a code around it that is divided like its pattern.
-fn printed_code_around(
-  depot: Depot,
-  note: Str,
-  words: [Word],
-  first_free: Size,
-  at: Size,
-  part: Reading,
-) -> Reading? {
-  proved require are_all_words(depot, words, note) and part.starts_at(at, words)
-  claim if result is some(whole) {
-    is_truthful(whole.finding, depot, note)
-      and whole.next_word >= part.next_word
-      and any first in first_free..=at { whole.starts_at(first, words) }
-  }
-
-  if part.next_word == at + 1 { return none }
-  is_as_printed = depot.patterns.any(pattern => {
-    pattern.fits(part.finding.code) and have_sizes(words[at..part.next_word], pattern.group_sizes())
-  })
-
-  if is_as_printed { return none }
-  for pattern in depot.patterns {
-    sizes = pattern.group_sizes()
-    for first in max(first_free, part.next_word - sizes.size)..=min(at, words.size - sizes.size) {
-      next_word = first + sizes.size
-      if not have_sizes(words[first..next_word], sizes) { continue }
-      for whole in readings_from(depot, note, words, first) {
-        if whole.next_word == next_word and pattern.fits(whole.finding.code) { return whole }
-      }
-    }
-  }
-
-  none
-}
-
-fn have_sizes(words: [Word], sizes: [Int]) -> Bool {
-  words.size == sizes.size and every at, word in words { word.end - word.start == sizes[at] }
 }
 
 // Returns the codes in `edited`, given the `findings` from before the edit. No reading crosses

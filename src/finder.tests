@@ -162,6 +162,14 @@ test "a short stocked code doesn't hide a slip in a long one" {
   expect found_in(depot, "9521 2341 0742 8") == ["9521 2341 0742 8 = wrong"]
 }
 
+test "a short code that a quantity seems to complete doesn't tear a long one apart" {
+  depot = depot_of(
+    "name,shape,check\nBin,##-##,none\nCarton,##############,gs1",
+    "code,name\n19521234338601,Saline",
+  )
+  expect found_in(depot, "1952 1234 3386 01 12 boxes") == ["1952 1234 3386 01 = Saline"]
+}
+
 test "a stocked code with a character missing, added or of the wrong kind is found" {
   written = each("952123410408", "DP-4829913-1", "95212341O7408", "DP-48291-1", "SH-C12-04-I")
   expect found(written) == ["{written} = misshapen"]

@@ -1,0 +1,86 @@
+// The codes that are written plainly: in one piece, or divided just like their pattern.
+//
+// Digits that are taken from such a code can pass a check by chance, or be near the stock list, as
+// a carton code's are near its product's. But the way that they're written says where they belong.
+part of finder
+
+// A run of words, by their positions.
+data Span { first: Size, next_word: Size }
+
+fn Span.covers(self, other: Span) -> Bool {
+  @first <= other.first and other.next_word <= @next_word
+}
+
+fn Span.size_in(self, words: [Word]) -> Int { words[@first..@next_word].sum(word => word.size()) }
+
+fn Word.size(self) -> Int { @end - @start }
+
+// `owners` has the plain code that each word is in. A code that's inside another owns no words, and
+// nor do two that overlap, since there the writing doesn't say which was meant.
+type PlainCodes { spans: Set<Span>, owners: List<Span?> }
+
+fn PlainCodes.new(depot: Depot, note: Str, words: [Word]) -> PlainCodes {
+  spans = plain_spans(depot, note, words)
+
+  // Each word's extent covers all the plain codes that it's in.
+  var extents = List.filled_by(words.size, at => Span { first: at, next_word: at + 1 })
+  for span in spans {
+    for edit extent in extents[span.first..span.next_word] {
+      extent.first = min(extent.first, span.first)
+      extent.next_word = max(extent.next_word, span.next_word)
+    }
+  }
+
+  var owners: List<Span?> = List.filled(words.size, none)
+  for span in spans {
+    if extents[span.first..span.next_word].all(extent => extent == span) {
+      for at in span.first..span.next_word { owners[at] = span }
+    }
+  }
+
+  PlainCodes { spans, owners }
+}
+
+fn plain_spans(depot: Depot, note: Str, words: [Word]) -> Set<Span> {
+  var spans = Set<Span>()
+  for pattern in depot.patterns {
+    for sizes in [pattern.group_sizes(), [pattern.slots.size]] {
+      for first in 0..=words.size - sizes.size {
+        run = words[first..first + sizes.size]
+        if have_sizes(run, sizes)
+            and run[1..].all(word => word.is_joined)
+            and pattern.fits(code_of(note[run[0].start..run[run.size - 1].end])) {
+          spans.add(Span { first, next_word: first + run.size })
+        }
+      }
+    }
+  }
+
+  spans
+}
+
+fn have_sizes(words: [Word], sizes: [Int]) -> Bool {
+  words.size == sizes.size and every at, word in words { word.size() == sizes[at] }
+}
+
+// Returns whether a reading that begins at word `first` cuts through a plain code, and is mostly
+// made of what it takes from plain codes. A stocked one has to be wholly made of that, since it's
+// likelier that a quantity made it look partly like another code than that it's stocked by chance.
+fn PlainCodes.are_torn_by(self, reading: Reading, first: Size, words: [Word]) -> Bool {
+  span = Span { first, next_word: reading.next_word }
+  size = reading.finding.code.size
+
+  // The end of a long code and a quantity often look like a much shorter code, so that can be cut.
+  cuts_through = [@owners[first], @owners[span.next_word - 1]].any(owner => {
+    owner is some(plain) and not span.covers(plain) and 2 * plain.size_in(words) > size
+  })
+
+  if not cuts_through or @spans.has(span) { return false }
+
+  var taken = 0
+  for at in first..span.next_word {
+    if @owners[at] is not none { taken += words[at].size() }
+  }
+
+  if reading.finding.verdict is :stocked(_) { taken == size } else { 2 * taken > size }
+}
