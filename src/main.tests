@@ -11,7 +11,7 @@ with scenarios
 const arguments = "depot fault.txt"
 
 fn in_depot(scene: fn()) {
-  scenarios.run(main, autostart: false, () => {
+  scenarios.run(main, autostart: false, settings: ["HOME=/home/ann"], () => {
     write_file("depot/patterns.csv", demo_patterns)
     write_file("depot/stock.csv", demo_stock)
     scene()
@@ -125,6 +125,18 @@ test "a terminal that goes away saves the note" {
 
     editor.close_input()
     expect editor.wait_for_exit(10s) is not none and read_file("fault.txt") == "Wet masks"
+  })
+}
+
+test "a terminal that goes away after a colleague's save loses neither's work" {
+  in_depot(() => {
+    editor = open_editor()
+    press(editor, "Wet masks", "Wet masks")
+    write_file("fault.txt", "Theirs")
+    editor.close_output()
+    editor.signal(:hup)
+    expect editor.wait_for_exit(10s) is not none and read_file("fault.txt") == "Theirs"
+    expect scenarios.count_files_containing("Wet masks") == 1
   })
 }
 
