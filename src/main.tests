@@ -140,6 +140,38 @@ test "a terminal that goes away after a colleague's save loses neither's work" {
   })
 }
 
+type Interruption = terminated | hung_up | input_closed
+type Obstacle = nothing | colleague | forbidden | folder_in_its_place
+
+test "however it's interrupted and whatever stops a save, what was typed is on the disk" {
+  (interruption, obstacle) = (each(Interruption.all), each(Obstacle.all))
+  keys = each("", ctrl_s, ctrl_q, "{ctrl_q}{ctrl_s}")
+  in_depot(() => {
+    editor = open_editor()
+    press(editor, "Wet masks", "Wet masks")
+    match obstacle {
+      :nothing => {}
+      :colleague => write_file("fault.txt", "Theirs")
+      :forbidden => scenarios.main_host().edit_disk((edit disk) => disk.denied.push("fault.txt"))
+      :folder_in_its_place => write_file("fault.txt/other.txt", "Theirs")
+    }
+
+    editor.type_text(keys)
+    scenarios.wait(5s)
+    editor.close_output()
+    match interruption {
+      :terminated => editor.signal(:term)
+      :hung_up => editor.signal(:hup)
+      :input_closed => editor.close_input()
+    }
+
+    expect editor.wait_for_exit(10s) is not none
+    scenarios.power_loss()
+    expect scenarios.count_files_containing("Wet masks") == 1
+    expect obstacle is not :colleague or read_file("fault.txt") == "Theirs"
+  })
+}
+
 test "Ctrl-O overwrites only the version that it asked about" {
   in_depot(() => {
     editor = open_editor()
