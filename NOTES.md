@@ -38,5 +38,5 @@
   Plurals count, but a size such as "5 ml" doesn't by itself.
 - A repair keeps the code's spaces and line breaks, and is in small letters if the code had any.
 - Notes are UTF-8. Line endings are kept as they are, and new ones are LF.
-- A signal or a closed terminal saves the note, unless someone else has changed the file.
+- A signal or a closed terminal saves the note. README.md says where it goes if that fails.
 - If the program ends after a save has failed, it prints the unsaved note and reports a failure.

@@ -29,6 +29,10 @@ swapping two digits is the likelier slip.
 
 The arrows, Home, End, Page Up, Page Down, Ctrl-Home and Ctrl-End move the cursor.
 
+If the terminal closes and the note can't be saved, as when a colleague has changed it, your version
+is kept in `~/.local/state/proofread` (or `$XDG_STATE_HOME/proofread`). The editor reminds you each
+time it starts, until you empty that folder.
+
 ## The depot's files
 
 `patterns.csv` has a row for each kind of code:

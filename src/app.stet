@@ -21,7 +21,7 @@ pub type App {
 // What the caller has to do after a key.
 pub type Request = carry_on | save(replacing: List<u8>) | save_and_quit | quit
 
-pub fn App.new(take note: Note) -> App { App { saved: note.text, note } }
+pub fn App.new(take note: Note, notice: Str = "") -> App { App { saved: note.text, note, notice } }
 
 pub fn App.is_modified(self) -> Bool { @note.text != @saved }
 

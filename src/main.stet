@@ -12,6 +12,7 @@ import ./depot { Depot }
 import ./depot_csv { InvalidFile }
 import ./note { Note }
 import ./note_file
+import ./rescue
 import ./view
 
 // Edits a note, checks the stock codes in it, and suggests repairs for the bad ones.
@@ -24,7 +25,7 @@ Options is cli.Cli { depot as "DEPOT", note as "NOTE" }
 
 // Nothing goes around the claims about keys, or around the check for a colleague's changes.
 claim never uses Note.update except [App.handle]
-claim never uses files except [io.read_text, note_file.save]
+claim never uses files except [io.read_text, note_file.save, rescue.keep, rescue.reminder]
 
 // How long the program has to finish after a signal such as SIGTERM.
 const time_to_stop = 5s
@@ -80,7 +81,7 @@ fn run(options: Options) {
   path = options.note.path()
   file_name = copy options.note.text()
   depot = load_depot(options.depot.path())
-  var app = App(Note(depot, note_file.load(path)))
+  var app = App(Note(depot, note_file.load(path)), rescue.reminder() else "")
 
   // Without the mouse, the terminal's own selection works, so codes can be copied out.
   ui_options = ui.Options { uses_mouse: false }
@@ -98,9 +99,19 @@ fn run(options: Options) {
   // After a signal or a hangup, there's nobody to ask.
   if ending is :interrupted and app.is_modified() { save(edit app, path, copy app.saved) }
   if app.has_save_failed and app.is_modified() {
+    // The copy comes first, since printing to a terminal that has gone ends the program.
+    about_copy = if ending is :interrupted { keep_copy(app.note.text, file_name) } else { "" }
     Console.print(app.note.text)
-    fail Failure { message: "the note couldn't be saved, so it's printed above" }
+    fail Failure {
+      message: "the note couldn't be saved, so it's printed above{system.unquoted_line(about_copy)}",
+    }
   }
+}
+
+// Returns how to end the message about the unsaved note.
+fn keep_copy(text: Str, file_name: Str) -> Text {
+  path = rescue.keep(text, file_name) catch e { return ", and no copy could be kept: {e}" }
+  ", and kept in {path.display()}"
 }
 
 fn main() -> u8 {

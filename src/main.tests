@@ -140,6 +140,24 @@ test "a terminal that goes away after a colleague's save loses neither's work" {
   })
 }
 
+test "each note that couldn't be saved is kept, and the next run says where" {
+  in_depot(() => {
+    for text in ["Wet masks", "Torn gloves"] {
+      editor = open_editor()
+      expect screen(editor).contains("couldn't be saved") == (text == "Torn gloves")
+      press(editor, text, text)
+      write_file("fault.txt", "Theirs, {text.size}")
+      editor.signal(:term)
+      expect editor.wait_for_exit(10s) == 143
+      expect screen(editor).replace("\n", "").contains("kept in /home/ann/.local/state/proofread/")
+    }
+
+    expect scenarios.count_files_containing(each("Wet masks", "Torn gloves")) == 1
+    expect screen(open_editor())
+      .contains("couldn't be saved are in /home/ann/.local/state/proofread")
+  })
+}
+
 type Interruption = terminated | hung_up | input_closed
 type Obstacle = nothing | colleague | forbidden | folder_in_its_place
 
@@ -248,5 +266,6 @@ test "a note that would overwrite a colleague's is printed instead" {
     if is_signaled { editor.signal(:term) } else { editor.type_text("{ctrl_q}{ctrl_d}") }
     expect editor.wait_for_exit(10s) == if is_signaled { 143 } else { 1 }
     expect read_file("fault.txt") == "Theirs" and screen(editor).starts_with("Mine")
+    expect scenarios.count_files_containing("Mine") == if is_signaled { 1 } else { 0 }
   })
 }
