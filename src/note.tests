@@ -56,6 +56,18 @@ test "a repair changes only the code at the cursor" {
   expect note.findings[1].verdict is :stocked(item) and item.name == "Surgical masks"
 }
 
+test "a repair puts a missing character back in its own group" {
+  var note = typed("DP-48291-1")
+  note.apply_repair(0)
+  expect note.text == "DP-482913-1"
+}
+
+test "a repair takes an extra character out of its own group" {
+  var note = typed("SH-C120-04-1")
+  note.apply_repair(0)
+  expect note.text == "SH-C12-04-1"
+}
+
 test "a repair is undone and redone by itself" {
   var note = typed("DP-489213-1")
   note.apply_repair(0)
