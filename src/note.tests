@@ -68,6 +68,38 @@ test "a repair takes an extra character out of its own group" {
   expect note.text == "SH-C12-04-1"
 }
 
+// Returns every way to leave out, add or mistype a character that keeps all of the code's groups.
+fn slips_within_groups(printed: Str) -> List<Text> {
+  var slipped = List<Text>()
+  for at, byte in printed.bytes {
+    if not code.is_code_byte(byte) { continue }
+    (before, here, after) = (printed[..at], printed[at..at + 1], printed[at + 1..])
+    if code.is_code_byte(before.bytes.last() else ' ') or code.is_code_byte(after.get(0) else ' ') {
+      slipped.push(before + after)
+    }
+
+    for key in 0..10 {
+      slipped.extend(["{key}", "{key}{here}", "{here}{key}"].map(keys => before + keys + after))
+    }
+  }
+
+  slipped
+}
+
+test "repairing any slip in a code that's written as it's printed gives just what's printed" {
+  depot = demo_depot()
+  for _, item in depot.items {
+    for written in slips_within_groups(item.formatted_code()) {
+      var note = Note(depot, written)
+
+      // With an extra digit, part of it may be a stocked code, and then there's nothing to repair.
+      if note.findings.any(finding => finding.verdict is :stocked(_)) { continue }
+      note.apply_repair(note.offers.find_where(offer => offer.item == item) else panic("{written}"))
+      expect note.text == item.formatted_code()
+    }
+  }
+}
+
 test "a repair is undone and redone by itself" {
   var note = typed("DP-489213-1")
   note.apply_repair(0)
