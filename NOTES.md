@@ -36,7 +36,8 @@
   lowest total comes first, and ties are in the order of their codes.
 - Only the 25 words on each side of a code are nearby. A stocked code counts as its item's name.
   Plurals count, but a size such as "5 ml" doesn't by itself.
-- A repair keeps the code's spaces and line breaks, and is in small letters if the code had any.
+- A repair keeps the code's spaces and line breaks, and is in small letters if the code had any. It
+  adds or drops a character in whichever group leaves the code most as it's printed.
 - Notes are UTF-8. Line endings are kept as they are, and new ones are LF.
 - A signal or a closed terminal saves the note. README.md says where it goes if that fails.
 - If the program ends after a save has failed, it prints the unsaved note and reports a failure.

@@ -141,7 +141,7 @@ pub fn Note.apply_repair(edit self, choice: Size) {
   claim (old self).is_repaired_in(@text, choice)
 
   finding = @findings[@current() else panic("repairs are only offered for a code")]
-  repaired = rewrite(@text[finding.start..finding.end], @offers[choice].item.code)
+  repaired = rewrite(@text[finding.start..finding.end], @offers[choice].item)
   (before, after) = (@text[..finding.start] + repaired, copy @text[finding.end..])
   @update((edit editor) => set_text(edit editor, before, after))
 }

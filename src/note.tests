@@ -83,7 +83,7 @@ fn slips_within_groups(printed: Str) -> List<Text> {
     }
   }
 
-  slipped
+  slipped.filter(written => written != printed)
 }
 
 test "repairing any slip in a code that's written as it's printed gives just what's printed" {
@@ -92,8 +92,13 @@ test "repairing any slip in a code that's written as it's printed gives just wha
     for written in slips_within_groups(item.formatted_code()) {
       var note = Note(depot, written)
 
-      // With an extra digit, part of it may be a stocked code, and then there's nothing to repair.
-      if note.findings.any(finding => finding.verdict is :stocked(_)) { continue }
+      // With an extra digit, a group at one end may be read as a number beside a complete code.
+      if note.findings is [finding] and finding.end - finding.start < written.size {
+        expect written.size > item.formatted_code().size
+        expect finding.code.size == item.code.size or finding.verdict is :stocked(_)
+        continue
+      }
+
       note.apply_repair(note.offers.find_where(offer => offer.item == item) else panic("{written}"))
       expect note.text == item.formatted_code()
     }

@@ -1,5 +1,5 @@
 // What the typist may have meant by a code, and how to write it in place of what they typed.
-import ./code { code_of, is_code, is_code_byte, layout_of, spelled_by }
+import ./code { code_of, is_code_byte, layout_of, spelled_by }
 import ./depot { Depot, Item }
 import ./finder { Finding }
 import ./mentions { Mention, Surroundings }
@@ -56,16 +56,16 @@ pub fn Repair.reason(self) -> Text {
   if @mention.words.is_empty() { slips } else { "{slips}; \"{@mention.words.join(" ")}\" nearby" }
 }
 
-// Rewrites a code as `meant`, keeping the typist's spaces and line breaks. If they used small
+// Rewrites a code as the item's, keeping the typist's spaces and line breaks. If they used small
 // letters, so does the result.
-pub fn rewrite(written: Str, meant: Str) -> Text {
-  require (code_of(written).size - meant.size).abs() <= 1
-  proved require is_code(meant) and spelled_by(written).size > 0
-  claim spelled_by(result) == meant.bytes
+pub fn rewrite(written: Str, item: Item) -> Text {
+  require (code_of(written).size - item.code.size).abs() <= 1
+  proved require spelled_by(written).size > 0
+  claim spelled_by(result) == item.code.bytes
   claim layout_of(result) == layout_of(written)
 
-  typed = code_of(written)
-  first_slip = typed.common_prefix(meant).size
+  (typed, meant) = (code_of(written), item.code[..])
+  slip_at = place_of_slip(written, item)
   letters = if written == written.upper_ascii() { copy meant } else { meant.lower_ascii() }
 
   prove letters.size == meant.size
@@ -85,9 +85,9 @@ pub fn rewrite(written: Str, meant: Str) -> Text {
       continue
     }
 
-    // Any change of length is made at the first slip, so that the other groups stay as they are.
+    // Any change of length is made at the slip, so that the other groups stay as they are.
     typed_at += 1
-    is_past_slip = typed_at > first_slip or typed_at == typed.size
+    is_past_slip = typed_at > slip_at or typed_at == typed.size
     end = if is_past_slip { typed_at + meant.size - typed.size } else { typed_at }
     rewritten.extend(letters.bytes[meant_at..end])
     prove spelled_by(letters.bytes[meant_at..end]) == meant.bytes[meant_at..end]
@@ -96,4 +96,31 @@ pub fn rewrite(written: Str, meant: Str) -> Text {
   }
 
   rewritten.into_text() else panic("only ASCII characters were replaced")
+}
+
+// Returns the position of the typed character that's extra, or that's beside a missing one. Several
+// may spell the item's code, as on either side of a divider, so this takes the one that leaves the
+// most dividers where they're printed.
+fn place_of_slip(written: Str, item: Item) -> Int {
+  typed = code_of(written)
+  last = min(typed.common_prefix(item.code).size, typed.size - 1)
+  first = (typed.size - 1 - typed.common_suffix(item.code).size).clamp(0, last)
+
+  growth = item.code.size - typed.size
+  (typed_places, printed_places) = (divider_places(written), divider_places(item.formatted_code()))
+  best = List.filled_by(last - first + 1, step => last - step).max_by(at => {
+    typed_places.count(place => printed_places.has(if place > at { place + growth } else { place }))
+  })
+
+  best else panic("a code has at least one character")
+}
+
+// Returns how many of a code's characters come before each of its dividers.
+fn divider_places(written: Str) -> Set<Int> {
+  var places = Set<Int>(), count = 0
+  for byte in written.bytes {
+    if is_code_byte(byte) { count += 1 } else { places.add(count) }
+  }
+
+  places
 }

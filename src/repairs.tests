@@ -36,11 +36,13 @@ test "a stocked code needs no repair, and an unknown one is offered its neighbor
 }
 
 test "a rewrite keeps the typist's layout" {
-  expect rewrite("9 521234 107\r\n  428", "9521234104728") == "9 521234 104\r\n  728"
-  expect rewrite("sh\u{2011}d12 04-1", "SHC12041") == "sh\u{2011}c12 04-1"
-  expect rewrite("9 52134 104728", "9521234104728") == "9 521234 104728"
-  expect rewrite("9 521234 10472", "9521234104728") == "9 521234 104728"
-  expect rewrite("99 521234 104728", "9521234104728") == "9 521234 104728"
+  items = demo_depot().items
+  (gloves, rack) = (items["9521234104728"], items["SHC12041"])
+  expect rewrite("9 521234 107\r\n  428", gloves) == "9 521234 104\r\n  728"
+  expect rewrite("sh\u{2011}d12 04-1", rack) == "sh\u{2011}c12 04-1"
+  expect rewrite("9 52134 104728", gloves) == "9 521234 104728"
+  expect rewrite("9 521234 10472", gloves) == "9 521234 104728"
+  expect rewrite("99 521234 104728", gloves) == "9 521234 104728"
 }
 
 // Returns every text that one slip can make of the code.
@@ -60,15 +62,15 @@ fn with_one_slip(code: Str) -> List<Text> {
 
 test "any one slip in a stocked code is noticed, and can be repaired" {
   depot = demo_depot()
-  for meant, _ in depot.items {
+  for meant, item in depot.items {
     for typed in with_one_slip(meant) {
       written = "{typed[..3]} {typed[3..6]}\n{typed[6..]}"
       note = "See {written} today."
       findings = finder.find_codes(depot, note)
       expect findings is [finding] and finding.code == typed and finding.verdict is not :stocked(_)
       expect rank_repairs(depot, note, findings, 0).any(repair => repair.item.code == meant)
-      expect code_of(rewrite(written, meant)) == meant
-      expect rewrite(written, meant).bytes.filter(byte => byte.is_space()) == " \n"
+      expect code_of(rewrite(written, item)) == meant
+      expect rewrite(written, item).bytes.filter(byte => byte.is_space()) == " \n"
     }
   }
 }
