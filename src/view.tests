@@ -83,6 +83,10 @@ test "a small screen still shows the note, the selected repair and the keys" {
   expect screen.contains(each("Wet: 9521234107428", "› 9 521234 107408", "Enter repair"))
 }
 
+test "a narrow screen still shows the repair that Enter would make" {
+  expect frame_after("Wet 9521234107428", ctrl_r, (30, 12)).text().contains("› 9 521234 104728")
+}
+
 test "Tab says so if there's nothing to look at" {
   expect frame_after("DP-482913-1", "\t").text().contains("no invalid or unknown codes")
 }
