@@ -87,6 +87,17 @@ test "a narrow screen still shows the repair that Enter would make" {
   expect frame_after("Wet 9521234107428", ctrl_r, (30, 12)).text().contains("› 9 521234 104728")
 }
 
+test "the selected repair is shown at any size that has room for its code" {
+  (written, keys, selected) = each(
+    ("9521234107428", ctrl_r, "9 521234 104728"),
+    ("9521234107428", "{ctrl_r}{down}", "9 521234 107408"),
+    ("09521234107408", ctrl_r, "9 521234 107408"),
+    ("DP-48291-1", ctrl_r, "DP-482913-1"),
+  )
+  size = (each(20..60), each(12, 14, 16, 24))
+  expect frame_after(written, keys, size).text().contains("│› {selected}")
+}
+
 test "Tab says so if there's nothing to look at" {
   expect frame_after("DP-482913-1", "\t").text().contains("no invalid or unknown codes")
 }
