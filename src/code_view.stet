@@ -37,7 +37,10 @@ pub fn tally(note: Note) -> Text {
 // `selected` is the highlighted repair, if one is being chosen.
 pub fn code_details(note: Note, selected: Size?) {
   finding = note.findings[note.current() else return legend(note)]
-  ui.styled_text([marked_code(finding), Run { text: "  {summary(finding)}" }])
+
+  // A second row of heading could leave no room for the repair that Enter would make.
+  heading = [marked_code(finding), Run { text: "  {summary(finding)}" }]
+  ui.styled_text(heading, wraps: note.offers.is_empty())
   if note.offers.is_empty() { return ui.text(explanation(finding), style: dim) }
 
   count = note.offers.size
