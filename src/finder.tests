@@ -178,6 +178,7 @@ test "a stocked code with a character missing, added or of the wrong kind is fou
 test "a word of one letter isn't taken for a missing digit" {
   expect found("a 521234107408") == ["521234107408 = misshapen"]
   expect found("952123410740 I think") == ["952123410740 = misshapen"]
+  expect found("952123410740\u{a0}a box") == ["952123410740 = misshapen"]
 }
 
 test "a slash divides a code only if one of the depot's shapes has it" {
