@@ -6,6 +6,7 @@
 // code apart is only a last resort.
 part finder_proofs, plain_codes
 
+import unicode
 import ./code { Code, code_of, is_alphanumeric, is_code_byte, spelled_by }
 import ./depot { Depot, Verdict }
 import ./pattern { dividers }
@@ -293,7 +294,7 @@ fn near_miss_score(depot: Depot, code: Str) -> Int? {
 
 // Such a letter is more likely to be a word, such as "a", than a mistyped digit.
 fn lone_letters_at_ends(written: Str) -> Int {
-  parts = written.words().list()
+  parts = unicode.words(written)
   [parts[0], parts[parts.size - 1]].count(part => part.size == 1 and part[0].is_letter())
 }
 
