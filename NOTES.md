@@ -7,6 +7,11 @@
 - Is `9521234770153 5` a bad product code and a quantity, or a valid carton code that a space
   divides? Rules 3 and 4 can't hold for both readings. It's taken as the carton code, so that slip
   shows as unknown and not as invalid. README.md has the other cases.
+- Is `952123410740 5` a code with a mistyped last digit, or one that lacks it, and a quantity? It's
+  taken as the first, so its repair overwrites the 5, even if that numbers the next paragraph. If it
+  were taken as the second, rule 5 would be safe, but a repair could leave a stray digit.
+- Should a long number that fits no pattern be marked, even if it isn't one slip from a stocked
+  code? It isn't, so that phone numbers aren't, but nor are `952123477015` and `9521234107408x3`.
 
 ## Rules that must always hold
 1. Every repair that I'm offered passes its check and is in the stock list.
@@ -30,7 +35,7 @@
 - Seven or more characters that fit no pattern are an invalid code if they're one slip from a
   stocked one. A slip is two neighbors swapped, or a character mistyped, left out or added.
 - An invalid or unknown code is offered the stocked codes that are one slip away. One that fails its
-  check is also offered those that are two swaps or mistyped characters away.
+  check is also offered those that are two swaps or mistyped characters away, in separate places.
 - A swap costs 3, a neighboring key or a look-alike 4, and any other slip 5. Each word of an item's
   name takes off 5 if it's in the code's sentence and line, or else 3 if it's in its paragraph. The
   lowest total comes first, and ties are in the order of their codes.

@@ -63,7 +63,8 @@ and is calculated from the digits before it, weighted from the right:
 Since a space may divide a code, a number beside one can be taken for part of it. With the demo
 depot, `9521234770153` fails its check, but in `9521234770153 5 boxes` it's shown as part of a valid
 carton code. `1 9521234338601` is even a stocked one, though it could be a quantity and a mistyped
-product code. **Put a comma between a code and a quantity** to keep them apart.
+product code. And if a code lacks its last digit, as in `952123410740 5 boxes`, its repair
+overwrites the 5. **Put a comma between a code and a quantity** to keep them apart.
 
 The reverse can happen too. `1 9521234107405` is a valid carton code, but it's read as a 1 and a
 slip in the masks' code. It's read whole if it's written in one piece, or as it's printed:
@@ -85,8 +86,8 @@ The numbers are those of the rules in NOTES.md.
    and no two overlap. It counts as invalid just when no pattern accepts it, and as stocked just
    when it's in the list, and then it gets its own item. The three kinds have different marks and
    styles, even without color. Shapes are matched as described above. Each check agrees with its
-   definition as a weighted sum, and exposes any one mistyped digit. *Drawing all this is only
-   tested.*
+   definition as a weighted sum, and exposes any one mistyped digit, though another pattern of the
+   same shape may still accept the code. *Drawing all this is only tested.*
 4. If whole words have a pattern's shape, at least part of them is always found as a code, however
    plain spaces, tabs, line breaks or hyphens divide them. *It's only tested that the code is found
    whole, and apart from its neighbors, and that has the limits above. Other dividers, and codes
@@ -94,10 +95,10 @@ The numbers are those of the rules in NOTES.md.
 5. Enter puts the selected code in place of the one at the cursor, with the same dividers in the
    same order, and every byte before and after it stays. *Where the dividers fall in the new code,
    and whether its letters are small, are only tested.*
-6. The only key that asks to discard unsaved changes, or to overwrite someone else's, is the one
-   that answers a question about it, and Ctrl-O names only the version that it was asked about. A
-   save counts only once the whole text has been written. *Noticing a colleague's change, acting on
-   a request to quit, and saving after a signal, a lost terminal or a disk fault are only tested.*
+6. Only the answer to a question can ask to discard your changes or to overwrite someone else's, and
+   Ctrl-O names only the version that it asked about. The note counts as saved only after a save of
+   its whole text has reported success. *What a save writes is only tested. So are noticing a
+   colleague's change, quitting, and saving or keeping a copy after a signal or a lost terminal.*
 
 The proofs rely on the claims of Stet's libraries, including the editor's. They don't rule out a
 panic. For instance, it's checked at run time that a near code is stocked, and that its length is
@@ -109,4 +110,4 @@ readings as a full search would.
 ## Speed
 
 With 200,000 items and a 1 MB note, it starts in 3 s and handles a key in about 30 ms. Each key
-searches its clause again, so typing among thousands of numbers with no punctuation is slow.
+searches its clause again, so in a list of 2,000 codes with no punctuation, a key takes about 75 ms.
