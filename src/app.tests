@@ -44,6 +44,27 @@ test "the arrows select a repair, and stop at the ends of the list" {
   expect after("9521234107428", "{ctrl_r}{down}{up}{up}\r").note.text == "9521234104728"
 }
 
+// Returns the note after the first repair of its first bad code.
+fn first_repair(text: Str) -> Text { after(text, "\t{ctrl_r}\r").note.text }
+
+test "a repair leaves the number beside its code alone" {
+  rest = each(" 5 boxes", " 18 boxes", "\n\n5. Gloves")
+  expect first_repair("Masks 952123410740{rest}") == "Masks 9521234107408{rest}"
+  expect first_repair("Ward 19 521234107408 masks") == "Ward 19 9521234107408 masks"
+}
+
+test "a repair leaves the letter beside its code alone" {
+  note = app_with("Rack SH-C12-04 x 3").note
+  expect note.findings.map(finding => copy note.text[finding.start..finding.end]) == ["SH-C12-04"]
+  expect first_repair(note.text) == "Rack SH-C12-041 x 3"
+}
+
+test "a repair still mends a short group of a code that has other spaces in it" {
+  expect first_repair("Saline 1 95 21234 33860 2") == "Saline 1 95 21234 33860 1"
+  expect first_repair("Masks 9 521234 1074088") == "Masks 9 521234 107408"
+  expect first_repair("Battery DP 482913 2") == "Battery DP 482913 1"
+}
+
 test "Ctrl-R says why there's nothing to choose" {
   expect after("Wet", ctrl_r).notice.starts_with("The cursor isn't at a code")
   expect after(each("9521234107408", "9521234770153"), ctrl_r).notice.contains("no repair")
