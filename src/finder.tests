@@ -101,6 +101,11 @@ test "a digit beside a product code that's far from any in stock can make a cart
   expect misreadings(depot, bad) == before + after
 }
 
+test "a short number is part of the stocked code that it completes" {
+  written = each("1952123433860\n1", "1 9521234338601", "1 952123433860 1")
+  expect found("Ward {written}") == ["{written} = Saline 0.9% 500 ml, case of 20"]
+}
+
 test "a number after a bad code isn't taken for its check digit" {
   expect found("9521234107401 8 boxes") == ["9521234107401 = wrong"]
 }

@@ -41,6 +41,14 @@ test "each code is listed with its item's name, or with what's wrong" {
   ]
 }
 
+test "a quantity doesn't hide a slip" {
+  note = each("9521234770153 5 boxes", "9 521234 770153 5 boxes", "Ward 3 9521234770153")
+  screen = frame_after(note).text()
+  expect screen.contains("Codes: 1 ✗")
+  expect screen.lines()[1..3].map(line => copy line.split_text("│")[3].trim().trim_prefix("› "))
+    == ["✗ 9 521234 770153", "Fails its check"]
+}
+
 test "the list of codes follows the cursor" {
   masks = "9521234107408\n".repeat(30)
   expect frame_after("{masks}DP-489213-1\n{masks}", "\t").text().contains("› ✗ DP-489213-1")
