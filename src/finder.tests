@@ -386,6 +386,114 @@ test "no quantity cuts a part off a code that's written as it's printed" (
   }
 }
 
+const short_words = List.filled_by(100, number => "{number}")
+  + ["00", "04", "a", "D", "I", "s", "x", "X"].map(word => "{word}")
+
+const white_space = [" ", "  ", "\t", "\n", "\r\n", "\n\n", "\u{a0}", "\u{2009}"]
+
+fn is_stocked_or_printed(depot: Depot, written: Str) -> Bool {
+  code = code_of(written)
+  depot.items.has(code)
+    or depot.patterns.any(kind => kind.fits(code) and kind.format(code) == written.upper_ascii())
+}
+
+test "no short word changes how a stocked code that lacks an end is read, but by completing one" {
+  depot = demo_depot()
+  for _, item in depot.items {
+    whole = each(copy item.code, item.formatted_code().replace(" ", "-"))
+    for written in [whole[1..], whole[..whole.size - 1]].map(part => part.trim_chars("-")) {
+      alone = found_in(depot, written)
+      expect alone == ["{written} = misshapen"]
+      for note in short_words.flat_map(word => ["{word} {written}", "{written} {word}"]) {
+        expected = if depot.items.get(code_of(note)) is some(completed) {
+          ["{note} = {completed.name}"]
+        } else {
+          alone
+        }
+
+        expect found_in(depot, note) == expected
+      }
+    }
+  }
+}
+
+// Returns codes of every status, whole and with an end missing, in each way that sets them apart
+// from a short word.
+fn compact_or_printed_codes(depot: Depot, picks: Picks) -> List<Text> {
+  depot.patterns.flat_map(kind => codes_of_every_status(depot, kind, picks).flat_map(code => {
+    printed = kind.format(code).trim_chars(dividers).lower_ascii()
+    [copy code, copy code[1..], copy code[..code.size - 1], printed.replace(" ", "-")]
+      + if is_stocked_or_printed(depot, printed) { [printed] } else { [] }
+  }))
+}
+
+// Returns whether a stocked or printed code runs from the left text into the right one.
+fn is_bridged(depot: Depot, left: Str, space: Str, right: Str) -> Bool {
+  any start in 0..left.size {
+    (start == 0 or not is_code_byte(left[start - 1])) and any end in 1..=right.size {
+      (end == right.size or not is_code_byte(right[end]))
+        and is_stocked_or_printed(depot, left[start..] + space + right[..end])
+    }
+  }
+}
+
+test "a short word beside any code is read as if a comma stood between them" (
+  drawn: DrawnPatterns,
+  picks: Picks,
+  word_pick: u8,
+  space_pick: u8,
+) {
+  depot = each(demo_depot(), drawn_depot(drawn))
+  word = short_words[word_pick % short_words.size]
+  space = white_space[space_pick % white_space.size]
+  for written in compact_or_printed_codes(depot, picks) {
+    if find_codes(depot, written) is not [alone] or alone.end - alone.start < written.size {
+      continue
+    }
+
+    for (left, right) in [(word, written), (written, word)] {
+      if is_bridged(depot, left, space, right) { continue }
+      expect found_in(depot, left + space + right) == found_in(depot, "{left},{space}{right}")
+    }
+  }
+}
+
+// Its pieces may look like another code and a short word, as in "3 952123 410740 8".
+test "a stocked code in three pieces is found whole between quantities" {
+  depot = demo_depot()
+  for code, item in depot.items {
+    for first in 1..code.size {
+      for second in first + 1..code.size {
+        written = "{code[..first]} {code[first..second]} {code[second..]}"
+        expect found_in(depot, "Ward 3 {written} 7 boxes") == ["{written} = {item.name}"]
+      }
+    }
+  }
+}
+
+test "a short word is part of a code that it makes just as it's printed" {
+  depot = depot_of(
+    "name,shape,check\nBin,####,none\nBay,#### @,none\nAisle,## #### ###,none",
+    "code,name\n9999,Top bin",
+  )
+  written = each("1234 A", "1234 a", "56 1234 789")
+  expect found_in(depot, written) == ["{written} = unknown"]
+  expect found_in(depot, each("1234  A", "1234\nA", "56 1234\n789")) == ["1234 = unknown"]
+}
+
+test "anything else beside a code may still be part of it" {
+  (written, label) = each(
+    ("9521234770153-5", "unknown"),
+    ("9521234770153 - 5", "unknown"),
+    ("9521234 770153 5", "unknown"),
+    ("9 521234\n770153 5", "unknown"),
+    ("952123477015 2", "unknown"),
+    ("952123410740-a", "misshapen"),
+    ("9521234107 409", "wrong"),
+  )
+  expect found(written) == ["{written} = {label}"]
+}
+
 const fragments = [
   "9521234", "107408", "107428", "1", "SH", "c12", "04", " ", " ", "\n", "-", "é", ".",
 ]
