@@ -1,25 +1,26 @@
 # Notes
 
 ## Open questions
-- Which check digits does the depot use? The spec doesn't say, so each pattern chooses among GS1,
-  Luhn, modulus 11 and none. All of them are calculated from a code's digits, and skip its letters.
-- What form do the depot's patterns and stock list take? Each is taken to be a CSV file.
-- Is `9521234770153 5` a bad product code and a quantity, or a valid carton code that a space
-  divides? Rules 3 and 4 can't hold for both readings. It's taken as the carton code, so that slip
-  shows as unknown and not as invalid. README.md has the other cases.
-- Is `952123410740 5` a code with a mistyped last digit, or one that lacks it, and a quantity? It's
-  taken as the first, so its repair overwrites the 5, even if that numbers the next paragraph. If it
-  were taken as the second, rule 5 would be safe, but a repair could leave a stray digit.
-- Should a long number that fits no pattern be marked, even if it isn't one slip from a stocked
-  code? It isn't, so that phone numbers aren't, but nor are `952123477015` and `9521234107408x3`.
+- Do the two exceptions to rule 7 reach beyond the code and the one short word? They're taken to,
+  since otherwise rule 4 would lose the stocked codes in `1 952123433860 1` and
+  `Ward 3 952123 410740 8`, and a depot with six-digit bins would have every printed product code
+  cut up. So any stocked or printed code may still be read across the comma. Where it overlaps the
+  other code the scores decide, as they do without rule 7, and `SH-C12-04-1 95 21234 33860 1` is
+  read as a bad shelf code and a stocked carton.
+- Does "just as its pattern is printed" allow a line break or two spaces for a space? It's taken not
+  to, so `9 521234`, a line break and `770153 5 boxes` shows as a valid carton code.
 
 ## Rules that must always hold
 1. Every repair that I'm offered passes its check and is in the stock list.
 2. No code changes until I press a key to change it, even when only one repair fits.
 3. A valid code that we don't stock never looks like an invalid one, and neither gets an item's name.
-4. A code is found even when spaces or line breaks divide it.
+   The exception is an unlisted or mistyped code that's divided where rule 7 reads a comma.
+4. A code is found even when spaces or line breaks divide it, with that same exception. A stocked
+   code has no exception.
 5. A repair puts in the code that I chose, and leaves the rest of my note as I wrote it.
 6. What I typed isn't thrown away unless I say so, and nor is what a colleague saved.
+7. A short number or a letter that's left out of a code, by the rule in README.md, never affects that
+   code's mark, and no repair of that code changes it.
 
 ## Other rules
 - The program won't start if a stock code fails its check, fits no pattern, has no name or is listed

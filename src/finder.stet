@@ -3,8 +3,8 @@
 // Since spaces may divide a code, the same digits can often be read in several ways, as when a
 // quantity comes just before it. So each run of words that could be a code gets a score, and the
 // note is read in the way that has the highest total. A reading that would tear a plainly written
-// code apart is only a last resort.
-part finder_proofs, plain_codes
+// code apart is only a last resort, and one that takes in a quantity may be ruled out altogether.
+part finder_proofs, plain_codes, short_words
 
 import unicode
 import ./code { Code, code_of, is_alphanumeric, is_code_byte, spelled_by }
@@ -58,7 +58,8 @@ spec fn looks_like_code(depot: Depot, note: [u8], start: Int, end: Int) -> Bool 
 spec fn is_plain_gap(byte: u8) -> Bool { byte is ' ' | '\t' | '\r' | '\n' | '-' }
 
 // A run of digits and letters. It's joined if a code could carry on into it from the word before.
-data Word { start: Size, end: Size, has_digit: Bool, is_joined: Bool }
+// `follows_comma` says that it's read as if a comma came before it (see short_words.stet).
+data Word { start: Size, end: Size, has_digit: Bool, is_joined: Bool, follows_comma: Bool = false }
 
 // A run of words that could be a code. `next_word` is the position of the word after it.
 data Reading { finding: Finding, next_word: Size, score: Int }
@@ -82,7 +83,8 @@ pub fn find_codes(depot: Depot, note: Str) -> List<Finding> {
   claim are_in_order(result)
   claim overlook_nothing(result, depot, note)
 
-  words = split_words(depot, note)
+  var words = split_words(depot, note)
+  add_implied_commas(depot, note, edit words)
   chosen = best_readings(depot, note, words)
   var findings = List<Finding>(), first_free = 0
   for at in 0..words.size {
@@ -114,7 +116,11 @@ fn best_readings(depot: Depot, note: Str, words: [Word]) -> Map<Size, Reading> {
 
   claim every first in 0..words.size { is_settled(depot, note, words, result, first) }
 
-  plain_codes = PlainCodes(depot, note, words)
+  // A reading that runs across an implied comma is judged as if there were none, or a stocked code
+  // could take the end of a mistyped one that a comma has cut, as in "1-95-21234-33860 4".
+  spans = plain_spans(depot, note, words)
+  uncut = spans.filter(span => not is_cut_by_comma(depot, note, words[span.first..span.next_word]))
+  (with_commas, without_commas) = (PlainCodes(uncut, words), PlainCodes(spans, words))
 
   // Working backward, `totals` has the best score for the rest of the note from each word on, and
   // `chosen` has the reading that starts at that word, if the best score needs one.
@@ -145,6 +151,12 @@ fn best_readings(depot: Depot, note: Str, words: [Word]) -> Map<Size, Reading> {
         or every loser in readings[..tried] { loser.score <= 0 or loser.next_word > next_chosen }
       invariant every at, kept in chosen {
         kept.starts_at(at, words) and is_truthful(kept.finding, depot, note)
+      }
+
+      plain_codes = if has_comma(words[first..reading.next_word]) {
+        without_commas
+      } else {
+        with_commas
       }
 
       is_last_resort = plain_codes.are_torn_by(reading, first, words)
@@ -246,6 +258,8 @@ fn readings_from(depot: Depot, note: Str, words: [Word], first: Size) -> List<Re
     if not has_digit or depot.patterns.all(pattern => (size - pattern.slots.size).abs() > 1) {
       continue
     }
+
+    if is_cut_by_comma(depot, note, words[first..=last]) { continue }
 
     written = note[start..word.end]
     code = code_of(written)

@@ -63,11 +63,10 @@ test "no quantity becomes part of one of the demo's stocked codes" {
   }
 }
 
-test "a quantity joins a stocked code if that makes a longer one in or near the stock list" {
+test "a quantity joins a stocked code only if that makes a longer one in the stock list" {
   bins = depot_of("name,shape,check\nBin,###,none\nBay,####,none", "code,name\n777,Bin\n7772,Bay")
   expect misreadings(bins, "777").filter(reading => not reading.contains("777 = Bin"))
-    == ["7 777 = unknown"]
-      + List.filled_by(10, digit => "777 {digit} = {if digit == 2 { "Bay" } else { "unknown" }}")
+    == ["777 2 = Bay"]
 }
 
 test "a digit beside a mistyped stocked code hides the slip only by making another stocked code" {
@@ -87,18 +86,8 @@ test "a digit beside a mistyped stocked code hides the slip only by making anoth
   expect hidden == ["1 9521234338601"]
 }
 
-// README.md gives this limit. It's what a carton code that's divided by one space looks like.
-test "a digit beside a product code that's far from any in stock can make a carton code of it" {
-  depot = demo_depot()
-  expect misreadings(depot, "9521234770152")
-    == ["0 9521234770152 = unknown", "9521234770152 8 = unknown"]
-
-  bad = "9521234770153"
-  before =
-    List.filled_by(10, digit => "{digit} {bad} = {if digit == 3 { "unknown" } else { "wrong" }}")
-  after =
-    List.filled_by(10, digit => "{bad} {digit} = {if digit == 5 { "unknown" } else { "wrong" }}")
-  expect misreadings(depot, bad) == before + after
+test "no quantity makes a carton code of a product code that's far from any in stock" {
+  expect misreadings(demo_depot(), each("9521234770152", "9521234770153")) == []
 }
 
 test "a short number is part of the stocked code that it completes" {
@@ -164,7 +153,13 @@ test "a short stocked code doesn't hide a slip in a long one" {
     "name,shape,check\nBin,####,none\nProduct,#############,gs1",
     "code,name\n9521,Top bin\n9521234107408,Masks",
   )
-  expect found_in(depot, "9521 2341 0742 8") == ["9521 2341 0742 8 = wrong"]
+  written = each("9521 2341 07428", "9521 2341 0742-8", "9521 2341 074 28")
+  expect found_in(depot, written) == ["{written} = wrong"]
+
+  // README.md gives this limit. The last two groups look like a bin and a quantity.
+  expect found_in(depot, "9521 2341 0742 8")
+    == ["9521 = Top bin", "2341 = unknown", "0742 = unknown"]
+  expect found_in(depot, "9521 2341 0740 8") == ["9521 2341 0740 8 = Masks"]
 }
 
 test "a short code that a quantity seems to complete doesn't tear a long one apart" {
@@ -184,6 +179,7 @@ test "a word of one letter isn't taken for a missing digit" {
   expect found("a 521234107408") == ["521234107408 = misshapen"]
   expect found("952123410740 I think") == ["952123410740 = misshapen"]
   expect found("952123410740\u{a0}a box") == ["952123410740 = misshapen"]
+  expect found("9 521234 10740{each(" ", "\u{a0}")}a box") == ["9 521234 10740 = misshapen"]
 }
 
 test "a slash divides a code only if one of the depot's shapes has it" {
@@ -290,6 +286,43 @@ fn has_rival_inside(depot: Depot, written: Str) -> Bool {
   false
 }
 
+fn is_marked_whole(depot: Depot, written: Str) -> Bool {
+  find_codes(depot, written) is [finding] and finding.end - finding.start == written.size
+}
+
+fn is_as_printed(depot: Depot, written: Str) -> Bool {
+  code = code_of(written)
+  depot.patterns.any(kind => kind.fits(code) and kind.format(code) == written.upper_ascii())
+}
+
+// Such a code keeps its short words.
+fn is_exception(depot: Depot, written: Str) -> Bool {
+  depot.items.has(code_of(written)) or is_as_printed(depot, written)
+}
+
+// Returns whether some of a code's pieces look like a code by themselves, with a short word beside
+// them. README.md gives this limit.
+fn is_divided_at_short_word(depot: Depot, written: Str) -> Bool {
+  if is_exception(depot, written) { return false }
+
+  pieces = split_words(depot, written)
+  for at, piece in pieces {
+    text = written[piece.start..piece.end]
+    if text.size > 2 or (text.size == 2 and text.to_u64() is none) { continue }
+
+    (before, after) = (unicode.trim(written[..piece.start]), unicode.trim(written[piece.end..]))
+    neighbors = pieces[..at].map(other => before[other.start..])
+      + pieces[at + 1..].map(other => after[..after.size - written.size + other.end])
+    if neighbors.any(part => {
+      (unicode.words(part).size == 1 or is_as_printed(depot, part)) and is_marked_whole(depot, part)
+    }) {
+      return true
+    }
+  }
+
+  false
+}
+
 test "a code of any status and pattern is found however it's divided" (
   drawn: DrawnPatterns,
   picks: Picks,
@@ -302,7 +335,7 @@ test "a code of any status and pattern is found however it's divided" (
   sparse_picks = gap_picks.map(pick => if pick % 2 == 0 { 0 } else { pick / 2 })
   for code in depot.patterns.flat_map(kind => codes_of_every_status(depot, kind, picks)) {
     written = divided(if is_lower { code.lower_ascii() } else { code }, sparse_picks)
-    if has_rival_inside(depot, written) {
+    if has_rival_inside(depot, written) or is_divided_at_short_word(depot, written) {
       expect not find_codes(depot, written).is_empty()
     } else {
       expect_found_whole(depot, written)
@@ -372,7 +405,7 @@ test "each code in a list is found whole, if it's in one piece or as it's printe
   expect find_codes(depot, note).map(finding => copy note[finding.start..finding.end]) == expected
 }
 
-// The quantity may still be taken for one more part of it, as README.md says.
+// A quantity of three digits may still be taken for one more part of it.
 test "no quantity cuts a part off a code that's written as it's printed" (
   picks: Picks,
   quantity: u8,
@@ -391,19 +424,14 @@ const short_words = List.filled_by(100, number => "{number}")
 
 const white_space = [" ", "  ", "\t", "\n", "\r\n", "\n\n", "\u{a0}", "\u{2009}"]
 
-fn is_stocked_or_printed(depot: Depot, written: Str) -> Bool {
-  code = code_of(written)
-  depot.items.has(code)
-    or depot.patterns.any(kind => kind.fits(code) and kind.format(code) == written.upper_ascii())
-}
-
 test "no short word changes how a stocked code that lacks an end is read, but by completing one" {
   depot = demo_depot()
-  for _, item in depot.items {
-    whole = each(copy item.code, item.formatted_code().replace(" ", "-"))
+  is_hyphenated = each(false, true)
+  for code, item in depot.items {
+    whole = if is_hyphenated { item.formatted_code().replace(" ", "-") } else { copy code }
     for written in [whole[1..], whole[..whole.size - 1]].map(part => part.trim_chars("-")) {
+      expect is_marked_whole(depot, written)
       alone = found_in(depot, written)
-      expect alone == ["{written} = misshapen"]
       for note in short_words.flat_map(word => ["{word} {written}", "{written} {word}"]) {
         expected = if depot.items.get(code_of(note)) is some(completed) {
           ["{note} = {completed.name}"]
@@ -423,7 +451,7 @@ fn compact_or_printed_codes(depot: Depot, picks: Picks) -> List<Text> {
   depot.patterns.flat_map(kind => codes_of_every_status(depot, kind, picks).flat_map(code => {
     printed = kind.format(code).trim_chars(dividers).lower_ascii()
     [copy code, copy code[1..], copy code[..code.size - 1], printed.replace(" ", "-")]
-      + if is_stocked_or_printed(depot, printed) { [printed] } else { [] }
+      + if is_exception(depot, printed) { [printed] } else { [] }
   }))
 }
 
@@ -432,7 +460,7 @@ fn is_bridged(depot: Depot, left: Str, space: Str, right: Str) -> Bool {
   any start in 0..left.size {
     (start == 0 or not is_code_byte(left[start - 1])) and any end in 1..=right.size {
       (end == right.size or not is_code_byte(right[end]))
-        and is_stocked_or_printed(depot, left[start..] + space + right[..end])
+        and is_exception(depot, left[start..] + space + right[..end])
     }
   }
 }
@@ -447,10 +475,7 @@ test "a short word beside any code is read as if a comma stood between them" (
   word = short_words[word_pick % short_words.size]
   space = white_space[space_pick % white_space.size]
   for written in compact_or_printed_codes(depot, picks) {
-    if find_codes(depot, written) is not [alone] or alone.end - alone.start < written.size {
-      continue
-    }
-
+    if not is_marked_whole(depot, written) { continue }
     for (left, right) in [(word, written), (written, word)] {
       if is_bridged(depot, left, space, right) { continue }
       expect found_in(depot, left + space + right) == found_in(depot, "{left},{space}{right}")

@@ -19,9 +19,7 @@ fn Word.size(self) -> Int { @end - @start }
 // nor do two that overlap, since there the writing doesn't say which was meant.
 type PlainCodes { spans: Set<Span>, owners: List<Span?> }
 
-fn PlainCodes.new(depot: Depot, note: Str, words: [Word]) -> PlainCodes {
-  spans = plain_spans(depot, note, words)
-
+fn PlainCodes.new(take spans: Set<Span>, words: [Word]) -> PlainCodes {
   // Each word's extent covers all the plain codes that it's in.
   var extents = List.filled_by(words.size, at => Span { first: at, next_word: at + 1 })
   for span in spans {

@@ -1,0 +1,76 @@
+// A short word is a number of one or two digits, or a single letter.
+//
+// Beside a code, it's far more often a quantity or a word of the sentence than a piece of that
+// code. So the note is read as if a comma stood between them.
+part of finder
+
+fn add_implied_commas(depot: Depot, note: Str, edit words: List<Word>) {
+  for first in 0..words.size {
+    var size = words[first].size()
+    for last in first + 1..words.size {
+      // A slip can add one character to a code, and a short word two more.
+      size += words[last].size()
+      if not words[last].is_joined or depot.patterns.all(kind => size > kind.slots.size + 3) {
+        break
+      }
+
+      // The short word may be at either end.
+      for at in [first + 1, last] {
+        (gap_start, gap_end) = (words[at - 1].end, words[at].start)
+        (left, right) = (note[words[first].start..gap_start], note[gap_end..words[last].end])
+        if implies_comma(depot, left, note[gap_start..gap_end], right) {
+          words[at].follows_comma = true
+        }
+      }
+    }
+  }
+}
+
+fn implies_comma(depot: Depot, left: Str, gap: Str, right: Str) -> Bool {
+  (is_short(left) or is_short(right))
+    and gap.chars.all(char => char.is_space())
+    and ((is_short(left) and stands_alone(depot, right))
+      or (is_short(right) and stands_alone(depot, left)))
+    and not is_stocked_or_printed(depot, left + gap + right)
+}
+
+fn is_short(word: [u8]) -> Bool {
+  match word {
+    [only] => is_code_byte(only)
+    [tens, ones] => tens.is_digit() and ones.is_digit()
+    else => false
+  }
+}
+
+// Returns whether it would be marked by itself, and is written so that it looks complete. If a code
+// has other spaces in it, a short word may well be one more of its groups.
+fn stands_alone(depot: Depot, written: Str) -> Bool {
+  if is_printed(depot, written) { return true }
+  if written.chars.any(char => char.is_space()) { return false }
+
+  // Scoring a bad code is slow, and a single word has no other reading to beat.
+  words = split_words(depot, written)
+  if words.size == 1 and depot.judge(code_of(written)) is not :no_pattern { return true }
+  best_readings(depot, written, words).get(0)?.next_word == words.size
+}
+
+// Returns whether an implied comma keeps a run of words from being one code. Some of a stocked or
+// printed code's own pieces may look like a code and a short word, so those are never cut.
+fn is_cut_by_comma(depot: Depot, note: Str, run: [Word]) -> Bool {
+  has_comma(run) and not is_stocked_or_printed(depot, note[run[0].start..run[run.size - 1].end])
+}
+
+fn has_comma(run: [Word]) -> Bool { run[1..].any(word => word.follows_comma) }
+
+fn is_stocked_or_printed(depot: Depot, written: Str) -> Bool {
+  depot.items.has(code_of(written)) or is_printed(depot, written)
+}
+
+// The dividers have to be the very ones in the pattern's shape, but letters may be small.
+fn is_printed(depot: Depot, written: Str) -> Bool {
+  depot.patterns.any(pattern => {
+    if written.size != pattern.shape.size { return false }
+    code = code_of(written)
+    pattern.fits(code) and pattern.format(code) == written.upper_ascii()
+  })
+}
