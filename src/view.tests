@@ -1,11 +1,16 @@
 import extra/tui { Frame }
-import ./helpers { ctrl_r, demo_depot, down, events_of, up }
+import ./helpers { ctrl_r, demo_depot, demo_patterns, depot_of, down, events_of, up }
 import ./note { Note }
 import ./status { Status }
 
 // Opens a note with this text, types the keys, and returns the screen.
 fn frame_after(text: Str, keys: Str = "", size: (Int, Int) = (80, 24)) -> Frame {
-  var app = App(Note(demo_depot(), text)), session = ui.Session.new(size)
+  var app = App(Note(demo_depot(), text))
+  render(edit app, keys, size)
+}
+
+fn render(edit app: App, keys: Str, size: (Int, Int)) -> Frame {
+  var session = ui.Session.new(size)
   session.send_keys(keys)
   session.render((edit provider) => with ui.View = edit provider {
     page = show(app, "fault.txt")
@@ -104,6 +109,29 @@ test "the selected repair is shown at any size that has room for its code" {
   )
   size = (each(20..60), each(12, 14, 16, 24))
   expect frame_after(written, keys, size).text().contains("│› {selected}")
+}
+
+// Returns the editor at a bad code, whose repairs are two items with these names.
+fn app_offering(first: Str, second: Str) -> App {
+  stock = "code,name\n9521234104728,\"{first}\"\n9521234104735,\"{second}\""
+  App(Note(depot_of(demo_patterns, stock), "9521234104725"))
+}
+
+// Returns the highlighted text, without its spaces, since those may have become line breaks.
+fn highlighted(frame: Frame) -> Text {
+  runs = frame.runs().flat_map(row => row.filter(run => run.style == Style { reverse: true }))
+  runs.map(run => run.text).join("").replace(" ", "")
+}
+
+test "two long names that differ only at the end can be told apart" {
+  gloves = "Gloves, examination, nitrile, powder-free, non-sterile, blue, box of 200"
+  (medium, large) = ("{gloves}, medium", "{gloves}, large")
+  var app = app_offering(medium, large)
+  expect highlighted(render(edit app, ctrl_r, (80, 24))) == medium.replace(" ", "")
+  expect highlighted(render(edit app, down, (80, 24))) == large.replace(" ", "")
+
+  _ = render(edit app, "\r", (80, 24))
+  expect app.note.text == "9521234104735"
 }
 
 test "Tab says so if there's nothing to look at" {
