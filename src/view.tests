@@ -134,6 +134,48 @@ test "two long names that differ only at the end can be told apart" {
   expect app.note.text == "9521234104735"
 }
 
+const name_parts = ["box ", "of 200, ", "powder-free ", "手袋", "é", "x".repeat(40), "  ", "\n"]
+
+type NamePicks = List<u8> where it.size <= 100
+
+test "the selected repair shows its code, and as much of its name as the screen can hold" (
+  picks: NamePicks,
+  extra_columns: u8,
+  extra_rows: u8,
+) {
+  stem = picks.map(pick => copy name_parts[pick % name_parts.size]).join("")
+  names = ["Gloves {stem} medium", "Gloves {stem} large"]
+  (keys, name, code) = each(
+    (ctrl_r, names[0][..], "9 521234 104728"),
+    ("{ctrl_r}{down}", names[1][..], "9 521234 104735"),
+  )
+  (columns, rows) = (21 + extra_columns % 80, 6 + extra_rows % 30)
+  var app = app_offering(names[0], names[1])
+  frame = render(edit app, keys, (columns, rows))
+  expect frame.text().contains("│› {code}") and frame.text().contains("Enter")
+
+  // It may have all of the screen but a border and the help below it.
+  lines = frame.text().lines().map(line => copy line)
+  room = (lines.find_last_where(line => line.contains("──")) else panic("it has no border")) - 1
+  whole = name.replace(" ", "").replace("\n", "")
+  if tui.wrap([Run { text: "› {code}  {name}" }], columns - 2).size <= room {
+    expect highlighted(frame) == whole
+  } else {
+    expect lines[1].starts_with("│› {code}") and lines[room].contains("…")
+    expect whole.starts_with(highlighted(frame).trim_suffix("…"))
+  }
+}
+
+test "a long name takes its room from the other repairs, and then from the note" {
+  (words, shows_other, shows_note) = each((40, true, true), (120, false, true), (320, false, false))
+  name = "word ".repeat(words) + "end"
+  var app = app_offering(name, "Large")
+  frame = render(edit app, ctrl_r, (80, 24))
+  expect highlighted(frame) == name.replace(" ", "")
+  expect frame.text().contains("Large") == shows_other
+  expect frame.text().contains("9521234104725") == shows_note
+}
+
 test "Tab says so if there's nothing to look at" {
   expect frame_after("DP-482913-1", "\t").text().contains("no invalid or unknown codes")
 }
