@@ -21,6 +21,7 @@
 6. What I typed isn't thrown away unless I say so, and nor is what a colleague saved.
 7. A short number or a letter that's left out of a code, by the rule in README.md, never affects that
    code's mark, and no repair of that code changes it.
+8. Where the screen has room, I can read the whole name of the item that Enter would put in.
 
 ## Other rules
 - The program won't start if a stock code fails its check, fits no pattern, has no name or is listed
@@ -44,6 +45,8 @@
   Plurals count, but a size such as "5 ml" doesn't by itself.
 - A repair keeps the code's spaces and line breaks, and is in small letters if the code had any. It
   adds or drops a character in whichever group leaves the code most as it's printed.
+- The selected repair's name wraps, and takes its room from the other repairs, then from the note,
+  and last from its own reason and the heading. Only the border and the help on keys always stay.
 - Notes are UTF-8. Line endings are kept as they are, and new ones are LF.
 - A signal or a closed terminal saves the note. README.md says where it goes if that fails.
 - If the program ends after a save has failed, it prints the unsaved note and reports a failure.

@@ -12,6 +12,9 @@ import ./status { Status, status_of }
 const dim = Style { dim: true }
 const changed = Style { color: :cyan, bold: true, underline: true }
 
+// The heading, the count of repairs and the selected one's reason each take a row.
+const rows_around_name = 3
+
 // Each code takes two rows. If they don't all fit, those nearest the cursor are shown.
 pub fn code_list(note: Note, rows: Size) {
   nearest = note.findings.partition_point(finding => finding.end < note.cursor())
@@ -34,37 +37,74 @@ pub fn tally(note: Note) -> Text {
   if counts.is_empty() { "none" } else { counts.join("  ") }
 }
 
-// `selected` is the highlighted repair, if one is being chosen.
-pub fn code_details(note: Note, selected: Size?) {
+pub fn code_details(note: Note) {
   finding = note.findings[note.current() else return legend(note)]
-
-  // A second row of heading could leave no room for the repair that Enter would make.
-  heading = [marked_code(finding), Run { text: "  {summary(finding)}" }]
-  ui.styled_text(heading, wraps: note.offers.is_empty())
+  ui.styled_text(heading(finding), wraps: note.offers.is_empty())
   if note.offers.is_empty() { return ui.text(explanation(finding), style: dim) }
 
   count = note.offers.size
-  if selected is some(index) {
-    ui.label("Repair {index + 1} of {count}:")
-  } else {
-    ui.label(
-      "{count.with_noun("repair", "repairs")} from the stock list. Press ^R to choose.",
-      style: dim,
-    )
-  }
+  ui.label(
+    "{count.with_noun("repair", "repairs")} from the stock list. Press ^R to choose.",
+    style: dim,
+  )
 
   ui.with_size((_, rows) => {
-    (first, end) = window_around(selected else 0, count, rows / 2)
-    for index in first..end { repair_rows(finding, note.offers[index], index == selected) }
+    for repair in note.offers.first_items(rows / 2) { unselected_repair(finding, repair) }
   })
 }
 
-fn repair_rows(finding: Finding, repair: Repair, is_selected: Bool) {
+// The selected repair's code and name come first. The rows that they leave go to the heading, the
+// count and its reason, in that order, and then to the other repairs.
+pub fn repair_choices(note: Note, selected: Size) {
+  finding = code_to_repair(note)
+  count = note.offers.size
+  ui.with_size((columns, rows) => {
+    spare = rows - rows_to_name(note, selected, columns)
+    if spare >= 1 { ui.styled_text(heading(finding), wraps: false) }
+    if spare >= 2 { ui.label("Repair {selected + 1} of {count}:") }
+
+    (first, end) = window_around(selected, count, 1 + max(spare - rows_around_name, 0) / 2)
+    for index in first..end {
+      repair = note.offers[index]
+      if index != selected {
+        unselected_repair(finding, repair)
+      } else {
+        ui.styled_text(code_and_name(finding, repair, true))
+        if spare >= rows_around_name { reason_row(repair) }
+      }
+    }
+  })
+}
+
+// Returns how many rows `repair_choices` needs to show everything but the other repairs.
+pub fn rows_to_choose(note: Note, selected: Size, columns: Size) -> Size {
+  rows_to_name(note, selected, columns) + rows_around_name
+}
+
+fn rows_to_name(note: Note, selected: Size, columns: Size) -> Size {
+  tui.wrap(code_and_name(code_to_repair(note), note.offers[selected], true), columns).size
+}
+
+fn code_to_repair(note: Note) -> read Finding {
+  note.findings[note.current() else panic("repairs are only offered for a code")]
+}
+
+fn heading(finding: Finding) -> List<Run> {
+  [marked_code(finding), Run { text: "  {summary(finding)}" }]
+}
+
+fn unselected_repair(finding: Finding, repair: Repair) {
+  ui.styled_text(code_and_name(finding, repair, false), wraps: false)
+  reason_row(repair)
+}
+
+fn code_and_name(finding: Finding, repair: Repair, is_selected: Bool) -> List<Run> {
   name = Run { text: repair.item.name, style: Style { reverse: is_selected } }
   code = with_changes_marked(finding.code, repair.item)
-  ui.styled_text([pointer(is_selected)] + code + [Run { text: "  " }, name], wraps: false)
-  ui.label("    {repair.reason()}", style: dim)
+  [pointer(is_selected)] + code + [Run { text: "  " }, name]
 }
+
+fn reason_row(repair: Repair) { ui.label("    {repair.reason()}", style: dim) }
 
 // Returns the item's code, with the part from its first change to its last picked out.
 fn with_changes_marked(typed: Str, item: Item) -> List<Run> {

@@ -2,7 +2,7 @@
 import extra/term_ui as ui
 import extra/tui { Run, Style }
 import ./app { App }
-import ./code_view { code_details, code_list, tally }
+import ./code_view { code_details, code_list, repair_choices, rows_to_choose, tally }
 import ./note { Page }
 import ./note_view { draw_note }
 
@@ -11,20 +11,36 @@ const details_percent = 45
 const min_details_rows = 6
 const max_details_rows = 14
 
+// A panel's border takes this many rows, and as many columns.
+const border = 2
+
 // Returns the room that the note was given.
 pub fn show(app: App, file_name: Str) -> Page {
   var page = Page { columns: 0, rows: 0 }
-  ui.with_size((_, rows) => {
-    ui.row(height: :fill, () => {
-      page = note_panel(app, file_name)
-      codes_panel(app)
-    })
+  ui.with_size((columns, rows) => {
+    height = details_height(app, columns, rows)
+    if height != rows or app.mode is not :choosing(_) {
+      ui.row(height: :fill, () => {
+        page = note_panel(app, file_name)
+        codes_panel(app)
+      })
+    }
 
-    details_panel(app, (rows * details_percent / 100).clamp(min_details_rows, max_details_rows))
+    details_panel(app, height)
   })
 
   status_line(app)
   page
+}
+
+// While a repair is being chosen, the panel grows as far as it must to show the item's whole name.
+fn details_height(app: App, columns: Size, rows: Size) -> Size {
+  usual = (rows * details_percent / 100).clamp(min_details_rows, max_details_rows)
+  :choosing(selected) = app.mode else return usual
+  wanted = max(usual, rows_to_choose(app.note, selected, max(columns - border, 0)) + border)
+
+  // It takes the whole screen if nothing but a border would be left of the note.
+  if wanted + border < rows { wanted } else { rows }
 }
 
 fn note_panel(app: App, file_name: Str) -> Page {
@@ -52,7 +68,11 @@ fn details_panel(app: App, rows: Size) {
     title,
     height: :fixed(rows),
     border_style: border_style,
-    () => code_details(app.note, selected),
+    () => if selected is some(index) {
+      repair_choices(app.note, index)
+    } else {
+      code_details(app.note)
+    },
   )
 }
 

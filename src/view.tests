@@ -167,7 +167,7 @@ test "the selected repair shows its code, and as much of its name as the screen 
 }
 
 test "a long name takes its room from the other repairs, and then from the note" {
-  (words, shows_other, shows_note) = each((40, true, true), (120, false, true), (320, false, false))
+  (words, shows_other, shows_note) = each((40, true, true), (120, false, true), (300, false, false))
   name = "word ".repeat(words) + "end"
   var app = app_offering(name, "Large")
   frame = render(edit app, ctrl_r, (80, 24))
