@@ -81,6 +81,14 @@ test "a note is typed, repaired and saved, and outlasts a power cut" {
   })
 }
 
+test "a save keeps the white space at the end of a note" {
+  in_depot(() => {
+    write_file("fault.txt", "Wet masks \r\n")
+    press(open_editor(), "Bay C \r{ctrl_s}", "Saved.")
+    expect read_file("fault.txt") == "Wet masks \r\nBay C \n"
+  })
+}
+
 test "neither waiting, resizing nor saving repairs a code" {
   in_depot(() => {
     write_file("fault.txt", "Flat:\r\n")
@@ -155,6 +163,27 @@ test "each note that couldn't be saved is kept, and the next run says where" {
     expect scenarios.count_files_containing(each("Wet masks", "Torn gloves")) == 1
     expect screen(open_editor())
       .contains("couldn't be saved are in /home/ann/.local/state/proofread")
+  })
+}
+
+test "no other user can list or enter the folder of rescued notes" {
+  in_depot(() => {
+    editor = open_editor()
+    press(editor, "Wet masks", "Wet masks")
+    write_file("fault.txt", "Theirs")
+    editor.close_output()
+    editor.signal(:hup)
+    expect editor.wait_for_exit(10s) is not none
+
+    folder: Path = "/home/ann/.local/state/proofread"
+    stat = scenarios.main_host().edit_disk((edit disk) => with unix.FileInfo = edit disk {
+      unix.FileInfo.stat(:path(folder), false)
+    })
+
+    expect stat is :ok(details) and details.mode == 0o700
+    names = scenarios.main_host().edit_disk((edit disk) => disk.files.keys())
+    expect names.filter(name => name.starts_with(folder.display())) is [copy_name]
+      and read_file(copy_name) == "Wet masks"
   })
 }
 

@@ -60,6 +60,19 @@ fn with_one_slip(code: Str) -> List<Text> {
   variants.filter(variant => variant != code)
 }
 
+test "a valid code is offered just the stocked codes that are one slip away" (picks: List<u8>) {
+  // So few codes are possible that many are one or two slips apart, and all of them are valid.
+  codes = List.filled_by(81, number => "B{number.to_radix(3, 4)}")
+  stocked = Set.of(picks.first_items(12).map(pick => copy codes[pick % codes.size])).keys()
+  rows = stocked.map(each_code => "{each_code},Bin\n").join("")
+  depot = depot_of("name,shape,check\nBin,B####,none", "code,name\n{rows}")
+  for typed in codes.filter(each_code => not stocked.has(each_code)) {
+    offered = rank_repairs(depot, typed, finder.find_codes(depot, typed), 0)
+    expect Set.of(offered.map(repair => copy repair.item.code))
+      == Set.of(with_one_slip(typed).filter(meant => stocked.has(meant)))
+  }
+}
+
 test "any one slip in a stocked code is noticed, and can be repaired" {
   depot = demo_depot()
   for meant, item in depot.items {

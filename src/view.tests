@@ -54,6 +54,11 @@ test "a quantity doesn't hide a slip" {
     == ["✗ 9 521234 770153", "Fails its check"]
 }
 
+test "a valid code that's two slips from stocked ones is unknown, and has no repair" {
+  screen = frame_after("9521234104742", ctrl_r).text()
+  expect screen.contains(each("? 9 521234 104742  Valid, not in stock list", "no repair to offer"))
+}
+
 test "the list of codes follows the cursor" {
   masks = "9521234107408\n".repeat(30)
   expect frame_after("{masks}DP-489213-1\n{masks}", "\t").text().contains("› ✗ DP-489213-1")
