@@ -29,9 +29,11 @@ swapping two digits is the likelier slip.
 
 The arrows, Home, End, Page Up, Page Down, Ctrl-Home and Ctrl-End move the cursor.
 
+While you choose, the selected repair shows its item's whole name, unless the screen can't hold it.
+
 If the terminal closes and the note can't be saved, as when a colleague has changed it, your version
-is kept in `~/.local/state/proofread` (or `$XDG_STATE_HOME/proofread`). The editor reminds you each
-time it starts, until you empty that folder.
+is kept in `~/.local/state/proofread` (or `$XDG_STATE_HOME/proofread`), which the editor creates so
+that only you can open it. It reminds you each time it starts, until you empty that folder.
 
 ## The depot's files
 
@@ -103,9 +105,10 @@ The numbers are those of the rules in NOTES.md.
    definition as a weighted sum, and exposes any one mistyped digit, though another pattern of the
    same shape may still accept the code. *Drawing all this is only tested.*
 4. If whole words have a pattern's shape, at least part of them is always found as a code, however
-   plain spaces, tabs, line breaks or hyphens divide them. *It's only tested that the code is found
-   whole, and apart from its neighbors, and that has the limits above. Other dividers, and codes
-   that fit no pattern, are only tested too.*
+   plain spaces, tabs, line breaks or hyphens divide them. That always holds for a stocked code, and
+   for any other unless the rule about quantities reads a comma inside it. *It's only tested that
+   the code is found whole, and apart from its neighbors, and that has the limits above. Where those
+   commas go, other dividers, and codes that fit no pattern, are only tested too.*
 5. Enter puts the selected code in place of the one at the cursor, with the same dividers in the
    same order, and every byte before and after it stays. *Where the dividers fall in the new code,
    and whether its letters are small, are only tested.*
@@ -113,6 +116,9 @@ The numbers are those of the rules in NOTES.md.
    Ctrl-O names only the version that it asked about. The note counts as saved only after a save of
    its whole text has reported success. *What a save writes is only tested. So are noticing a
    colleague's change, quitting, and saving or keeping a copy after a signal or a lost terminal.*
+
+*Rules 7 and 8, about a quantity beside a code and the selected repair's whole name, are only tested.
+So is that only you can open the folder of rescued notes.*
 
 The proofs rely on the claims of Stet's libraries, including the editor's. They don't rule out a
 panic. For instance, it's checked at run time that a near code is stocked, and that its length is

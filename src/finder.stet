@@ -34,9 +34,20 @@ pub spec fn are_in_order(findings: [Finding]) -> Bool {
 pub spec fn overlook_nothing(findings: [Finding], depot: Depot, note: [u8]) -> Bool {
   every start in 0..note.size {
     every end in start + 1..=note.size {
-      if looks_like_code(depot, note, start, end) { is_marked(findings, start, end) }
+      if must_be_marked(depot, note, start, end) { is_marked(findings, start, end) }
     }
   }
+}
+
+// Only a stocked code is sure to be marked if it's divided where a comma is implied.
+spec fn must_be_marked(depot: Depot, note: [u8], start: Int, end: Int) -> Bool {
+  looks_like_code(depot, note, start, end)
+    and (is_stocked(depot, spelled_by(note[start..end]))
+      or every at in start + 1..end { not has_implied_comma(depot, note, at) })
+}
+
+spec fn is_stocked(depot: Depot, spelled: [u8]) -> Bool {
+  any code, _ in depot.items { code.bytes == spelled }
 }
 
 spec fn is_marked(findings: [Finding], start: Int, end: Int) -> Bool {
@@ -45,14 +56,18 @@ spec fn is_marked(findings: [Finding], start: Int, end: Int) -> Bool {
 
 // The range is whole words, which have a pattern's shape but for spaces, line breaks and hyphens.
 spec fn looks_like_code(depot: Depot, note: [u8], start: Int, end: Int) -> Bool {
+  are_whole_words(note, start, end)
+    and every at in start..end { is_alphanumeric(note[at]) or is_plain_gap(note[at]) }
+    and any at in start..end { note[at].is_digit() }
+    and depot.patterns.any(pattern => pattern.has_shape(spelled_by(note[start..end])))
+}
+
+spec fn are_whole_words(note: [u8], start: Int, end: Int) -> Bool {
   0 <= start < end <= note.size
     and is_alphanumeric(note[start])
     and is_alphanumeric(note[end - 1])
     and (start == 0 or not is_alphanumeric(note[start - 1]))
     and (end == note.size or not is_alphanumeric(note[end]))
-    and every at in start..end { is_alphanumeric(note[at]) or is_plain_gap(note[at]) }
-    and any at in start..end { note[at].is_digit() }
-    and depot.patterns.any(pattern => pattern.has_shape(spelled_by(note[start..end])))
 }
 
 spec fn is_plain_gap(byte: u8) -> Bool { byte is ' ' | '\t' | '\r' | '\n' | '-' }
@@ -314,6 +329,7 @@ fn lone_letters_at_ends(written: Str) -> Int {
 
 fn split_words(depot: Depot, note: Str) -> List<Word> {
   claim are_all_words(depot, result, note)
+  claim every word in result { not word.follows_comma }
 
   var words = List<Word>(), end = 0
   while note.bytes[end..].find_where(is_code_byte) is some(gap_size) {

@@ -31,7 +31,7 @@ spec fn are_all_words(depot: Depot, words: [Word], note: [u8]) -> Bool {
     and every at in gap_start(words, words.size)..note.size { not is_alphanumeric(note[at]) }
 }
 
-// This is `looks_like_code`, for the words from `first` to `last`.
+// This is `must_be_marked`, for the words from `first` to `last`.
 spec fn is_candidate(depot: Depot, note: [u8], words: [Word], first: Int, last: Int) -> Bool {
   0 <= first <= last < words.size
     and words[first].start <= words[last].end <= note.size
@@ -40,6 +40,8 @@ spec fn is_candidate(depot: Depot, note: [u8], words: [Word], first: Int, last: 
     and depot.patterns.any(
       pattern => pattern.has_shape(spelled_by(note[words[first].start..words[last].end]))
     )
+    and (is_stocked(depot, spelled_by(note[words[first].start..words[last].end]))
+      or every at in first + 1..=last { not words[at].follows_comma })
 }
 
 spec fn Reading.starts_at(self, first: Int, words: [Word]) -> Bool {
@@ -101,8 +103,8 @@ proof fn is_in_a_word(depot: Depot, note: [u8], words: [Word], at: Int, count: I
 }
 
 proof fn code_is_a_candidate(depot: Depot, note: [u8], words: [Word], start: Int, end: Int) {
-  require are_all_words(depot, words, note)
-  require looks_like_code(depot, note, start, end)
+  require are_all_words(depot, words, note), are_commas_implied(depot, words, note)
+  require must_be_marked(depot, note, start, end)
   claim any first in 0..words.size {
     any last in first..words.size {
       words[first].start == start
@@ -134,7 +136,7 @@ proof fn marking_chosen_words_is_enough(
   chosen: Map<Size, Reading>,
   findings: [Finding],
 ) {
-  require are_all_words(depot, words, note)
+  require are_all_words(depot, words, note), are_commas_implied(depot, words, note)
   require every first in 0..words.size { is_settled(depot, note, words, chosen, first) }
   require every at, _ in chosen {
     at < words.size and is_marked(findings, words[at].start, words[at].end)
@@ -144,10 +146,10 @@ proof fn marking_chosen_words_is_enough(
 
   prove every start in 0..note.size {
     every end in start + 1..=note.size {
-      if looks_like_code(depot, note, start, end) { is_marked(findings, start, end) }
+      if must_be_marked(depot, note, start, end) { is_marked(findings, start, end) }
     }
   } by {
-    if looks_like_code(depot, note, start, end) {
+    if must_be_marked(depot, note, start, end) {
       code_is_a_candidate(depot, note, words, start, end)
     }
   }
@@ -164,6 +166,31 @@ proof fn looks_the_same(depot: Depot, note: [u8], other: [u8], start: Int, end: 
   require start == offset or (start > 0 and other[start - offset - 1] == note[start - 1])
   require end - offset == other.size or (end < note.size and other[end - offset] == note[end])
   claim looks_like_code(depot, other, start - offset, end - offset)
+}
+
+// `source` has whole clauses from `low` to `high`, and `target` has them `offset` bytes later.
+proof fn commas_carry_over(
+  depot: Depot,
+  source: [u8],
+  target: [u8],
+  low: Int,
+  high: Int,
+  offset: Int,
+) {
+  require 0 <= low < high <= source.size, 0 <= low + offset, high + offset <= target.size
+  require source[low..high] == target[low + offset..high + offset]
+  require (low == 0 and offset == 0) or ends_clause(depot, source[low])
+  require high == source.size or ends_clause(depot, source[high])
+  require high + offset == target.size or ends_clause(depot, target[high + offset])
+  claim every at in low + 1..high {
+    if has_implied_comma(depot, source, at) { has_implied_comma(depot, target, at + offset) }
+  }
+
+  prove every at in low + 1..high {
+    every place: Place {
+      if is_comma_at(depot, source, at, place) { is_comma_at(depot, target, at + offset, place) }
+    }
+  }
 }
 
 // Only the clauses from `start` to `end` of `edited` have changed. A code lies before them, among
@@ -201,18 +228,26 @@ proof fn edit_overlooks_nothing(
   // In each case the code looks the same in a text that has been searched.
   prove every from in 0..edited.size {
     every to in from + 1..=edited.size {
-      if looks_like_code(depot, edited, from, to) { is_marked(updated, from, to) }
+      if must_be_marked(depot, edited, from, to) { is_marked(updated, from, to) }
     }
   } by {
-    if looks_like_code(depot, edited, from, to) {
+    if must_be_marked(depot, edited, from, to) {
       prove is_in_one_clause(depot, edited, from, to)
       if to <= start {
         looks_the_same(depot, edited, original, from, to, 0)
+        commas_carry_over(depot, original, edited, 0, start, 0)
+        prove must_be_marked(depot, original, from, to)
         prove is_marked(updated, from, to)
       } else if to <= end {
+        looks_the_same(depot, edited, edited[start..end], from, to, start)
+        commas_carry_over(depot, edited[start..end], edited, 0, end - start, start)
+        prove must_be_marked(depot, edited[start..end], from - start, to - start)
         prove is_marked(touched, from - start, to - start)
       } else {
         prove end < from
+        looks_the_same(depot, edited, original, from, to, growth)
+        commas_carry_over(depot, original, edited, end - growth, original.size, growth)
+        prove must_be_marked(depot, original, from - growth, to - growth)
         prove is_marked(findings, from - growth, to - growth)
           and ends_clause(depot, original[end - growth])
       }

@@ -4,10 +4,41 @@
 // code. So the note is read as if a comma stood between them.
 part of finder
 
+// The note is read as if a comma came before the byte at `at`.
+spec fn has_implied_comma(depot: Depot, note: [u8], at: Int) -> Bool {
+  any place: Place { is_comma_at(depot, note, at, place) }
+}
+
+// A gap, and the words on each side of it.
+data Place { left: Text, gap: Text, right: Text }
+
+spec fn is_comma_at(depot: Depot, note: [u8], at: Int, place: Place) -> Bool {
+  (start, end) = (at - place.gap.size - place.left.size, at + place.right.size)
+  are_whole_words(note, start, end)
+    and is_in_one_clause(depot, note, start, end)
+    and note[start..end] == place.left.bytes + place.gap.bytes + place.right.bytes
+    and implies_comma(depot, place.left, place.gap, place.right)
+}
+
+spec fn are_commas_implied(depot: Depot, words: [Word], note: [u8]) -> Bool {
+  every word in words {
+    if word.follows_comma { has_implied_comma(depot, note, word.start) }
+  }
+}
+
 fn add_implied_commas(depot: Depot, note: Str, edit words: List<Word>) {
+  proved require are_all_words(depot, words, note)
+  proved require every word in words { not word.follows_comma }
+  claim are_all_words(depot, words, note) and are_commas_implied(depot, words, note)
+
   for first in 0..words.size {
+    invariant are_all_words(depot, words, note) and are_commas_implied(depot, words, note)
+
     var size = words[first].size()
     for last in first + 1..words.size {
+      invariant are_all_words(depot, words, note) and are_commas_implied(depot, words, note)
+      invariant is_in_one_clause(depot, note, words[first].start, words[last - 1].end)
+
       // A slip can add one character to a code, and a short word two more.
       size += words[last].size()
       if not words[last].is_joined or depot.patterns.all(kind => size > kind.slots.size + 3) {
@@ -16,9 +47,14 @@ fn add_implied_commas(depot: Depot, note: Str, edit words: List<Word>) {
 
       // The short word may be at either end.
       for at in [first + 1, last] {
+        invariant are_all_words(depot, words, note) and are_commas_implied(depot, words, note)
+        invariant is_in_one_clause(depot, note, words[first].start, words[last].end)
+
         (gap_start, gap_end) = (words[at - 1].end, words[at].start)
         (left, right) = (note[words[first].start..gap_start], note[gap_end..words[last].end])
         if implies_comma(depot, left, note[gap_start..gap_end], right) {
+          spec place = Place { left, gap: note[gap_start..gap_end], right }
+          prove is_comma_at(depot, note, gap_end, place)
           words[at].follows_comma = true
         }
       }
