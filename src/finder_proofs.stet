@@ -185,12 +185,6 @@ proof fn commas_carry_over(
   claim every at in low + 1..high {
     if has_implied_comma(depot, source, at) { has_implied_comma(depot, target, at + offset) }
   }
-
-  prove every at in low + 1..high {
-    every place: Place {
-      if is_comma_at(depot, source, at, place) { is_comma_at(depot, target, at + offset, place) }
-    }
-  }
 }
 
 // Only the clauses from `start` to `end` of `edited` have changed. A code lies before them, among
@@ -232,22 +226,17 @@ proof fn edit_overlooks_nothing(
     }
   } by {
     if must_be_marked(depot, edited, from, to) {
-      prove is_in_one_clause(depot, edited, from, to)
       if to <= start {
         looks_the_same(depot, edited, original, from, to, 0)
         commas_carry_over(depot, original, edited, 0, start, 0)
-        prove must_be_marked(depot, original, from, to)
         prove is_marked(updated, from, to)
       } else if to <= end {
         looks_the_same(depot, edited, edited[start..end], from, to, start)
         commas_carry_over(depot, edited[start..end], edited, 0, end - start, start)
-        prove must_be_marked(depot, edited[start..end], from - start, to - start)
         prove is_marked(touched, from - start, to - start)
       } else {
-        prove end < from
         looks_the_same(depot, edited, original, from, to, growth)
         commas_carry_over(depot, original, edited, end - growth, original.size, growth)
-        prove must_be_marked(depot, original, from - growth, to - growth)
         prove is_marked(findings, from - growth, to - growth)
           and ends_clause(depot, original[end - growth])
       }
