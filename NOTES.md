@@ -15,12 +15,12 @@
 2. No code changes until I press a key to change it, even when only one repair fits.
 3. A valid code that we don't stock never looks like an invalid one, and neither gets an item's name.
    The exception is an unlisted or mistyped code that's divided where rule 7 reads a comma.
-4. A code is found even when spaces or line breaks divide it, with that same exception. A stocked
-   code has no exception.
+4. A code is found even when spaces or line breaks divide it, with that same exception. Rule 7's
+   comma never cuts a stocked code.
 5. A repair puts in the code that I chose, and leaves the rest of my note as I wrote it.
 6. What I typed isn't thrown away unless I say so, and nor is what a colleague saved.
-7. A short number or a letter that's left out of a code, by the rule in README.md, never affects that
-   code's mark, and no repair of that code changes it.
+7. A short number or a letter that's left out of a code, by the rule in README.md, never affects
+   that code's mark, and no repair of that code changes it.
 8. Where the screen has room, I can read the whole name of the item that Enter would put in.
 
 ## Other rules

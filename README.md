@@ -67,22 +67,23 @@ Since a space may divide a code, the text can't always say where one ends. So th
 Take a number of one or two digits, or a single letter, with only white space between it and a code,
 on either side. **It isn't part of that code** if the code would be marked by itself, and either has
 no white space in it or is written just as its pattern is printed. It's read as if a comma stood
-between them. So `9521234770153 5 boxes` fails its check, and repairing `952123410740 5 boxes` leaves
-the 5 alone.
+between them. So `9521234770153 5 boxes` fails its check, and repairing `952123410740 5 boxes`
+leaves the 5 alone.
 
 There are two exceptions. It can still be part of a stocked code that it helps to spell exactly, or
-of one that it helps to write just as a pattern is printed, spaces included. So `Ward 1 9521234338601`
-is the case of saline, though it could be a ward and a mistyped product code.
+of one that it helps to write just as a pattern is printed, spaces included. So
+`Ward 1 9521234338601` is the case of saline, though it could be a ward and a mistyped product code.
 
 The rule has limits:
 
-- An unlisted or mistyped code that really was divided at such a place is misread, and its repair may
-  leave a stray digit. `1 9521234107405` is a valid carton code, but it's read as a 1 and a slip in
-  the masks' code. It's read whole if it's in one piece, or as it's printed: `1 95 21234 10740 5`.
+- An unlisted or mistyped code that really was divided at such a place is misread, and its repair
+  may leave a stray digit. `1 9521234107405` is a valid carton code, but it's read as a 1 and a slip
+  in the masks' code. It's read whole if it's in one piece, or as it's printed:
+  `1 95 21234 10740 5`.
 - It doesn't cover a longer number, one that a hyphen joins to the code, or a code with any other
-  white space in it, even a line break where a space is printed. `9521234 770153 5 boxes` is shown as
-  a valid carton code, and repairing `9 521234 10740 5 boxes` overwrites the 5. **Put a comma between
-  such a code and a quantity** to keep them apart.
+  white space in it, even a line break where a space is printed. `9521234 770153 5 boxes` is shown
+  as a valid carton code, and repairing `9 521234 10740 5 boxes` overwrites the 5. **Put a comma
+  between such a code and a quantity** to keep them apart.
 - Something that fits no pattern is only marked if it's one slip from a stocked code, so that phone
   numbers aren't. So `952123477015` and `9521234107408x3` aren't marked.
 
@@ -117,8 +118,8 @@ The numbers are those of the rules in NOTES.md.
    its whole text has reported success. *What a save writes is only tested. So are noticing a
    colleague's change, quitting, and saving or keeping a copy after a signal or a lost terminal.*
 
-*Rules 7 and 8, about a quantity beside a code and the selected repair's whole name, are only tested.
-So is that only you can open the folder of rescued notes.*
+*Rules 7 and 8, about a quantity beside a code and the selected repair's whole name, are only
+tested. So is that only you can open the folder of rescued notes.*
 
 The proofs rely on the claims of Stet's libraries, including the editor's. They don't rule out a
 panic. For instance, it's checked at run time that a near code is stocked, and that its length is
