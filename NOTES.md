@@ -1,14 +1,11 @@
 # Notes
 
 ## Open questions
-- Do the two exceptions to rule 7 reach beyond the code and the one short word? They're taken to,
-  since otherwise rule 4 would lose the stocked codes in `1 952123433860 1` and
-  `Ward 3 952123 410740 8`, and a depot with six-digit bins would have every printed product code
-  cut up. So any stocked or printed code may still be read across the comma. Where it overlaps the
-  other code the scores decide, as they do without rule 7, and `SH-C12-04-1 95 21234 33860 1` is
-  read as a bad shelf code and a stocked carton.
-- Does "just as its pattern is printed" allow a line break or two spaces for a space? It's taken not
-  to, so `9 521234`, a line break and `770153 5 boxes` shows as a valid carton code.
+- Does rule 7 hold between `(01)` and the next field? It's taken to, so that no repair overwrites
+  the 5 in a list's `(01) 5 9521234107428`. The cost is that `(01) 0 9521234107428` is no label until
+  it's repaired, and that `(01)0952123410742 8(10)AB12` ends before the 8.
+- What does Ctrl-R do just after a label's impossible date? It's taken to offer the product's
+  repairs, as it does just after any label. It offers nothing while the cursor is on the date.
 
 ## Rules that must always hold
 1. Every repair that I'm offered passes its check and is in the stock list.
@@ -22,6 +19,13 @@
 7. A short number or a letter that's left out of a code, by the rule in README.md, never affects
    that code's mark, and no repair of that code changes it.
 8. Where the screen has room, I can read the whole name of the item that Enter would put in.
+9. Nothing in a label but its product is ever taken for a code, or changed by a repair.
+10. A label gets an item's name only if its product is that item's code, but for zeros in front.
+    Once repaired, it's ✓ with the item that I chose.
+11. A note without labels is read as if the program knew nothing of them.
+
+Rules 1 to 8 hold for a label's product, allowing for its zeros. Rule 4 doesn't cover a label's other
+fields, even if one spells a stocked code.
 
 ## Other rules
 - The program won't start if a stock code fails its check, fits no pattern, has no name or is listed
@@ -34,6 +38,10 @@
   code that's written plainly, in one piece or divided just like its pattern, isn't torn apart for a
   reading that isn't plain and is mostly made of plain codes' digits, or wholly if it's stocked.
   That doesn't protect a code that's half the reading's length or less, or two that partly overlap.
+- The two exceptions to rule 7 reach beyond the code and the one short word, so any stocked or
+  printed code may be read across the comma, as in `Ward 3 952123 410740 8`. Where it overlaps the
+  other code the scores decide, so `SH-C12-04-1 95 21234 33860 1` is a bad shelf code and a carton.
+- "Just as its pattern is printed" doesn't allow a line break or two spaces for a space.
 - Seven or more characters that fit no pattern are an invalid code if they're one slip from a
   stocked one. A slip is two neighbors swapped, or a character mistyped, left out or added.
 - An invalid or unknown code is offered the stocked codes that are one slip away. One that fails its
@@ -47,6 +55,17 @@
   adds or drops a character in whichever group leaves the code most as it's printed.
 - The selected repair's name wraps, and takes its room from the other repairs, then from the note,
   and last from its own reason and the heading. Only the border and the help on keys always stay.
+- A stocked GS1 code is one of up to 14 digits, with no letters, that any `gs1` pattern accepts.
+- If a divided product could end in several places, 14 stocked digits always win. Next comes the end
+  that a field follows or that divides it like a pattern, and then the scores decide. Fourteen valid
+  digits score as if they were one slip from the stock list.
+- A product is listed with the digits that were typed, even if there are 13 or 15.
+- A field's letters are ASCII. A field with no value ends the label, and one that's given twice is
+  shown twice. White space may come before a field that isn't shown, as before any other.
+- A scan begins and ends at the edges of words. It's no label if it's a piece of a longer code that's
+  stocked, is just as it's printed or has no white space in it.
+- A label's fields aren't nearby words, so `(10)` doesn't name a 10 ml syringe.
+- Where a label begins just after a code or another label, the cursor between them is at the first.
 - Notes are UTF-8. Line endings are kept as they are, and new ones are LF.
 - A signal or a closed terminal saves the note. README.md says where it goes if that fails.
 - If the program ends after a save has failed, it prints the unsaved note and reports a failure.
