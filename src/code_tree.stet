@@ -26,11 +26,39 @@ fn CodeTree.add_below(edit self, code: Str, rest: [u8]) {
 }
 
 // Finds the codes with up to `max_slips` swapped pairs or mistyped characters. A missing or extra
-// character is only considered when it's the only slip.
-pub fn CodeTree.near(self, typed: Str, max_slips: Size) -> NearCodes {
+// character is only considered when it's the only slip. Each code is compared as if it had that
+// many `zeros` in front.
+pub fn CodeTree.near(self, typed: Str, max_slips: Size, zeros: Size = 0) -> NearCodes {
   var found: NearCodes = Map()
-  @search(typed.bytes, [], max_slips, edit found)
+  @search_padded(zeros, typed.bytes, [], max_slips, edit found)
   found
+}
+
+// This is `search`, for a tree that hangs below a chain of zeros.
+fn CodeTree.search_padded(
+  self,
+  zeros: Size,
+  rest: [u8],
+  slips: [Slip],
+  spare: Size,
+  edit found: NearCodes,
+) {
+  if zeros == 0 { return @search(rest, slips, spare, edit found) }
+
+  typed = rest.first() else return
+  if typed == '0' {
+    @search_padded(zeros - 1, rest[1..], slips, spare, edit found)
+  } else if spare > 0 {
+    @search_padded(zeros - 1, rest[1..], slips + [:mistyped(typed, '0')], spare - 1, edit found)
+    if zeros == 1 and rest.get(1) == '0' and @below(typed) is some(tree) {
+      tree.search(rest[2..], slips + [:swapped(typed, '0')], spare - 1, edit found)
+    }
+  }
+
+  if spare > 0 and slips.is_empty() {
+    @search_padded(zeros - 1, rest, [:missing('0')], 0, edit found)
+    @search_padded(zeros, rest[1..], [:extra(typed)], 0, edit found)
+  }
 }
 
 // `slips` were needed to get this far, and `spare` more may be used on `rest`.

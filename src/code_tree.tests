@@ -62,3 +62,17 @@ test "it finds just what comparing every code would" (listed: List<Digits>, digi
   expect near.size == expected.size
   expect near.all((meant, slips) => expected.get(meant) == slips.size)
 }
+
+test "a search with zeros in front finds what a tree of padded codes would" (
+  listed: List<Digits>,
+  digits: Digits,
+) {
+  (max_slips, zeros) = (each(1, 2), each(1, 2, 3))
+  codes = listed.map(each_code => spell(each_code + [1]))
+  padding = "0".repeat(zeros)
+  typed = spell(digits) + each("", "1")
+  expected = tree_of(codes.map(meant => padding + meant)).near(typed, max_slips)
+
+  near = tree_of(codes).near(typed, max_slips, zeros)
+  expect Map.of_pairs(near.map((meant, slips) => (padding + meant, copy slips))) == expected
+}

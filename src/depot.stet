@@ -1,7 +1,10 @@
 // The depot's code patterns and its stock list.
+part products
+
 import ./code { Code, code_of, is_code }
 import ./code_tree { CodeTree, NearCodes }
 import ./pattern { Pattern }
+import ./slip { total_cost }
 
 pub type Item { pub readonly code: Code, pub readonly name: Text, pub readonly pattern: Pattern }
   // Every item's code passes its check.

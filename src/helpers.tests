@@ -7,6 +7,24 @@ pub const demo_stock: Str = embed "../demo/stock.csv"
 
 pub fn demo_depot() -> Depot { depot_of(demo_patterns, demo_stock) }
 
+// Two of its items have the same padded code, and the bin's would pass the GS1 check.
+pub fn mixed_depot() -> Depot {
+  patterns = """
+    name,shape,check
+    UPC,############,gs1
+    EAN,#############,gs1
+    Case,##############,gs1
+    Bin,########,none
+    """
+  depot_of(patterns, """
+    code,name
+    036000291452,Tape
+    9521234107408,Old masks
+    09521234107408,New masks
+    96385074,Bin
+    """)
+}
+
 pub fn depot_of(patterns: Str, stock: Str) -> Depot {
   depot_csv.parse_stock(depot_csv.parse_patterns(patterns), stock) catch e { panic("{e.message}") }
 }

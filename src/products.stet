@@ -1,0 +1,68 @@
+// A label's product: a GS1 code that's padded to 14 digits with zeros in front.
+part of depot
+
+pub const product_size = 14
+
+// A product is checked by this, whatever patterns the depot has.
+fn product_pattern() -> Pattern {
+  Pattern("Label's product", "##############", :gs1) catch _ { panic("this shape is valid") }
+}
+
+pub fn padded(code: Str) -> Code { "0".repeat(max(product_size - code.size, 0)) + code }
+
+// Thirteen digits are judged as if a zero came first, and fifteen fit no pattern.
+pub fn Depot.judge_product(self, digits: Str) -> Verdict {
+  product = padded(digits)
+  if @item_for(product) is some(item) { return :stocked(item) }
+
+  kind = product_pattern()
+  if kind.accepts(product) { return :unknown(kind) }
+  if kind.fits(product) { :wrong_check_digit(kind) } else { :no_pattern }
+}
+
+// Returns the item with the longest GS1 code that's this product but for zeros in front.
+fn Depot.item_for(self, product: Str) -> read Item? {
+  if product.size != product_size or not product.bytes.all(byte => byte.is_digit()) { return none }
+  for zeros in 0..product_size {
+    if @items.get(product[zeros..]) is some(item) and @is_gs1(item.code) { return item }
+    if product[zeros] != '0' { break }
+  }
+
+  none
+}
+
+// An item's own pattern is only the first that accepts its code.
+fn Depot.is_gs1(self, code: Str) -> Bool {
+  @patterns.any(kind => kind.check == :gs1 and kind.accepts(code))
+}
+
+// This is `near`, for a product. The codes are as they're stocked, without their padding.
+pub fn Depot.near_product(self, digits: Str) -> NearCodes {
+  max_slips = match @judge_product(digits) {
+    :stocked(_) => return Map()
+    :wrong_check_digit(_) => 2
+    :unknown(_) | :no_pattern => 1
+  }
+
+  var near = @near_padded(padded(digits), max_slips)
+  if digits.size < product_size {
+    for code, slips in @near_padded(digits, 1) {
+      edit likeliest = near.get_or_insert(code, slips)
+      if total_cost(slips) < total_cost(likeliest) { likeliest = slips }
+    }
+  }
+
+  near
+}
+
+fn Depot.near_padded(self, typed: Str, max_slips: Size) -> NearCodes {
+  var near: NearCodes = Map()
+  for size in 1..=product_size {
+    if not @patterns.any(kind => kind.check == :gs1 and kind.slots.size == size) { continue }
+    for code, slips in @stocked_codes.near(typed, max_slips, product_size - size) {
+      if code.size == size and @item_for(padded(code))?.code == code { near[code] = slips }
+    }
+  }
+
+  near
+}
