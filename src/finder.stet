@@ -4,11 +4,12 @@
 // quantity comes just before it. So each run of words that could be a code gets a score, and the
 // note is read in the way that has the highest total. A reading that would tear a plainly written
 // code apart is only a last resort, and one that takes in a quantity may be ruled out altogether.
-part finder_proofs, plain_codes, short_words
+part finder_proofs, label_products, plain_codes, short_words
 
 import unicode
 import ./code { Code, code_of, is_alphanumeric, is_code_byte, spelled_by }
-import ./depot { Depot, Verdict }
+import ./depot { Depot, Verdict, product_size }
+import ./label_reader
 import ./pattern { dividers }
 
 // `start` and `end` are byte offsets in the note.

@@ -82,13 +82,15 @@ fn is_short(word: [u8]) -> Bool {
 // has other spaces in it, a short word may well be one more of its groups.
 fn stands_alone(depot: Depot, written: Str) -> Bool {
   if is_printed(depot, written) { return true }
-  if written.chars.any(char => char.is_space()) { return false }
+  if has_space(written) { return false }
 
   // Scoring a bad code is slow, and a single word has no other reading to beat.
   words = split_words(depot, written)
   if words.size == 1 and depot.judge(code_of(written)) is not :no_pattern { return true }
   best_readings(depot, written, words).get(0)?.next_word == words.size
 }
+
+fn has_space(written: Str) -> Bool { written.chars.any(char => char.is_space()) }
 
 // Returns whether an implied comma keeps a run of words from being one code. Some of a stocked or
 // printed code's own pieces may look like a code and a short word, so those are never cut.

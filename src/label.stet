@@ -1,0 +1,35 @@
+// A carton's GS1 label, and what its fields mean.
+import time { Date }
+
+pub table FieldKind | number: Str | title: Str | is_date: Bool {
+  expiry            | "17"        | "Expires"  | true
+  made              | "11"        | "Made"     | true
+  lot               | "10"        | "Lot"      | false
+  serial            | "21"        | "Serial"   | false
+}
+
+// Where something is written, in bytes from the start of its label.
+pub data Extent { start: Size, end: Size }
+
+pub data Field { kind: FieldKind, value: Extent }
+
+// `start` is a byte offset in the note. `size` also covers any fields of other kinds.
+pub data Label { start: Size, size: Size, product: Extent, fields: List<Field> = [] }
+
+pub fn Label.end(self) -> Int { @start + @size }
+
+pub fn Label.text_at(self, extent: Extent, note: Str) -> Str {
+  note[@start + extent.start..@start + extent.end]
+}
+
+pub const date_size = 6
+
+// Reads YYMMDD, where day 00 is the month's last.
+pub fn date_of(value: Str) -> Date? {
+  if value.size != date_size { return none }
+
+  number = Int(try value.parse_digits(10))
+  (year, month, day) = (2000 + number / 10_000, number / 100 % 100, number % 100)
+  if not 1 <= month <= 12 { return none }
+  Date.of(year, month, if day == 0 { time.days_in_month(year, month) } else { day })
+}

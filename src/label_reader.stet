@@ -1,0 +1,72 @@
+// Finds the labels in a note. README.md says how they're written.
+import unicode
+import ./code { is_code_byte }
+import ./depot { Depot }
+import ./finder
+import ./label { Extent, Field, FieldKind, Label }
+
+const digits = ascii_set("0123456789")
+const joiners = ascii_set("-/.")
+const value_bytes = ascii_set_where(byte => is_code_byte(byte) or joiners.has(byte))
+
+// Returns the labels in the order that they're written.
+pub fn find_labels(depot: Depot, note: Str) -> List<Label> {
+  var labels = List<Label>(), at = 0
+  while note.bytes[at..].find_bytes("(01)") is some(gap_size) {
+    at += gap_size
+    if printed_label(depot, note, at) is some(found) {
+      at = found.end()
+      labels.push(found)
+    } else {
+      at += 1
+    }
+  }
+
+  labels
+}
+
+// Reads the label whose "(01)" is at `start`.
+fn printed_label(depot: Depot, note: Str, start: Size) -> Label? {
+  text = note[start..]
+  product_start = past_gap(text, "(01)".size)
+  end = product_start + try finder.product_end(depot, text[product_start..])
+  var found = Label { start, size: end, product: Extent { start: product_start, end } }
+  while printed_field(text, found.size) is some((shown, value)) {
+    if shown is some(kind) { found.fields.push(Field { kind, value }) }
+    found.size = value.end
+  }
+
+  found
+}
+
+pub fn has_field_at(text: Str, at: Size) -> Bool { printed_field(text, at) is not none }
+
+// Reads the field that carries a label on from `at`. It has no kind if it isn't one that's shown.
+fn printed_field(text: Str, at: Size) -> (FieldKind?, Extent)? {
+  open = past_gap(text, at)
+  if text.get(open) != '(' { return none }
+
+  close = text.bytes.skip(open + 1, digits)
+  number = text[open + 1..close]
+  if text.get(close) != ')' or not 2 <= number.size <= 4 or number == "01" { return none }
+
+  kind = kind_numbered(number)
+  (kind, try value_at(text, if kind is none { close + 1 } else { past_gap(text, close + 1) }))
+}
+
+fn kind_numbered(number: Str) -> FieldKind? {
+  FieldKind.all.first_where(kind => kind.number == number)
+}
+
+fn value_at(text: [u8], start: Size) -> Extent? {
+  if not is_code_byte(try text.get(start)) { return none }
+
+  last = try text[start..text.skip(start, value_bytes)].find_last_where(is_code_byte)
+  Extent { start, end: start + last + 1 }
+}
+
+// Skips any white space, unless it has more than one line break.
+fn past_gap(text: Str, at: Size) -> Size {
+  (gap, _) = unicode.split_prefix_where(text[at..], char => char.is_space())
+  if gap.count("\n") <= 1 { at + gap.size } else { at }
+}
