@@ -62,8 +62,9 @@ fields, even if one spells a stocked code.
 - A product is listed with the digits that were typed, even if there are 13 or 15.
 - A field's letters are ASCII. A field with no value ends the label, and one that's given twice is
   shown twice. White space may come before a field that isn't shown, as before any other.
-- A scan begins and ends at the edges of words. It's no label if it's a piece of a longer code that's
-  stocked, is just as it's printed or has no white space in it.
+- A scan begins and ends at the edges of words. It's no label if it's a piece of a code of eight or
+  more characters that's stocked, is just as it's printed or has no white space in it. Nor does a
+  printed product end inside such a code, unless the product is stocked.
 - A label's fields aren't nearby words, so `(10)` doesn't name a 10 ml syringe.
 - Where a label begins just after a code or another label, the cursor between them is at the first.
 - Notes are UTF-8. Line endings are kept as they are, and new ones are LF.

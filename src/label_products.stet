@@ -13,7 +13,12 @@ pub fn product_end(depot: Depot, text: Str) -> Size? {
 
   var best: Size? = none
   for end in ends {
-    if takes_in_quantity(depot, text, end, ends) { continue }
+    if depot.judge_product(code_of(text[..end])) is not :stocked(_)
+        and (takes_in_quantity(depot, text, end, ends)
+          or is_in_code(depot, text, end - 1, end + 1)) {
+      continue
+    }
+
     if best is some(shorter)
         and not looks_complete(depot, text, end)
         and product_score(depot, text[..end]) <= product_score(depot, text[..shorter]) {
@@ -54,19 +59,61 @@ fn opening(depot: Depot, text: Str, count: Int) -> Str {
   text
 }
 
+// Returns where the word at `at` starts, or an earlier one that's `count` digits or letters away in
+// the same clause.
+fn reach_back(depot: Depot, text: Str, at: Size, count: Int) -> Size {
+  var start = at, seen = 0
+  for earlier, byte in reverse text.bytes[..at] {
+    if is_code_byte(byte) {
+      start = earlier
+      seen += 1
+    } else if seen >= count or ends_clause(depot, byte) {
+      break
+    }
+  }
+
+  start
+}
+
+fn longest_code_size(depot: Depot) -> Size {
+  depot.patterns.max_by(pattern => pattern.slots.size)?.slots.size else 0
+}
+
+// Returns whether these bytes are plainly in one of the depot's codes, which a label mustn't tear
+// apart. A code that's half a product's length or less is too likely to be there by chance.
+pub fn is_in_code(depot: Depot, text: Str, start: Size, end: Size) -> Bool {
+  longest = longest_code_size(depot)
+  if longest < end - start { return false }
+
+  from = reach_back(depot, text, start, longest)
+  nearby = text[from..start + opening(depot, text[start..], longest).size]
+  words = split_words(depot, nearby)
+  for first in 0..words.count(word => from + word.start <= start) {
+    var code = ""
+    for at, word in words[first..] {
+      if (at > 0 and not word.is_joined) or code.size + word.size() > longest { break }
+      code.add(code_of(nearby[word.start..word.end]))
+      written = nearby[words[first].start..word.end]
+      if from + word.end >= end
+          and 2 * code.size > product_size
+          and depot.patterns.any(pattern => pattern.fits(code))
+          and (not has_space(written) or is_stocked_or_printed(depot, written)) {
+        return true
+      }
+    }
+  }
+
+  false
+}
+
 // Returns whether a comma is implied before `end`. It may be beside one of the depot's codes, or
 // after a shorter product, which has one of the other `ends`.
 fn takes_in_quantity(depot: Depot, text: Str, end: Size, ends: [Size]) -> Bool {
   written = text[..end]
-  if not has_space(written)
-      or is_stocked_or_printed(depot, written)
-      or depot.judge_product(code_of(written)) is :stocked(_) {
-    return false
-  }
+  if not has_space(written) or is_stocked_or_printed(depot, written) { return false }
 
   // The code that implies a comma may run on past the product.
-  longest = depot.patterns.map(pattern => pattern.slots.size).max() else 0
-  nearby = opening(depot, text, end + longest + 1)
+  nearby = opening(depot, text, end + longest_code_size(depot) + 1)
   var words = split_words(depot, nearby)
   add_implied_commas(depot, nearby, edit words)
   run = words.filter(word => word.end <= end)

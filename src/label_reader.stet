@@ -1,9 +1,9 @@
 // Finds the labels in a note. README.md says how they're written.
 import unicode
 import ./code { is_code_byte }
-import ./depot { Depot }
+import ./depot { Depot, product_size }
 import ./finder
-import ./label { Extent, Field, FieldKind, Label }
+import ./label { Extent, Field, FieldKind, Label, date_size }
 
 const digits = ascii_set("0123456789")
 const joiners = ascii_set("-/.")
@@ -12,9 +12,16 @@ const value_bytes = ascii_set_where(byte => is_code_byte(byte) or joiners.has(by
 // Returns the labels in the order that they're written.
 pub fn find_labels(depot: Depot, note: Str) -> List<Label> {
   var labels = List<Label>(), at = 0
-  while note.bytes[at..].find_bytes("(01)") is some(gap_size) {
+  while note.bytes[at..].find_bytes("01") is some(gap_size) {
     at += gap_size
-    if printed_label(depot, note, at) is some(found) {
+    is_printed = gap_size > 0 and note.bytes[at - 1..].starts_with("(01)")
+    here = if is_printed {
+      printed_label(depot, note, at - 1)
+    } else {
+      scanned_label(depot, note, at)
+    }
+
+    if here is some(found) {
       at = found.end()
       labels.push(found)
     } else {
@@ -52,6 +59,35 @@ fn printed_field(text: Str, at: Size) -> (FieldKind?, Extent)? {
 
   kind = kind_numbered(number)
   (kind, try value_at(text, if kind is none { close + 1 } else { past_gap(text, close + 1) }))
+}
+
+// Reads the scan whose "01" is at `start`.
+fn scanned_label(depot: Depot, note: Str, start: Size) -> Label? {
+  if start > 0 and is_code_byte(note[start - 1]) { return none }
+
+  text = note[start..]
+  product = try digits_at(text, "01".size, product_size)
+  word_size = text.bytes.find_where(byte => not is_code_byte(byte)) else text.size
+  var found = Label { start, size: product.end, product }
+  while found.size < word_size {
+    number = try digits_at(text, found.size, 2)
+    kind = try kind_numbered(text[number.start..number.end])
+    value = try if kind.is_date {
+      digits_at(text, number.end, date_size)
+    } else {
+      value_at(text, number.end)
+    }
+
+    found.fields.push(Field { kind, value })
+    found.size = value.end
+  }
+
+  if finder.is_in_code(depot, note, start, start + word_size) { none } else { found }
+}
+
+fn digits_at(text: [u8], start: Size, count: Size) -> Extent? {
+  run = try text.slice(start, start + count)
+  if run.all(byte => byte.is_digit()) { Extent { start, end: start + count } } else { none }
 }
 
 fn kind_numbered(number: Str) -> FieldKind? {

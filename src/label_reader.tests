@@ -102,3 +102,40 @@ test "a product with other spaces in it ends where that's likeliest" {
   expect_label("(01) [0 9521234 10748 5] (10)[A]")
   expect_label("(01) [0 9521234 10740 0 8] (10)[A]")
 }
+
+test "a product doesn't end inside one of the depot's codes" {
+  expect_label("(01) [9521234 770153]", " 9 521234 104728")
+
+  pallets = depot_of("name,shape,check\nPallet,## ###### ###### ####,none", "code,name")
+  expect labels_in(pallets, "(01) 00 952123 410740 8123") == []
+}
+
+const scan = "01[09521234107408]"
+
+test "a scan's date takes six digits, and its lot or serial takes the rest" {
+  fields = each("", "17[270331]", "11[260105]17[279999]10[a/B-1.2]", "21[7717270331]", "10[AB2177]")
+  expect_label(scan + fields, each("", ".", " 17270331", "(10)A"))
+  expect labels("0109521234107408/010952123410740817270331.Wet") == [scan, "{scan}17[270331]"]
+}
+
+test "a word that doesn't read as a scan to its end is no label" {
+  expect labels("0109521234107408{each("1", "10", "1727033", "172703315", "30200", "x")}") == []
+  expect labels(each("010952123410740", "A0109521234107408", "01 09521234107408")) == []
+}
+
+test "a scan in a label's field is only its value" {
+  expect_label("{masks}(10)[0109521234104728](30)0109521234104728")
+}
+
+test "one of the depot's codes is no scan, and nor is a piece of one" {
+  (shape, stocked, written) = each(
+    ("#### #### #### ####", "1111222233334444", "0109521234107408"),
+    ("##################@-#", "111122223333444455A6", "010952123410740810a-7"),
+    ("P-################", "P1111222233334444", "P-0109521234107408"),
+    ("################ ##", "111122223333444455", "0109521234107408 12"),
+    ("####################", "77010952123410740812", "77 0109521234107408\n12"),
+  )
+  depot = depot_of("name,shape,check\nPallet,{shape},none", "code,name\n{stocked},Pallet")
+  expect labels_in(depot, "Café {written} é") == []
+  expect labels_in(depot, "77 010952123410740817270331 12") == ["{scan}17[270331]"]
+}
