@@ -1,5 +1,5 @@
 import ./helpers {
-  backspace, ctrl_d, ctrl_q, ctrl_r, ctrl_y, ctrl_z, demo_depot, down, escape, events_of, up,
+  backspace, ctrl_d, ctrl_q, ctrl_r, ctrl_y, ctrl_z, demo_depot, down, escape, events_of, left, up,
 }
 import ./code
 import ./finder
@@ -55,7 +55,7 @@ test "a repair leaves the number beside its code alone" {
 
 test "a repair leaves the letter beside its code alone" {
   note = app_with("Rack SH-C12-04 x 3").note
-  expect note.findings.map(finding => copy note.text[finding.start..finding.end]) == ["SH-C12-04"]
+  expect note.findings().map(finding => copy note.text[finding.start..finding.end]) == ["SH-C12-04"]
   expect first_repair(note.text) == "Rack SH-C12-041 x 3"
 }
 
@@ -105,9 +105,9 @@ test "after any editing, the codes are up to date and a repair changes only its 
   var app = app_with("9 521234\n107428, ")
   for pick in picks {
     _ = app.press(steps[pick % steps.size])
-    expect app.note.findings.value == finder.find_codes(app.note.depot.value, app.note.text)
+    expect app.note.findings() == finder.find_codes(app.note.depot.value, app.note.text)
     :choosing(selected) = app.mode else continue
-    finding = app.note.findings[app.note.current() else panic("there's no code to repair")]
+    finding = app.note.findings()[app.note.current() else panic("there's no code to repair")]
 
     var repaired = copy app
     _ = repaired.press("\r")
@@ -115,4 +115,57 @@ test "after any editing, the codes are up to date and a repair changes only its 
     expect rest?.strip_suffix(app.note.text[finding.end..]) is some(written)
       and code.code_of(written) == app.note.offers[selected].item.code
   }
+}
+
+test "a label's product is repaired from anywhere in the label, and that can be undone" {
+  note = "Masks (01)09521234107428(17)270331(10)AB12"
+  var app = after(note, left.repeat(each(0..=36)) + ctrl_r)
+  expect app.note.offers.map(offer => offer.item.name)
+    == ["Surgical masks", "Nitrile gloves, medium"]
+
+  _ = app.press("\r")
+  expect app.note.text == "Masks (01)09521234107408(17)270331(10)AB12"
+  _ = app.press(ctrl_z)
+  expect app.note.text == note
+}
+
+test "a repair writes all 14 digits of a product, and nothing else" {
+  (typed, repaired) = each(
+    ("01095212341074281727033110AB12", "01095212341047281727033110AB12"),
+    ("(01)9521234107428", "(01)09521234104728"),
+    ("(01)0952123410740 5 boxes", "(01)09521234107408 5 boxes"),
+    ("(01)095212341074088(10)7", "(01)09521234107408(10)7"),
+    ("(01)9 521234 107428 5 (10)7", "(01)09 521234 104728 5 (10)7"),
+    ("(01)5-09521234107408(10)7", "(01)0-9521234107408(10)7"),
+  )
+  expect first_repair(typed) == repaired
+  expect app_with(repaired).note.findings() is [finding]
+    and finding.role is :product
+    and finding.verdict is :stocked(_)
+}
+
+test "a code after a label is repaired as any other" {
+  labels = "(01)09521234107408(10)a1(01)19521234338601(10)B2"
+  expect first_repair("{labels} 9521234104725") == "{labels} 9521234104728"
+}
+
+test "Tab stops at an impossible date, where nothing is offered" {
+  note =
+    "(01){each("09521234107408", "09521234107428")}{each("(17)270229", "(17)271301", "(11)26015")}"
+  app = after(note, each("\t\t", "\x1b[Z") + ctrl_r)
+  expect app.note.cursor() == 22 and app.mode is :editing and app.notice.contains("no repair")
+}
+
+test "the product's repairs are offered just after a label that ends in an impossible date" {
+  expect after("(01)09521234107428(17)270229", "{ctrl_r}\r").note.text
+    == "(01)09521234104728(17)270229"
+}
+
+test "a label's product names an item nearby, but its fields don't" {
+  (note, first) = each(
+    ("Syringe (01)09521234205181(10)A", "Syringe 5 ml"),
+    ("(01)09521234107428(10)MASKS", "Nitrile gloves, medium"),
+    ("(01)09521234107408(10)A.1 or 9521234107428", "Surgical masks"),
+  )
+  expect app_with(note).note.offers[0].item.name == first
 }

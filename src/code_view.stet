@@ -17,11 +17,11 @@ const rows_around_name = 3
 
 // Each code takes two rows. If they don't all fit, those nearest the cursor are shown.
 pub fn code_list(note: Note, rows: Size) {
-  nearest = note.findings.partition_point(finding => finding.end < note.cursor())
-  (first, end) = window_around(nearest, note.findings.size, rows / 2)
+  nearest = note.findings().partition_point(finding => finding.end < note.cursor())
+  (first, end) = window_around(nearest, note.findings().size, rows / 2)
   current = note.current()
   for index in first..end {
-    finding = note.findings[index]
+    finding = note.findings()[index]
     ui.styled_text([pointer(index == current), marked_code(finding)], wraps: false)
     ui.label("    {summary(finding)}")
   }
@@ -30,7 +30,7 @@ pub fn code_list(note: Note, rows: Size) {
 // Returns how many codes have each status, as in "2 ✓  1 ✗".
 pub fn tally(note: Note) -> Text {
   counts = Status.all.filter_map(status => {
-    count = note.findings.count(finding => status_of(finding.verdict) == status)
+    count = note.findings().count(finding => status_of(finding.verdict) == status)
     if count > 0 { "{count} {status.mark}" } else { none }
   })
 
@@ -38,7 +38,7 @@ pub fn tally(note: Note) -> Text {
 }
 
 pub fn code_details(note: Note) {
-  finding = note.findings[note.current() else return legend(note)]
+  finding = note.findings()[note.current() else return legend(note)]
   ui.styled_text(heading(finding), wraps: note.offers.is_empty())
   if note.offers.is_empty() { return ui.text(explanation(finding), style: dim) }
 
@@ -86,7 +86,7 @@ fn rows_to_name(note: Note, selected: Size, columns: Size) -> Size {
 }
 
 fn code_to_repair(note: Note) -> read Finding {
-  note.findings[note.current() else panic("repairs are only offered for a code")]
+  note.findings()[note.current() else panic("repairs are only offered for a code")]
 }
 
 fn heading(finding: Finding) -> List<Run> {

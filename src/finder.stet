@@ -12,8 +12,16 @@ import ./depot { Depot, Verdict, product_size }
 import ./label_reader
 import ./pattern { dividers }
 
+// A product or an impossible date is part of a label. Such a date fits no pattern.
+pub type Role = code | product | bad_date
+
 // `start` and `end` are byte offsets in the note.
-pub data Finding { start: Size, end: Size, code: Code, verdict: Verdict }
+pub data Finding { start: Size, end: Size, code: Code, verdict: Verdict, role: Role = :code }
+
+// The cursor is still at a code just after it. Just after a date, it's back in the date's label.
+pub fn Finding.is_at(self, cursor: Size) -> Bool {
+  @start <= cursor < @end or (cursor == @end and @role is not :bad_date)
+}
 
 // The finding has the code that's written where it points, and the depot's verdict on that code.
 pub spec fn is_truthful(finding: Finding, depot: Depot, note: [u8]) -> Bool {

@@ -31,6 +31,7 @@ pub fn depot_of(patterns: Str, stock: Str) -> Depot {
 
 pub const up = "\x1b[A"
 pub const down = "\x1b[B"
+pub const left = "\x1b[D"
 pub const escape = "\x1b"
 pub const backspace = "\x7f"
 pub const ctrl_d = "\x04"

@@ -22,6 +22,10 @@ pub fn Label.text_at(self, extent: Extent, note: Str) -> Str {
   note[@start + extent.start..@start + extent.end]
 }
 
+pub fn Label.is_bad_date(self, field: Field, note: Str) -> Bool {
+  field.kind.is_date and date_of(@text_at(field.value, note)) is none
+}
+
 pub const date_size = 6
 
 // Reads YYMMDD, where day 00 is the month's last.

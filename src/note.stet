@@ -2,10 +2,9 @@
 import extra/tui { Editor, Event }
 import ./code { layout_of, spelled_by }
 import ./depot { Depot }
-import ./finder {
-  Finding, are_in_order, find_after_edit, find_codes, is_truthful, overlook_nothing,
-}
-import ./repairs { Repair, are_for_code, is_sound, rank_repairs, rewrite }
+import ./finder { Finding, are_in_order, is_truthful, overlook_nothing }
+import ./markup { Markup }
+import ./repairs { Repair, are_for_code, code_to_write, is_sound, rank_repairs, rewrite }
 
 // `text` is the editor's text in one piece. `offers` are the repairs for the code at the cursor.
 // The whole note is copied for each key, so the large parts are shared.
@@ -13,22 +12,24 @@ pub type Note {
   pub readonly depot: Frozen<Depot>,
   editor: Editor,
   pub readonly text: Text,
-  pub readonly findings: Frozen<List<Finding>>,
+  pub readonly markup: Markup,
   pub readonly offers: List<Repair> = [],
 }
   claim @editor.is_valid() and @text.bytes == @editor.contents()
 
   // What's said about each code is true of the text as it is now.
-  claim every finding in @findings.value { is_truthful(finding, @depot.value, @text) }
-  claim are_in_order(@findings.value)
-  claim overlook_nothing(@findings.value, @depot.value, @text)
+  claim every finding in @markup.codes.value {
+    is_truthful(finding, @depot.value, @markup.prose.value)
+  }
+  claim are_in_order(@markup.codes.value)
+  claim overlook_nothing(@markup.codes.value, @depot.value, @markup.prose.value)
 
   // Every offered repair passes its check and is in the stock list.
   claim every repair in @offers { is_sound(repair, @depot.value) }
 
   // The offers are for the code at the cursor, and never left over from another.
-  claim if position_at(@findings.value, @editor.before_cursor.size) is some(index) {
-    are_for_code(@offers, @depot.value, @findings[index].code)
+  claim if @markup.position_at(@editor.before_cursor.size) is some(index) {
+    are_for_code(@offers, @depot.value, @markup.findings[index])
   } else {
     @offers.is_empty()
   }
@@ -40,15 +41,17 @@ pub data Page { columns: Size, rows: Size }
 pub fn Note.new(take depot: Depot, text: Str) -> Note {
   claim result.text == text and identical(result.depot.value, old depot)
 
-  findings = Frozen.of(find_codes(depot, text))
-  offers = offers_at(depot, text, findings.value, text.size)
-  Note { depot: Frozen.of(depot), editor: Editor.with_text(text, []), text, findings, offers }
+  markup = Markup(depot, text)
+  offers = offers_at(depot, markup, text.size)
+  Note { depot: Frozen.of(depot), editor: Editor.with_text(text, []), text, markup, offers }
 }
 
 pub fn Note.cursor(self) -> Size { @editor.before_cursor.size }
 
-// Returns the position in `findings` of the code that the cursor is in, or just after.
-pub fn Note.current(self) -> Size? { position_at(@findings.value, @cursor()) }
+pub fn Note.findings(self) -> [Finding] { @markup.findings.value }
+
+// Returns the position in `findings` of the one at the cursor.
+pub fn Note.current(self) -> Size? { @markup.position_at(@cursor()) }
 
 // Types, deletes or moves the cursor.
 pub fn Note.handle(edit self, event: Event, page: Page) {
@@ -124,10 +127,13 @@ pub type Direction = forward | backward
 pub fn Note.go_to_problem(edit self, direction: Direction) -> Bool {
   claim @text == old @text
 
-  problems = @findings.filter(finding => finding.verdict is not :stocked(_))
+  problems = @findings().filter(finding => finding.verdict is not :stocked(_))
   nearest = match direction {
     :forward => problems.first_where(problem => problem.start > @cursor()) else problems.first()
-    :backward => problems.last_where(problem => problem.end < @cursor()) else problems.last()
+    :backward => {
+      problems.last_where(problem => problem.end <= @cursor() and not problem.is_at(@cursor()))
+        else problems.last()
+    }
   }
 
   start = nearest?.start else return false
@@ -140,8 +146,8 @@ pub fn Note.apply_repair(edit self, choice: Size) {
   require choice < @offers.size
   claim (old self).is_repaired_in(@text, choice)
 
-  finding = @findings[@current() else panic("repairs are only offered for a code")]
-  repaired = rewrite(@text[finding.start..finding.end], @offers[choice].item)
+  finding = @findings()[@current() else panic("repairs are only offered for a code")]
+  repaired = rewrite(@text[finding.start..finding.end], @offers[choice].item, finding.role)
   (before, after) = (@text[..finding.start] + repaired, copy @text[finding.end..])
   @update((edit editor) => set_text(edit editor, before, after))
 }
@@ -158,13 +164,13 @@ fn set_text(edit editor: Editor, before_cursor: Str, after_cursor: Str) {
 pub spec fn Note.is_repaired_in(self, edited: [u8], choice: Int) -> Bool {
   offer = @offers.get(choice) else return false
   index = @current() else return false
-  finding = @findings[index]
+  finding = @markup.findings[index]
   text = @text.bytes
   end = finding.end + edited.size - text.size
   finding.start <= end
     and edited[..finding.start] == text[..finding.start]
     and edited[end..] == text[finding.end..]
-    and spelled_by(edited[finding.start..end]) == offer.item.code.bytes
+    and spelled_by(edited[finding.start..end]) == code_to_write(offer.item, finding.role).bytes
     and layout_of(edited[finding.start..end]) == layout_of(text[finding.start..finding.end])
 }
 
@@ -173,23 +179,15 @@ fn Note.update(edit self, change: fn(edit Editor)) {
   change(edit @editor)
   text = @editor.text()
   if text != @text {
-    @findings = Frozen.of(find_after_edit(@depot.value, @text, @findings.value, text))
+    @markup = @markup.after_edit(@depot.value, text)
     @text = text
   }
 
-  @offers = offers_at(@depot.value, @text, @findings.value, @editor.before_cursor.size)
+  @offers = offers_at(@depot.value, @markup, @editor.before_cursor.size)
 }
 
-fn offers_at(depot: Depot, text: Str, findings: [Finding], cursor: Size) -> List<Repair> {
-  rank_repairs(depot, text, findings, position_at(findings, cursor) else return [])
-}
-
-fn position_at(findings: [Finding], cursor: Size) -> Size? {
-  claim if result is some(index) {
-    index < findings.size and findings[index].start <= cursor <= findings[index].end
-  } else {
-    every finding in findings { cursor < finding.start or cursor > finding.end }
-  }
-
-  findings.find_where(finding => finding.start <= cursor <= finding.end)
+// The nearby words come from the prose, so that a label's "(10)" isn't taken for a size.
+fn offers_at(depot: Depot, markup: Markup, cursor: Size) -> List<Repair> {
+  index = markup.position_at(cursor) else return []
+  rank_repairs(depot, markup.prose.value, markup.findings.value, index)
 }

@@ -12,10 +12,10 @@ fn typed(keys: Str) -> Note {
 
 test "codes are proofread as they're typed" {
   var note = typed("See 9521234\r107428")
-  expect note.findings[0].verdict is :wrong_check_digit(_) and note.offers.size == 2
+  expect note.findings()[0].verdict is :wrong_check_digit(_) and note.offers.size == 2
 
   note.type_keys("{backspace}{backspace}08")
-  expect note.findings[0].verdict is :stocked(_) and note.offers.is_empty()
+  expect note.findings()[0].verdict is :stocked(_) and note.offers.is_empty()
 }
 
 test "a bad code stays as it was typed, even when only one repair fits" {
@@ -53,7 +53,7 @@ test "a repair changes only the code at the cursor" {
   expect note.go_to_problem(:backward)
   note.apply_repair(1)
   expect note.text == "Café 9521234107428 and 9 521234\n107408\u{301} ☕"
-  expect note.findings[1].verdict is :stocked(item) and item.name == "Surgical masks"
+  expect note.findings()[1].verdict is :stocked(item) and item.name == "Surgical masks"
 }
 
 test "a repair puts a missing character back in its own group" {
@@ -93,7 +93,7 @@ test "repairing any slip in a code that's written as it's printed gives just wha
       var note = Note(depot, written)
 
       // With an extra digit, a group at one end may be read as a number beside a complete code.
-      if note.findings is [finding] and finding.end - finding.start < written.size {
+      if note.findings() is [finding] and finding.end - finding.start < written.size {
         expect written.size > item.formatted_code().size
         expect finding.code.size == item.code.size or finding.verdict is :stocked(_)
         continue

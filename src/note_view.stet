@@ -36,7 +36,7 @@ fn lines_around(text: [u8], cursor: Size, count: Size) -> (Size, Size) {
 
 // The ranges are counted from `start`.
 fn highlights(note: Note, start: Size, end: Size) -> List<StyledRange> {
-  note.findings.filter_map(finding => {
+  note.findings().filter_map(finding => {
     if finding.end <= start or finding.start >= end { return none }
     StyledRange {
       start: max(finding.start, start) - start,

@@ -1,7 +1,8 @@
 // What the typist may have meant by a code, and how to write it in place of what they typed.
-import ./code { code_of, is_code_byte, layout_of, spelled_by }
-import ./depot { Depot, Item }
-import ./finder { Finding }
+import ./code { Code, code_of, is_code_byte, layout_of, spelled_by }
+import ./code_tree { NearCodes }
+import ./depot { Depot, Item, padded }
+import ./finder { Finding, Role }
 import ./mentions { Mention, Surroundings }
 import ./slip { Slip, total_cost }
 
@@ -16,8 +17,8 @@ pub spec fn is_sound(repair: Repair, depot: Depot) -> Bool {
 }
 
 // The repairs are just those that the depot's search finds for this code, with the same slips.
-pub spec fn are_for_code(repairs: [Repair], depot: Depot, code: Str) -> Bool {
-  near = depot.near(code)
+pub spec fn are_for_code(repairs: [Repair], depot: Depot, finding: Finding) -> Bool {
+  near = near_codes(depot, finding)
   repairs.size == near.size
     and every repair in repairs { near.get(repair.item.code) == repair.slips }
     and every meant, _ in near {
@@ -25,12 +26,20 @@ pub spec fn are_for_code(repairs: [Repair], depot: Depot, code: Str) -> Bool {
     }
 }
 
+fn near_codes(depot: Depot, finding: Finding) -> NearCodes {
+  match finding.role {
+    :code => depot.near(finding.code)
+    :product => depot.near_product(finding.code)
+    :bad_date => Map()
+  }
+}
+
 // Returns the repairs for `findings[index]`, with the likeliest first.
 pub fn rank_repairs(depot: Depot, note: Str, findings: [Finding], index: Size) -> List<Repair> {
   claim every repair in result { is_sound(repair, depot) }
-  claim are_for_code(result, depot, findings[index].code)
+  claim are_for_code(result, depot, findings[index])
 
-  near = depot.near(findings[index].code)
+  near = near_codes(depot, findings[index])
   if near.is_empty() { return [] }
 
   surroundings = Surroundings(note, findings, index)
@@ -56,16 +65,25 @@ pub fn Repair.reason(self) -> Text {
   if @mention.words.is_empty() { slips } else { "{slips}; \"{@mention.words.join(" ")}\" nearby" }
 }
 
+pub fn code_to_write(item: Item, role: Role) -> Code {
+  if role is :product { padded(item.code) } else { item.code }
+}
+
 // Rewrites a code as the item's, keeping the typist's spaces and line breaks. If they used small
 // letters, so does the result.
-pub fn rewrite(written: Str, item: Item) -> Text {
-  require (code_of(written).size - item.code.size).abs() <= 1
+pub fn rewrite(written: Str, item: Item, role: Role = :code) -> Text {
+  require (code_of(written).size - code_to_write(item, role).size).abs() <= 1
   proved require spelled_by(written).size > 0
-  claim spelled_by(result) == item.code.bytes
+  claim spelled_by(result) == code_to_write(item, role).bytes
   claim layout_of(result) == layout_of(written)
 
-  (typed, meant) = (code_of(written), item.code[..])
-  slip_at = place_of_slip(written, item)
+  (typed, meant) = (code_of(written), code_to_write(item, role))
+  slip_at = if role is :product {
+    place_in_product(typed, meant)
+  } else {
+    place_of_slip(written, item)
+  }
+
   letters = if written == written.upper_ascii() { copy meant } else { meant.lower_ascii() }
 
   prove letters.size == meant.size
@@ -113,6 +131,13 @@ fn place_of_slip(written: Str, item: Item) -> Int {
   })
 
   best else panic("a code has at least one character")
+}
+
+// This is `place_of_slip`, for a product. Its first digit is never the one that's dropped, since a
+// divider straight after "(01)" could spoil the label.
+fn place_in_product(typed: Str, meant: Str) -> Int {
+  at = typed.common_prefix(meant).size
+  if typed.size > meant.size { max(at, 1) } else { at }
 }
 
 // Returns how many of a code's characters come before each of its dividers.
