@@ -1,6 +1,7 @@
 // What each key does. This module knows nothing about the screen or the disk.
 import extra/tui { Event }
 import ./note { Direction, Note, Page }
+import ./repairs { code_to_show }
 
 pub type Mode =
   | editing
@@ -120,7 +121,8 @@ fn App.handle_choosing(edit self, event: Event, selected: Size) {
     :key(:down, :plain) if selected + 1 < @note.offers.size => @mode = :choosing(selected + 1)
     :key(:enter, :plain) => {
       item = @note.offers[selected].item
-      @notice = "Changed to {item.formatted_code()}, {item.name}. ^Z undoes it."
+      code = code_to_show(item, @note.code_to_repair().role)
+      @notice = "Changed to {code}, {item.name}. ^Z undoes it."
       @mode = :editing
       @note.apply_repair(selected)
     }

@@ -2,10 +2,11 @@
 import extra/term_ui as ui
 import extra/tui { Run, Style }
 import ./code { is_code_byte }
-import ./depot { Item }
+import ./depot { padded }
 import ./finder { Finding }
+import ./label { product_tag }
 import ./note { Note }
-import ./repairs { Repair }
+import ./repairs { Repair, code_to_show, code_to_write }
 import ./scrolling { window_around }
 import ./status { Status, status_of }
 
@@ -37,9 +38,10 @@ pub fn tally(note: Note) -> Text {
   if counts.is_empty() { "none" } else { counts.join("  ") }
 }
 
-pub fn code_details(note: Note) {
+pub fn code_details(note: Note, columns: Int) {
   finding = note.findings()[note.current() else return legend(note)]
   ui.styled_text(heading(finding), wraps: note.offers.is_empty())
+  label_details(note, finding, columns)
   if note.offers.is_empty() { return ui.text(explanation(finding), style: dim) }
 
   count = note.offers.size
@@ -53,10 +55,27 @@ pub fn code_details(note: Note) {
   })
 }
 
+// Shows the rest of the label that the finding at the cursor is part of.
+fn label_details(note: Note, finding: Finding, columns: Int) {
+  if finding.role is :code { return }
+
+  found = note.markup.label_at(note.cursor()) else panic("a product or a date is in a label")
+  if finding.role is :bad_date {
+    index = note.markup.product_position(found) else panic("a label's product is marked")
+    ui.styled_text(heading(note.findings()[index]))
+  }
+
+  // They share a row if they fit, to leave room for the repairs.
+  fields = found.fields.map(field => found.describe(field, note.text))
+  if fields.is_empty() { return }
+  row = fields.join("   ")
+  ui.text(if row.size <= columns { row } else { fields.join("\n") })
+}
+
 // The selected repair's code and name come first. The rows that they leave go to the heading, the
 // count and its reason, in that order, and then to the other repairs.
 pub fn repair_choices(note: Note, selected: Size) {
-  finding = code_to_repair(note)
+  finding = note.code_to_repair()
   count = note.offers.size
   ui.with_size((columns, rows) => {
     spare = rows - rows_to_name(note, selected, columns)
@@ -82,11 +101,7 @@ pub fn rows_to_choose(note: Note, selected: Size, columns: Size) -> Size {
 }
 
 fn rows_to_name(note: Note, selected: Size, columns: Size) -> Size {
-  tui.wrap(code_and_name(code_to_repair(note), note.offers[selected], true), columns).size
-}
-
-fn code_to_repair(note: Note) -> read Finding {
-  note.findings()[note.current() else panic("repairs are only offered for a code")]
+  tui.wrap(code_and_name(note.code_to_repair(), note.offers[selected], true), columns).size
 }
 
 fn heading(finding: Finding) -> List<Run> {
@@ -100,19 +115,24 @@ fn unselected_repair(finding: Finding, repair: Repair) {
 
 fn code_and_name(finding: Finding, repair: Repair, is_selected: Bool) -> List<Run> {
   name = Run { text: repair.item.name, style: Style { reverse: is_selected } }
-  code = with_changes_marked(finding.code, repair.item)
+  code = with_changes_marked(finding, repair)
   [pointer(is_selected)] + code + [Run { text: "  " }, name]
 }
 
 fn reason_row(repair: Repair) { ui.label("    {repair.reason()}", style: dim) }
 
 // Returns the item's code, with the part from its first change to its last picked out.
-fn with_changes_marked(typed: Str, item: Item) -> List<Run> {
-  first = typed.common_prefix(item.code).size
-  end = item.code.size - typed[first..].common_suffix(item.code[first..]).size
+fn with_changes_marked(finding: Finding, repair: Repair) -> List<Run> {
+  is_padded = finding.role is :product and repair.slips is not [:missing(_)]
+  typed = if is_padded { padded(finding.code) } else { finding.code }
+  meant = code_to_write(repair.item, finding.role)
+  first = typed.common_prefix(meant).size
+  end = meant.size - typed[first..].common_suffix(meant[first..]).size
 
-  var runs = List<Run>(), at = 0
-  for byte in item.formatted_code().bytes {
+  // The count begins below zero if a tag comes before the code.
+  shown = code_to_show(repair.item, finding.role)
+  var runs = List<Run>(), at = meant.size - shown.bytes.count(is_code_byte)
+  for byte in shown.bytes {
     is_changed = is_code_byte(byte) and first <= at < end
     runs.push(Run { text: "{Char(byte)}", style: if is_changed { changed } else { Style {} } })
     if is_code_byte(byte) { at += 1 }
@@ -136,6 +156,7 @@ fn pointer(is_here: Bool) -> Run {
 
 fn marked_code(finding: Finding) -> Run {
   formatted = match finding.verdict {
+    _ if finding.role is :product => product_tag + finding.code
     :stocked(item) => item.formatted_code()
     :unknown(pattern) | :wrong_check_digit(pattern) => pattern.format(finding.code)
     :no_pattern => finding.code
@@ -150,13 +171,18 @@ fn summary(finding: Finding) -> Str {
     :stocked(item) => item.name
     :unknown(_) => "Valid, not in stock list"
     :wrong_check_digit(_) => "Fails its check"
-    :no_pattern => "Fits no pattern"
+    :no_pattern => match finding.role {
+      :code => "Fits no pattern"
+      :product => "Needs 14 digits"
+      :bad_date => "No such date"
+    }
   }
 }
 
 // What to say about a code that has no repairs.
 fn explanation(finding: Finding) -> Text {
   match finding.verdict {
+    _ if finding.role is :bad_date => "A date is written YYMMDD. Read the label again."
     :stocked(item) => "{item.pattern.name}, in the stock list."
     :unknown(pattern) if pattern.check is none => "{pattern.name}, which has no check digit."
     :unknown(pattern) => "{pattern.name}, with the right check digit. It may be a new item."

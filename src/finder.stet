@@ -12,7 +12,8 @@ import ./depot { Depot, Verdict, product_size }
 import ./label_reader
 import ./pattern { dividers }
 
-// A product or an impossible date is part of a label. Such a date fits no pattern.
+// A product or an impossible date is part of a label. Such a date fits no pattern, and its code is
+// just what was typed.
 pub type Role = code | product | bad_date
 
 // `start` and `end` are byte offsets in the note.

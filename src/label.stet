@@ -8,6 +8,9 @@ pub table FieldKind | number: Str | title: Str | is_date: Bool {
   serial            | "21"        | "Serial"   | false
 }
 
+// This comes before a printed label's product.
+pub const product_tag = "(01)"
+
 // Where something is written, in bytes from the start of its label.
 pub data Extent { start: Size, end: Size }
 
@@ -24,6 +27,15 @@ pub fn Label.text_at(self, extent: Extent, note: Str) -> Str {
 
 pub fn Label.is_bad_date(self, field: Field, note: Str) -> Bool {
   field.kind.is_date and date_of(@text_at(field.value, note)) is none
+}
+
+// Returns a phrase such as "Expires 31 Mar 2027" or "Lot AB12".
+pub fn Label.describe(self, field: Field, note: Str) -> Text {
+  (title, value) = (field.kind.title, @text_at(field.value, note))
+  if not field.kind.is_date { return "{title} {value}" }
+
+  date = date_of(value) else return "{title} {value} (no such date)"
+  "{title} {date.day} {time.month_names[date.month - 1][..3]} {date.year}"
 }
 
 pub const date_size = 6

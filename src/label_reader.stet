@@ -3,7 +3,7 @@ import unicode
 import ./code { is_code_byte }
 import ./depot { Depot, product_size }
 import ./finder
-import ./label { Extent, Field, FieldKind, Label, date_size }
+import ./label { Extent, Field, FieldKind, Label, date_size, product_tag }
 
 const digits = ascii_set("0123456789")
 const joiners = ascii_set("-/.")
@@ -14,7 +14,7 @@ pub fn find_labels(depot: Depot, note: Str) -> List<Label> {
   var labels = List<Label>(), at = 0
   while note.bytes[at..].find_bytes("01") is some(gap_size) {
     at += gap_size
-    is_printed = gap_size > 0 and note.bytes[at - 1..].starts_with("(01)")
+    is_printed = gap_size > 0 and note.bytes[at - 1..].starts_with(product_tag)
     here = if is_printed {
       printed_label(depot, note, at - 1)
     } else {
@@ -35,7 +35,7 @@ pub fn find_labels(depot: Depot, note: Str) -> List<Label> {
 // Reads the label whose "(01)" is at `start`.
 fn printed_label(depot: Depot, note: Str, start: Size) -> Label? {
   text = note[start..]
-  product_start = past_gap(text, "(01)".size)
+  product_start = past_gap(text, product_tag.size)
   end = product_start + try finder.product_end(depot, text[product_start..])
   var found = Label { start, size: end, product: Extent { start: product_start, end } }
   while printed_field(text, found.size) is some((shown, value)) {

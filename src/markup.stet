@@ -74,14 +74,13 @@ fn label_findings(depot: Depot, note: Str, labels: [Label]) -> List<Finding> {
 }
 
 fn finding_at(depot: Depot, note: Str, found: Label, extent: Extent, role: Role) -> Finding {
-  code = code_of(found.text_at(extent, note))
-  Finding {
-    start: found.start + extent.start,
-    end: found.start + extent.end,
-    verdict: if role is :product { depot.judge_product(code) } else { :no_pattern },
-    code,
-    role,
+  (start, end) = (found.start + extent.start, found.start + extent.end)
+  if role is :bad_date {
+    return Finding { start, end, code: note[start..end], verdict: :no_pattern, role }
   }
+
+  code = code_of(note[start..end])
+  Finding { start, end, verdict: depot.judge_product(code), code, role }
 }
 
 fn merged(codes: [Finding], take others: List<Finding>) -> List<Finding> {
@@ -107,8 +106,10 @@ pub fn Markup.label_at(self, cursor: Size) -> read Label? {
 // Returns the position in `findings` of the one at the cursor. Elsewhere in a label, that's its
 // product.
 pub fn Markup.position_at(self, cursor: Size) -> Size? {
-  if @findings.find_where(finding => finding.is_at(cursor)) is some(index) { return index }
+  @findings.find_where(finding => finding.is_at(cursor))
+    else @product_position(try @label_at(cursor))
+}
 
-  found = try @label_at(cursor)
+pub fn Markup.product_position(self, found: Label) -> Size? {
   @findings.find_where(finding => finding.start == found.start + found.product.start)
 }

@@ -53,6 +53,10 @@ pub fn Note.findings(self) -> [Finding] { @markup.findings.value }
 // Returns the position in `findings` of the one at the cursor.
 pub fn Note.current(self) -> Size? { @markup.position_at(@cursor()) }
 
+pub fn Note.code_to_repair(self) -> read Finding {
+  @findings()[@current() else panic("repairs are only offered for a code")]
+}
+
 // Types, deletes or moves the cursor.
 pub fn Note.handle(edit self, event: Event, page: Page) {
   claim (old self).may_become(@text, event)
@@ -146,7 +150,7 @@ pub fn Note.apply_repair(edit self, choice: Size) {
   require choice < @offers.size
   claim (old self).is_repaired_in(@text, choice)
 
-  finding = @findings()[@current() else panic("repairs are only offered for a code")]
+  finding = @code_to_repair()
   repaired = rewrite(@text[finding.start..finding.end], @offers[choice].item, finding.role)
   (before, after) = (@text[..finding.start] + repaired, copy @text[finding.end..])
   @update((edit editor) => set_text(edit editor, before, after))

@@ -3,6 +3,7 @@ import ./code { Code, code_of, is_code_byte, layout_of, spelled_by }
 import ./code_tree { NearCodes }
 import ./depot { Depot, Item, padded }
 import ./finder { Finding, Role }
+import ./label { product_tag }
 import ./mentions { Mention, Surroundings }
 import ./slip { Slip, total_cost }
 
@@ -67,6 +68,10 @@ pub fn Repair.reason(self) -> Text {
 
 pub fn code_to_write(item: Item, role: Role) -> Code {
   if role is :product { padded(item.code) } else { item.code }
+}
+
+pub fn code_to_show(item: Item, role: Role) -> Text {
+  if role is :product { product_tag + padded(item.code) } else { item.formatted_code() }
 }
 
 // Rewrites a code as the item's, keeping the typist's spaces and line breaks. If they used small

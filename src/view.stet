@@ -26,7 +26,7 @@ pub fn show(app: App, file_name: Str) -> Page {
       })
     }
 
-    details_panel(app, height)
+    details_panel(app, columns, height)
   })
 
   status_line(app)
@@ -60,7 +60,7 @@ fn codes_panel(app: App) {
   })
 }
 
-fn details_panel(app: App, rows: Size) {
+fn details_panel(app: App, columns: Size, rows: Size) {
   selected: Size? = if app.mode is :choosing(index) { index } else { none }
   title = if selected is none { "At the cursor" } else { "Choose a repair" }
   border_style = Style { color: if selected is none { :usual } else { :cyan } }
@@ -71,7 +71,7 @@ fn details_panel(app: App, rows: Size) {
     () => if selected is some(index) {
       repair_choices(app.note, index)
     } else {
-      code_details(app.note)
+      code_details(app.note, columns - border)
     },
   )
 }

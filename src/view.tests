@@ -1,5 +1,7 @@
 import extra/tui { Frame }
-import ./helpers { ctrl_r, demo_depot, demo_patterns, depot_of, down, events_of, up }
+import ./helpers {
+  ctrl_r, demo_depot, demo_patterns, depot_of, down, events_of, left, mixed_depot, up,
+}
 import ./note { Note }
 import ./status { Status }
 
@@ -187,4 +189,115 @@ test "Tab says so if there's nothing to look at" {
 
 test "any note can be drawn at any size" (text: Text, keys: Text, columns: u8, rows: u8) {
   _ = frame_after("9521234\n107428 {text}", keys, (columns % 100, rows % 30))
+}
+
+// Returns the rows of the list of codes, and those of the details, on a screen of 80 by 24.
+fn panels(frame: Frame) -> (List<Text>, List<Text>) {
+  lines = frame.text().lines().map(line => copy line)
+  list = lines[1..12].map(line => copy line.split_text("│")[3].trim().trim_prefix("› "))
+  details = lines[14..22].map(line => copy line.split_text("│")[1].trim())
+  (list.filter(row => not row.is_empty()), details.filter(row => not row.is_empty()))
+}
+
+test "a label shows its product, expiry and lot, with the cursor anywhere in it" {
+  products_only = depot_of(
+    "name,shape,check\nProduct code,# ###### ######,gs1",
+    "code,name\n9521234107408,Surgical masks",
+  )
+  note = each(
+    "(01)09521234107408(17)270331(10)AB12",
+    "(01) 0 9521234 107408\n(10) AB12 (17) 270331",
+    "01095212341074081727033110AB12",
+  )
+  var app = App(Note(each(demo_depot(), products_only), note))
+  for step in 0..=note.size {
+    (list, details) = panels(render(edit app, if step == 0 { "" } else { left }, (80, 24)))
+    expect list == ["✓ (01)09521234107408", "Surgical masks"]
+    expect details[0] == "✓ (01)09521234107408  Surgical masks"
+    expect details[1].split_text("   ").sorted() == ["Expires 31 Mar 2027", "Lot AB12"]
+  }
+}
+
+test "a product is listed with what's wrong, and its fields are described" {
+  (note, heading, fields) = each(
+    ("(01)9521234107408(17)270331", "✓ (01)9521234107408  Surgical masks", "Expires 31 Mar 2027"),
+    ("(01)9521234107428(10)a/1", "✗ (01)9521234107428  Fails its check", "Lot a/1"),
+    ("(01)095212341074088(10)7", "✗ (01)095212341074088  Needs 14 digits", "Lot 7"),
+    (
+      "(01)09521234770152(21)1234567890123",
+      "? (01)09521234770152  Valid, not in stock list",
+      "Serial 1234567890123",
+    ),
+    (
+      "(01)09521234107408(11)260105(17)280200",
+      "✓ (01)09521234107408  Surgical masks",
+      "Made 5 Jan 2026   Expires 29 Feb 2028",
+    ),
+  )
+  (list, details) = panels(frame_after(note))
+  expect list.join("  ") == heading and details[..2] == [heading, fields]
+}
+
+test "thirteen digits that happen to pass are unknown, despite a quantity" {
+  expect panels(frame_after("(01)0952123410740 5 boxes")).0[0] == "? (01)0952123410740"
+}
+
+test "a lot raises no alarm, and other fields aren't shown" {
+  frame = frame_after("(01)09521234107408(30)200(10)DP-482913-2.", "{left}\t")
+  expect panels(frame).1[1] == "Lot DP-482913-2"
+  expect frame.text().contains("no invalid or unknown codes")
+}
+
+test "an impossible date is marked and listed by itself" {
+  (number, value) = each((17, "270229"), (17, "271301"), (11, "26015"), (11, "5/jan/26"))
+  frame = frame_after("(01)09521234107408({number}){value}(10)AB12", "\t")
+  expect pieces_marked(frame, :stocked) == ["09521234107408"]
+  expect pieces_marked(frame, :invalid) == [value]
+
+  (list, details) = panels(frame)
+  expect list == ["✓ (01)09521234107408", "Surgical masks", "✗ {value}", "No such date"]
+  expect details[..2] == ["✗ {value}  No such date", "✓ (01)09521234107408  Surgical masks"]
+  expect details[2].ends_with("{value} (no such date)   Lot AB12")
+}
+
+test "each label shows its own fields, and a code after it shows none" {
+  note = "(01)09521234107408(10)a1(01)19521234338601(10)B2 9521234104725"
+  (steps, lots) = each((39, "Lot a1"), (14, "Lot B2"), (13, ""))
+  (list, details) = panels(frame_after(note, left.repeat(steps)))
+  expect [list[0], list[2], list[4]]
+    == ["✓ (01)09521234107408", "✓ (01)19521234338601", "✗ 9 521234 104725"]
+  expect details.filter(row => row.contains("Lot")).join("") == lots
+}
+
+test "fields that don't fit on one row each get their own" {
+  (lot, serial) = ("L".repeat(20), "7".repeat(20))
+  frame = frame_after("(01)09521234107428(17)270331(11)260105(10){lot}(21){serial}")
+  expect panels(frame).1[1..] == [
+    "Expires 31 Mar 2027",
+    "Made 5 Jan 2026",
+    "Lot {lot}",
+    "Serial {serial}",
+    "2 repairs from the stock list. Press ^R to choose.",
+    "(01)09521234104728  Nitrile gloves, medium",
+    "7 and 4 swapped",
+  ]
+}
+
+test "a product's repairs are shown as they'd be written, with their slips picked out" {
+  note = "Masks (01){each("0", "")}9521234107428(10)AB12"
+  frame = frame_after(note, ctrl_r)
+  expect frame.text().contains("› (01)09521234107408  Surgical masks")
+
+  changes = frame_after(note).runs().flat_map(row => row.filter(run => run.style.color is :cyan))
+  expect changes.map(run => run.text) == ["0", "47"]
+  expect frame_after(note, "{ctrl_r}\r").text().contains("Changed to (01)09521234107408, Surgical")
+}
+
+test "of two items with the same padded code, only the longer is offered" {
+  expect Note(mixed_depot(), "(01)09521234107409").offers.map(offer => offer.item.name)
+    == ["New masks"]
+}
+
+test "any label can be drawn at any size" (text: Text, keys: Text, columns: u8, rows: u8) {
+  _ = frame_after("(01)9521234\n107428(17)27(10)A{text}", keys, (columns % 100, rows % 30))
 }
