@@ -235,7 +235,7 @@ fn shifted(findings: [Finding], offset: Int) -> List<Finding> {
   findings.map(each => Finding { ..each, start: each.start + offset, end: each.end + offset })
 }
 
-fn ends_clause(depot: Depot, byte: u8) -> Bool {
+pub fn ends_clause(depot: Depot, byte: u8) -> Bool {
   byte < 0x80 and not is_code_byte(byte) and not may_divide_code(depot, Char(byte))
 }
 

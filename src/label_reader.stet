@@ -32,6 +32,35 @@ pub fn find_labels(depot: Depot, note: Str) -> List<Label> {
   labels
 }
 
+// Returns the labels in `edited`, given the `labels` from before the edit. Only the text between
+// the breaks on either side of the edit is read again.
+pub fn labels_after_edit(depot: Depot, original: Str, labels: [Label], edited: Str) -> List<Label> {
+  prefix = original.common_prefix(edited)
+  suffix = original[prefix.size..].common_suffix(edited[prefix.size..])
+  var start = prefix.size, end = edited.size - suffix.size
+  while start > 0 and not follows_break(depot, prefix.bytes[start..]) { start -= 1 }
+  while end < edited.size and not follows_break(depot, edited.bytes[end..]) { end += 1 }
+  growth = edited.size - original.size
+
+  earlier = labels.filter(found => found.end() <= start)
+  touched = find_labels(depot, edited[start..end])
+  later = labels.filter(found => found.start + growth >= end)
+  earlier + shifted(touched, start) + shifted(later, growth)
+}
+
+// The labels on each side of a break are read without regard to the other side.
+fn follows_break(depot: Depot, rest: [u8]) -> Bool {
+  match rest {
+    ['(' | ')', ..] => rest.starts_with(product_tag)
+    [byte, next, ..] => next.is_space() and finder.ends_clause(depot, byte)
+    else => false
+  }
+}
+
+fn shifted(labels: [Label], offset: Int) -> List<Label> {
+  labels.map(found => Label { ..found, start: found.start + offset })
+}
+
 // Reads the label whose "(01)" is at `start`.
 fn printed_label(depot: Depot, note: Str, start: Size) -> Label? {
   text = note[start..]

@@ -5,7 +5,7 @@ import ./code { code_of }
 import ./depot { Depot }
 import ./finder { Finding, Role, find_after_edit, find_codes }
 import ./label { Extent, Label }
-import ./label_reader { find_labels }
+import ./label_reader { find_labels, labels_after_edit }
 
 // `prose` is the note with its labels blanked out, and `codes` are what's found there. `findings`
 // has the labels' products and dates too. It's all copied for each key, so the parts are shared.
@@ -26,8 +26,8 @@ pub fn Markup.new(depot: Depot, note: Str) -> Markup {
   assemble(depot, note, labels, prose, codes)
 }
 
-pub fn Markup.after_edit(self, depot: Depot, edited: Str) -> Markup {
-  labels = find_labels(depot, edited)
+pub fn Markup.after_edit(self, depot: Depot, original: Str, edited: Str) -> Markup {
+  labels = labels_after_edit(depot, original, @labels.value, edited)
   prose = without_labels(edited, labels)
   codes = find_after_edit(depot, @prose.value, @codes.value, prose)
   assemble(depot, edited, labels, prose, codes)

@@ -62,3 +62,58 @@ test "a label names the longest stocked GS1 code that pads to its product" {
     "product 00000096385074 = unknown",
   ]
 }
+
+fn expect_same_as_full_reading(depot: Depot, original: Str, edited: Str) {
+  expect Markup(depot, original).after_edit(depot, original, edited) == Markup(depot, edited)
+}
+
+const fragments = [
+  "(01)",
+  "(01)09521234107408",
+  "0109521234107428",
+  "(17)",
+  "(10)",
+  "(30)",
+  "17270229",
+  "10",
+  "0",
+  "9521234",
+  "107408",
+  "DP-482913-1",
+  "(",
+  ")",
+  " ",
+  " ",
+  "\n",
+  "-",
+  ".",
+  "/",
+  ", ",
+  "é",
+  "\u{a0}",
+]
+
+fn note_of(picks: [u8]) -> Text { picks.map(pick => fragments[pick % fragments.size]).join("") }
+
+// In the second depot, a scan may be a piece of a code, and a period doesn't end a clause.
+fn demo_or_long_codes() -> Depot {
+  each(demo_depot(), depot_of("name,shape,check\nPallet,#.########/########,none", "code,name"))
+}
+
+test "after any edit, the markup is what a full reading would give" (parts: [List<u8>; 4]) {
+  [before, removed, added, after] = parts
+  original = note_of(before + removed + after)
+  expect_same_as_full_reading(demo_or_long_codes(), original, note_of(before + added + after))
+}
+
+test "after a cut or a paste anywhere among labels, the markup is what a full reading would give" {
+  depot = demo_or_long_codes()
+  note = "(01) 9521234 107408\n(17) 27 (10)A./1, (21)7(01)09521234107428. 010952123410740810B. 1"
+  for start in 0..note.size {
+    for end in start..=min(start + 6, note.size) {
+      shorter = note[..start] + note[end..]
+      expect_same_as_full_reading(depot, note, shorter)
+      expect_same_as_full_reading(depot, shorter, note)
+    }
+  }
+}

@@ -183,7 +183,7 @@ fn Note.update(edit self, change: fn(edit Editor)) {
   change(edit @editor)
   text = @editor.text()
   if text != @text {
-    @markup = @markup.after_edit(@depot.value, text)
+    @markup = @markup.after_edit(@depot.value, @text, text)
     @text = text
   }
 
