@@ -1,4 +1,4 @@
-import ./helpers { backspace, ctrl_y, ctrl_z, demo_depot, down, events_of, up }
+import ./helpers { backspace, ctrl_y, ctrl_z, demo_depot, down, events_of, mixed_depot, up }
 
 fn Note.type_keys(edit self, keys: Str) {
   for event in events_of(keys) { @handle(event, Page { columns: 40, rows: 2 }) }
@@ -114,4 +114,62 @@ test "a repair is undone and redone by itself" {
   expect note.text == "DP-489213-1"
   note.type_keys(ctrl_y)
   expect note.text == "DP-482913-1"
+}
+
+const product_gaps = ["", "", "", "", "", "", "", "", " ", " ", "-", "\n"]
+
+// Makes each repair of the note's first problem, if that's a product, and returns the items' names.
+fn try_product_repairs(listed: Depot, text: Str) -> List<Text> {
+  var note = Note(listed, text)
+  if not note.go_to_problem(:forward) or note.code_to_repair().role is not :product { return [] }
+
+  product = note.code_to_repair()
+  for choice, offer in note.offers {
+    var repaired = copy note
+    repaired.apply_repair(choice)
+    mended = repaired.findings()[0]
+    expect mended.role is :product and mended.verdict == :stocked(offer.item)
+    expect mended.code == offer.item.code.pad_start(14, '0')
+    expect repaired.text[..mended.start] == text[..product.start]
+    expect repaired.text[mended.end..] == text[product.end..]
+    expect repaired.markup.labels[0].fields.size == note.markup.labels[0].fields.size
+  }
+
+  note.offers.map(offer => offer.item.name)
+}
+
+fn each_stocked_product() -> (Depot, Text, Text) {
+  each(
+    (demo_depot(), "09521234107408", "Surgical masks"),
+    (demo_depot(), "19521234338601", "Saline 0.9% 500 ml, case of 20"),
+    (mixed_depot(), "00036000291452", "Tape"),
+    (mixed_depot(), "09521234107408", "New masks"),
+  )
+}
+
+test "any slip in a label's product is offered its item, and each repair gives the item chosen" {
+  (listed, product, name) = each_stocked_product()
+  for digits in slips_within_groups(product).filter(slipped => "0{slipped}" != product) {
+    expect try_product_repairs(listed, "(01){digits}(17)270331(10)ab").has(name)
+    if digits.size == 14 {
+      expect try_product_repairs(listed, "01{digits}1727033110ab").has(name)
+    }
+  }
+}
+
+test "however a product is divided, each repair gives the item chosen" (
+  gap_picks: [u8; 15],
+  pick: u16,
+) {
+  (listed, product, _) = each_stocked_product()
+  slipped = slips_within_groups(product)
+  var written = ""
+  for at, byte in slipped[pick % slipped.size].bytes {
+    if at > 0 { written.add(product_gaps[gap_picks[at] % product_gaps.size]) }
+    written.push(byte)
+  }
+
+  for rest in ["", "\n(10)ab", " 5 (17)270331", " 12 boxes", "-1", " 9 521234 104728"] {
+    _ = try_product_repairs(listed, "(01)\n{written}{rest}")
+  }
 }
