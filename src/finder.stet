@@ -21,12 +21,13 @@ pub data Finding { start: Size, end: Size, code: Code, verdict: Verdict, role: R
 
 // The cursor is still at a code just after it. Just after a date, it's back in the date's label.
 pub fn Finding.is_at(self, cursor: Size) -> Bool {
-  @start <= cursor < @end or (cursor == @end and @role is not :bad_date)
+  @start <= cursor <= @end and (cursor < @end or @role is not :bad_date)
 }
 
 // The finding has the code that's written where it points, and the depot's verdict on that code.
 pub spec fn is_truthful(finding: Finding, depot: Depot, note: [u8]) -> Bool {
-  finding.start < finding.end <= note.size
+  finding.role is :code
+    and finding.start < finding.end <= note.size
     and finding.code.bytes == spelled_by(note[finding.start..finding.end])
     and finding.code.size > 0
     and finding.verdict == depot.judge(finding.code)

@@ -21,6 +21,27 @@ pub data Label { start: Size, size: Size, product: Extent, fields: List<Field> =
 
 pub fn Label.end(self) -> Int { @start + @size }
 
+// Its product and then its fields lie inside it, one after another.
+pub spec fn Label.is_well_formed(self) -> Bool {
+  @product.start < @product.end <= @size
+    and every field in @fields { @product.end <= field.value.start < field.value.end <= @size }
+    and every later in 0..@fields.size {
+      every earlier in 0..later { @fields[earlier].value.end <= @fields[later].value.start }
+    }
+}
+
+pub spec fn Label.covers(self, at: Int) -> Bool { @start <= at < @start + @size }
+
+// The labels lie one after another, in a note of this size.
+pub spec fn are_laid_out(labels: [Label], size: Int) -> Bool {
+  every found in labels { found.is_well_formed() and found.start + found.size <= size }
+    and every later in 0..labels.size {
+      every earlier in 0..later {
+        labels[earlier].start + labels[earlier].size <= labels[later].start
+      }
+    }
+}
+
 pub fn Label.text_at(self, extent: Extent, note: Str) -> Str {
   note[@start + extent.start..@start + extent.end]
 }

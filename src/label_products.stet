@@ -3,6 +3,8 @@ part of finder
 
 // Returns the size of the product that `text` begins with, if it begins with one.
 pub fn product_end(depot: Depot, text: Str) -> Size? {
+  claim if result is some(end) { 0 < end <= text.size }
+
   ends = possible_product_ends(depot, text)
 
   // Nothing outranks this, so a repaired product is read as the item that was chosen.
@@ -34,6 +36,8 @@ pub fn product_end(depot: Depot, text: Str) -> Size? {
 // Returns the ends of the words that bring `text` to 13, 14 or 15 digits, with only dividers
 // between.
 fn possible_product_ends(depot: Depot, text: Str) -> List<Size> {
+  claim every end in result { 0 < end <= text.size }
+
   var ends = List<Size>(), size = 0
   for at, word in split_words(depot, opening(depot, text, product_size + 1)) {
     carries_on = if at == 0 { word.start == 0 } else { word.is_joined }

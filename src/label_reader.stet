@@ -3,7 +3,7 @@ import unicode
 import ./code { is_code_byte }
 import ./depot { Depot, product_size }
 import ./finder
-import ./label { Extent, Field, FieldKind, Label, date_size, product_tag }
+import ./label { Extent, Field, FieldKind, Label, are_laid_out, date_size, product_tag }
 
 const digits = ascii_set("0123456789")
 const joiners = ascii_set("-/.")
@@ -11,8 +11,12 @@ const value_bytes = ascii_set_where(byte => is_code_byte(byte) or joiners.has(by
 
 // Returns the labels in the order that they're written.
 pub fn find_labels(depot: Depot, note: Str) -> List<Label> {
+  claim are_laid_out(result, note.size)
+
   var labels = List<Label>(), at = 0
   while note.bytes[at..].find_bytes("01") is some(gap_size) {
+    invariant 0 <= at <= note.size and are_laid_out(labels, at)
+
     at += gap_size
     is_printed = gap_size > 0 and note.bytes[at - 1..].starts_with(product_tag)
     here = if is_printed {
@@ -35,6 +39,9 @@ pub fn find_labels(depot: Depot, note: Str) -> List<Label> {
 // Returns the labels in `edited`, given the `labels` from before the edit. Only the text between
 // the breaks on either side of the edit is read again.
 pub fn labels_after_edit(depot: Depot, original: Str, labels: [Label], edited: Str) -> List<Label> {
+  proved require are_laid_out(labels, original.size)
+  claim are_laid_out(result, edited.size)
+
   prefix = original.common_prefix(edited)
   suffix = original[prefix.size..].common_suffix(edited[prefix.size..])
   var start = prefix.size, end = edited.size - suffix.size
@@ -63,11 +70,15 @@ fn shifted(labels: [Label], offset: Int) -> List<Label> {
 
 // Reads the label whose "(01)" is at `start`.
 fn printed_label(depot: Depot, note: Str, start: Size) -> Label? {
+  claim if result is some(whole) { whole.start == start and are_laid_out([whole], note.size) }
+
   text = note[start..]
   product_start = past_gap(text, product_tag.size)
   end = product_start + try finder.product_end(depot, text[product_start..])
   var found = Label { start, size: end, product: Extent { start: product_start, end } }
   while printed_field(text, found.size) is some((shown, value)) {
+    invariant found.start == start and found.is_well_formed() and found.size <= text.size
+
     if shown is some(kind) { found.fields.push(Field { kind, value }) }
     found.size = value.end
   }
@@ -79,6 +90,8 @@ pub fn has_field_at(text: Str, at: Size) -> Bool { printed_field(text, at) is no
 
 // Reads the field that carries a label on from `at`. It has no kind if it isn't one that's shown.
 fn printed_field(text: Str, at: Size) -> (FieldKind?, Extent)? {
+  claim if result is some((_, value)) { at <= value.start < value.end <= text.size }
+
   open = past_gap(text, at)
   if text.get(open) != '(' { return none }
 
@@ -92,6 +105,8 @@ fn printed_field(text: Str, at: Size) -> (FieldKind?, Extent)? {
 
 // Reads the scan whose "01" is at `start`.
 fn scanned_label(depot: Depot, note: Str, start: Size) -> Label? {
+  claim if result is some(whole) { whole.start == start and are_laid_out([whole], note.size) }
+
   if start > 0 and is_code_byte(note[start - 1]) { return none }
 
   text = note[start..]
@@ -99,6 +114,8 @@ fn scanned_label(depot: Depot, note: Str, start: Size) -> Label? {
   word_size = text.bytes.find_where(byte => not is_code_byte(byte)) else text.size
   var found = Label { start, size: product.end, product }
   while found.size < word_size {
+    invariant found.start == start and found.is_well_formed() and found.size <= text.size
+
     number = try digits_at(text, found.size, 2)
     kind = try kind_numbered(text[number.start..number.end])
     value = try if kind.is_date {

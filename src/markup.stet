@@ -1,10 +1,12 @@
 // All that's marked in a note: its labels' products and impossible dates, and its other codes.
 //
 // The labels are read first. They're then blanked out, and what's left is searched for codes.
-import ./code { code_of }
+import ./code { code_of, spelled_by }
 import ./depot { Depot }
-import ./finder { Finding, Role, find_after_edit, find_codes }
-import ./label { Extent, Label }
+import ./finder {
+  Finding, Role, are_in_order, find_after_edit, find_codes, is_truthful, overlook_nothing,
+}
+import ./label { Extent, Label, are_laid_out }
 import ./label_reader { find_labels, labels_after_edit }
 
 // `prose` is the note with its labels blanked out, and `codes` are what's found there. `findings`
@@ -19,7 +21,54 @@ pub data Markup {
 // No code runs across a comma, and it doesn't end a sentence.
 const blank = ','
 
+// All that's marked is true of this note, and no code outside its labels is overlooked.
+pub spec fn Markup.describes(self, depot: Depot, note: [u8]) -> Bool {
+  are_laid_out(@labels.value, note.size)
+    and is_blanked(@prose.value, note, @labels.value)
+    and are_codes_of(@codes.value, depot, @prose.value)
+    and every code in @codes.value { @findings.has(code) }
+    and every finding in @findings.value { suits_role(finding, depot, note, @labels.value) }
+    and are_in_order(@findings.value)
+    and if @labels.is_empty() { @prose.bytes == note and @findings.value == @codes.value }
+}
+
+spec fn is_blanked(prose: [u8], note: [u8], labels: [Label]) -> Bool {
+  prose.size == note.size and every at in 0..note.size {
+    prose[at] == if is_in_label(labels, at) { ',' } else { note[at] }
+  }
+}
+
+spec fn is_in_label(labels: [Label], at: Int) -> Bool {
+  any found in labels { found.covers(at) }
+}
+
+spec fn are_codes_of(codes: [Finding], depot: Depot, prose: [u8]) -> Bool {
+  every code in codes { is_truthful(code, depot, prose) }
+    and are_in_order(codes)
+    and overlook_nothing(codes, depot, prose)
+}
+
+// Nothing in a label but its product is taken for a code.
+spec fn suits_role(finding: Finding, depot: Depot, note: [u8], labels: [Label]) -> Bool {
+  finding.start < finding.end <= note.size and match finding.role {
+    :code => is_truthful(finding, depot, note)
+      and every at in finding.start..finding.end { not is_in_label(labels, at) }
+    :product => finding.code.bytes == spelled_by(note[finding.start..finding.end])
+      and finding.verdict == depot.judge_product(finding.code)
+      and any found in labels { lies_at(finding, found, found.product) }
+    :bad_date => finding.verdict is :no_pattern and any found in labels {
+      any field in found.fields { field.kind.is_date and lies_at(finding, found, field.value) }
+    }
+  }
+}
+
+spec fn lies_at(finding: Finding, found: Label, extent: Extent) -> Bool {
+  finding.start == found.start + extent.start and finding.end == found.start + extent.end
+}
+
 pub fn Markup.new(depot: Depot, note: Str) -> Markup {
+  claim result.describes(depot, note)
+
   labels = find_labels(depot, note)
   prose = without_labels(note, labels)
   codes = find_codes(depot, prose)
@@ -27,6 +76,9 @@ pub fn Markup.new(depot: Depot, note: Str) -> Markup {
 }
 
 pub fn Markup.after_edit(self, depot: Depot, original: Str, edited: Str) -> Markup {
+  proved require @describes(depot, original)
+  claim result.describes(depot, edited)
+
   labels = labels_after_edit(depot, original, @labels.value, edited)
   prose = without_labels(edited, labels)
   codes = find_after_edit(depot, @prose.value, @codes.value, prose)
@@ -34,9 +86,13 @@ pub fn Markup.after_edit(self, depot: Depot, original: Str, edited: Str) -> Mark
 }
 
 fn without_labels(note: Str, labels: [Label]) -> Text {
+  claim is_blanked(result, note, labels)
+
   var prose = copy note.bytes
-  for found in labels {
-    for at in found.start..found.end() { prose[at] = blank }
+  for done, found in labels {
+    invariant is_blanked(prose, note, labels[..done])
+
+    prose[found.start..found.end()].fill(blank)
   }
 
   prose.into_text() else panic("a label begins and ends with ASCII characters")
@@ -49,21 +105,78 @@ fn assemble(
   take prose: Text,
   take found: List<Finding>,
 ) -> Markup {
+  proved require are_laid_out(labels, note.size), is_blanked(prose, note, labels)
+  proved require are_codes_of(found, depot, prose)
+  claim result.describes(depot, note)
+
+  prove every code in found { suits_role(code, depot, note, labels) } by {
+    code_avoids_labels(code, depot, note, labels, prose)
+  }
+
   codes = Frozen.of(found)
   findings = if labels.is_empty() {
     codes
   } else {
-    Frozen.of(merged(codes.value, label_findings(depot, note, labels)))
+    others = label_findings(depot, note, labels)
+    prove every code in codes.value {
+      every other in others { are_apart(code, other) }
+    } by {
+      code_is_apart(code, other, depot, note, labels)
+    }
+
+    Frozen.of(merged(codes.value, others))
   }
 
   Markup { labels: Frozen.of(labels), prose: Frozen.of(prose), codes, findings }
 }
 
+// A code has no comma in it, so none of it was blanked out.
+proof fn code_avoids_labels(code: Finding, depot: Depot, note: [u8], labels: [Label], prose: [u8]) {
+  require is_truthful(code, depot, prose), is_blanked(prose, note, labels)
+  claim suits_role(code, depot, note, labels)
+
+  prove every at in code.start..code.end { prose[at] != ',' }
+  prove prose[code.start..code.end] == note[code.start..code.end]
+}
+
+proof fn code_is_apart(code: Finding, other: Finding, depot: Depot, note: [u8], labels: [Label]) {
+  require code.role is :code, other.role is not :code, are_laid_out(labels, note.size)
+  require suits_role(code, depot, note, labels), suits_role(other, depot, note, labels)
+  claim are_apart(code, other)
+
+  overlap = max(code.start, other.start)
+  prove if overlap < other.end { is_in_label(labels, overlap) }
+  prove if overlap < code.end { not is_in_label(labels, overlap) }
+}
+
 fn label_findings(depot: Depot, note: Str, labels: [Label]) -> List<Finding> {
+  proved require are_laid_out(labels, note.size)
+  claim every finding in result {
+    finding.role is not :code and suits_role(finding, depot, note, labels)
+  }
+
+  claim are_in_order(result)
+
   var findings = List<Finding>()
-  for found in labels {
+  for done, found in labels {
+    invariant every finding in findings {
+      finding.role is not :code and suits_role(finding, depot, note, labels)
+    }
+
+    invariant are_in_order(findings)
+    invariant done == labels.size or every finding in findings { finding.end <= labels[done].start }
+
     findings.push(finding_at(depot, note, found, found.product, :product))
-    for field in found.fields {
+    for at, field in found.fields {
+      invariant every finding in findings {
+        finding.role is not :code and suits_role(finding, depot, note, labels)
+      }
+
+      invariant are_in_order(findings)
+      invariant every finding in findings {
+        finding.end <= found.start + (found.fields.get(at)?.value.start else found.size)
+      }
+
       if found.is_bad_date(field, note) {
         findings.push(finding_at(depot, note, found, field.value, :bad_date))
       }
@@ -83,10 +196,27 @@ fn finding_at(depot: Depot, note: Str, found: Label, extent: Extent, role: Role)
   Finding { start, end, verdict: depot.judge_product(code), code, role }
 }
 
+spec fn are_apart(a: Finding, b: Finding) -> Bool {
+  a.start < a.end <= b.start < b.end or b.start < b.end <= a.start < a.end
+}
+
 fn merged(codes: [Finding], take others: List<Finding>) -> List<Finding> {
+  proved require are_in_order(codes), are_in_order(others)
+  proved require every code in codes {
+    every other in others { are_apart(code, other) }
+  }
+
+  claim are_in_order(result)
+  claim every code in codes { result.has(code) }
+  claim every finding in result { codes.has(finding) or (old others).has(finding) }
+
   var findings = List<Finding>(), next = 0
-  for other in take others {
+  for at, other in take others {
+    invariant has_merged(findings, codes, next, old others, at)
+
     while next < codes.size and codes[next].start < other.start {
+      invariant has_merged(findings, codes, next, old others, at)
+
       findings.push(codes[next])
       next += 1
     }
@@ -98,6 +228,26 @@ fn merged(codes: [Finding], take others: List<Finding>) -> List<Finding> {
   findings
 }
 
+// `findings` has the first `a_count` of `a` and the first `b_count` of `b`, and the rest come
+// later.
+spec fn has_merged(
+  findings: [Finding],
+  a: [Finding],
+  a_count: Int,
+  b: [Finding],
+  b_count: Int,
+) -> Bool {
+  0 <= a_count <= a.size
+    and 0 <= b_count <= b.size
+    and are_in_order(findings)
+    and every at in 0..a_count { findings.has(a[at]) }
+    and every finding in findings {
+      (a.has(finding) or b.has(finding))
+        and every at in a_count..a.size { finding.end <= a[at].start }
+        and every at in b_count..b.size { finding.end <= b[at].start }
+    }
+}
+
 // Returns the label that the cursor is in, or just after.
 pub fn Markup.label_at(self, cursor: Size) -> read Label? {
   @labels.first_where(found => found.start <= cursor <= found.end())
@@ -106,6 +256,20 @@ pub fn Markup.label_at(self, cursor: Size) -> read Label? {
 // Returns the position in `findings` of the one at the cursor. Elsewhere in a label, that's its
 // product.
 pub fn Markup.position_at(self, cursor: Size) -> Size? {
+  claim if result is some(index) {
+    index < @findings.size
+      and (@findings[index].start <= cursor <= @findings[index].end or any found in @labels.value {
+        found.start <= cursor <= found.start + found.size
+          and @findings[index].start == found.start + found.product.start
+      })
+  } else {
+    every finding in @findings.value {
+      cursor < finding.start
+        or cursor > finding.end
+        or (cursor == finding.end and finding.role is :bad_date)
+    }
+  }
+
   @findings.find_where(finding => finding.is_at(cursor))
     else @product_position(try @label_at(cursor))
 }

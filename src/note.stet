@@ -2,7 +2,7 @@
 import extra/tui { Editor, Event }
 import ./code { layout_of, spelled_by }
 import ./depot { Depot }
-import ./finder { Finding, are_in_order, is_truthful, overlook_nothing }
+import ./finder { Finding }
 import ./markup { Markup }
 import ./repairs { Repair, are_for_code, code_to_write, is_sound, rank_repairs, rewrite }
 
@@ -18,11 +18,7 @@ pub type Note {
   claim @editor.is_valid() and @text.bytes == @editor.contents()
 
   // What's said about each code is true of the text as it is now.
-  claim every finding in @markup.codes.value {
-    is_truthful(finding, @depot.value, @markup.prose.value)
-  }
-  claim are_in_order(@markup.codes.value)
-  claim overlook_nothing(@markup.codes.value, @depot.value, @markup.prose.value)
+  claim @markup.describes(@depot.value, @text)
 
   // Every offered repair passes its check and is in the stock list.
   claim every repair in @offers { is_sound(repair, @depot.value) }
@@ -151,6 +147,8 @@ pub fn Note.apply_repair(edit self, choice: Size) {
   claim (old self).is_repaired_in(@text, choice)
 
   finding = @code_to_repair()
+  prove finding.role is not :bad_date
+  prove finding.role is :product or finder.is_truthful(finding, @depot.value, @text)
   repaired = rewrite(@text[finding.start..finding.end], @offers[choice].item, finding.role)
   (before, after) = (@text[..finding.start] + repaired, copy @text[finding.end..])
   @update((edit editor) => set_text(edit editor, before, after))
@@ -171,7 +169,8 @@ pub spec fn Note.is_repaired_in(self, edited: [u8], choice: Int) -> Bool {
   finding = @markup.findings[index]
   text = @text.bytes
   end = finding.end + edited.size - text.size
-  finding.start <= end
+  finding.role is not :bad_date
+    and finding.start <= end
     and edited[..finding.start] == text[..finding.start]
     and edited[end..] == text[finding.end..]
     and spelled_by(edited[finding.start..end]) == code_to_write(offer.item, finding.role).bytes

@@ -1,7 +1,7 @@
 // What the typist may have meant by a code, and how to write it in place of what they typed.
 import ./code { Code, code_of, is_code_byte, layout_of, spelled_by }
 import ./code_tree { NearCodes }
-import ./depot { Depot, Item, padded }
+import ./depot { Depot, Item, padded, pads_to }
 import ./finder { Finding, Role }
 import ./label { product_tag }
 import ./mentions { Mention, Surroundings }
@@ -19,7 +19,14 @@ pub spec fn is_sound(repair: Repair, depot: Depot) -> Bool {
 
 // The repairs are just those that the depot's search finds for this code, with the same slips.
 pub spec fn are_for_code(repairs: [Repair], depot: Depot, finding: Finding) -> Bool {
-  near = near_codes(depot, finding)
+  if finding.role is :bad_date { return repairs.is_empty() }
+
+  near = if finding.role is :code {
+    depot.near(finding.code)
+  } else {
+    depot.near_product(finding.code)
+  }
+
   repairs.size == near.size
     and every repair in repairs { near.get(repair.item.code) == repair.slips }
     and every meant, _ in near {
@@ -67,6 +74,12 @@ pub fn Repair.reason(self) -> Text {
 }
 
 pub fn code_to_write(item: Item, role: Role) -> Code {
+  claim if role is :product {
+    result.size == max(item.code.size, 14) and pads_to(item.code, result)
+  } else {
+    result == item.code
+  }
+
   if role is :product { padded(item.code) } else { item.code }
 }
 
@@ -78,7 +91,7 @@ pub fn code_to_show(item: Item, role: Role) -> Text {
 // letters, so does the result.
 pub fn rewrite(written: Str, item: Item, role: Role = :code) -> Text {
   require (code_of(written).size - code_to_write(item, role).size).abs() <= 1
-  proved require spelled_by(written).size > 0
+  proved require role is :product or spelled_by(written).size > 0
   claim spelled_by(result) == code_to_write(item, role).bytes
   claim layout_of(result) == layout_of(written)
 
