@@ -2,7 +2,7 @@ import ./helpers {
   backspace, ctrl_d, ctrl_q, ctrl_r, ctrl_y, ctrl_z, demo_depot, down, escape, events_of, left, up,
 }
 import ./code
-import ./finder
+import ./markup { Markup }
 
 fn app_with(text: Str) -> App { App(Note(demo_depot(), text)) }
 
@@ -83,6 +83,9 @@ const steps = [
   "107428",
   "DP-489213-1",
   "sh-c12-4-1",
+  "(01)9521234107428",
+  "0109521234107428",
+  "(17)",
   " ",
   ", ",
   "\r",
@@ -105,15 +108,17 @@ test "after any editing, the codes are up to date and a repair changes only its 
   var app = app_with("9 521234\n107428, ")
   for pick in picks {
     _ = app.press(steps[pick % steps.size])
-    expect app.note.findings() == finder.find_codes(app.note.depot.value, app.note.text)
+    expect app.note.markup == Markup(app.note.depot.value, app.note.text)
     :choosing(selected) = app.mode else continue
     finding = app.note.findings()[app.note.current() else panic("there's no code to repair")]
 
+    chosen = app.note.offers[selected].item.code
     var repaired = copy app
     _ = repaired.press("\r")
     rest = repaired.note.text.strip_prefix(app.note.text[..finding.start])
     expect rest?.strip_suffix(app.note.text[finding.end..]) is some(written)
-      and code.code_of(written) == app.note.offers[selected].item.code
+      and code.code_of(written)
+        == if finding.role is :product { chosen.pad_start(14, '0') } else { chosen }
   }
 }
 

@@ -41,6 +41,7 @@ fn main() {
   write_depot()
   earlier_faults =
     "Three boxes of 4 006381 333931 and one of 5 000000 012354 were crushed.\n".repeat(10_000)
+      + "(01)05000000012354(17)270231(10)AB12 and 01095212341074081727033121A7\n".repeat(10_000)
   io.save("fault.txt", earlier_faults)
 
   :started(child) = exec.start("{program} . fault.txt", options) else panic("it didn't start")
@@ -51,12 +52,17 @@ fn main() {
   wait_for(terminal, edit screen, "8 and 0 swapped")
   terminal.add("\x12\r".bytes)  // Ctrl-R and Enter
   wait_for(terminal, edit screen, "Changed to 9521234107408, Surgical masks")
+  terminal.add(", 01095212341074801728020010z9".bytes)
+  wait_for(terminal, edit screen, "Expires 29 Feb 2028   Lot z9")
+  terminal.add("\x12\r".bytes)
+  wait_for(terminal, edit screen, "Changed to (01)09521234107408, Surgical masks")
   terminal.add("\x13\x11".bytes)  // Ctrl-S and Ctrl-Q
 
   // Read to the end, since it can't end while the terminal's buffer is full.
   while tasks.limit_waits(60s, () => terminal.next()) is not none {}
   if not exec.wait_for_end(child) is :exited(0) { panic("it didn't end cleanly") }
-  if io.read_text("fault.txt") != "{earlier_faults}Wet: 9521234\n107408" {
+  if io.read_text("fault.txt")
+      != "{earlier_faults}Wet: 9521234\n107408, 01095212341074081728020010z9" {
     panic("the repair wasn't saved")
   }
 }
