@@ -2,16 +2,16 @@
 
 ## Open questions
 - Does rule 7 hold between `(01)` and the next field? It's taken to, so that no repair overwrites
-  the 5 in a list's `(01) 5 9521234107428`. The cost is that `(01) 0 9521234107428` is no label until
-  it's repaired, and that `(01)0952123410742 8(10)AB12` ends before the 8.
+  the 5 in a list's `(01) 5 9521234107428`. The cost is that `(01) 0 9521234107428` is no label
+  until it's repaired, and that `(01)0952123410742 8(10)AB12` ends before the 8.
 - What does Ctrl-R do just after a label's impossible date? It's taken to offer the product's
   repairs, as it does just after any label. It offers nothing while the cursor is on the date.
 
 ## Rules that must always hold
 1. Every repair that I'm offered passes its check and is in the stock list.
 2. No code changes until I press a key to change it, even when only one repair fits.
-3. A valid code that we don't stock never looks like an invalid one, and neither gets an item's name.
-   The exception is an unlisted or mistyped code that's divided where rule 7 reads a comma.
+3. A valid code that we don't stock never looks like an invalid one, and neither gets an item's
+   name. The exception is an unlisted or mistyped code that's divided where rule 7 reads a comma.
 4. A code is found even when spaces or line breaks divide it, with that same exception. Rule 7's
    comma never cuts a stocked code.
 5. A repair puts in the code that I chose, and leaves the rest of my note as I wrote it.

@@ -2,7 +2,8 @@
 
 A terminal note editor for a supply depot. It finds the product and shelf codes in what you type,
 even when spaces or line breaks divide them, tests their check digits and shows each item's name.
-For a bad code it suggests what you probably meant, and changes nothing until you choose.
+For a bad code it suggests what you probably meant, and changes nothing until you choose. It also
+reads a carton's whole GS1 label, with its dates and lot.
 
     stet build
     cp demo/note.txt tmp/note.txt
@@ -21,8 +22,8 @@ swapping two digits is the likelier slip.
 
 | Key | Action |
 |-|-|
-| Tab, Shift-Tab | Go to the next or previous code that's invalid or unknown |
-| Ctrl-R | Choose a repair for the code at the cursor, with ↑, ↓ and Enter. Esc leaves it alone |
+| Tab, Shift-Tab | Go to the next or previous invalid or unknown code, or impossible date |
+| Ctrl-R | Choose a repair for the code or label at the cursor, with ↑, ↓ and Enter. Esc leaves it alone |
 | Ctrl-Z, Ctrl-Y | Undo, redo |
 | Ctrl-S | Save |
 | Ctrl-Q or Ctrl-C | Quit, after asking about any unsaved changes |
@@ -87,36 +88,87 @@ The rule has limits:
 - Something that fits no pattern is only marked if it's one slip from a stocked code, so that phone
   numbers aren't. So `952123477015` and `9521234107408x3` aren't marked.
 
+## Labels
+
+Type a label as it's printed, or scan it. Both of these are the masks, and with the cursor in either
+or just after it, the details show "Expires 31 Mar 2027" and "Lot AB12":
+
+    (01)09521234107408(17)270331(10)AB12
+    01095212341074081727033110AB12
+
+**A printed label** is `(01)` and its product, then any of `(17)` expiry, `(11)` date made, `(10)`
+lot and `(21)` serial, in any order. White space with at most one line break may come on either side
+of those numbers. A value is letters and digits, with any `- / .` between them. Any other field of
+two to four digits belongs to the label if its value follows at once, but isn't shown. Anything else
+ends the label, and another `(01)` begins a new one.
+
+**A scan** is `01`, 14 digits and any of those four fields, with no brackets or spaces. A word that
+doesn't read that way to its end, or that has one of the depot's shapes, is no label.
+
+**The product** has 14 digits and the GS1 check, whatever patterns the depot has. It's the item with
+the longest stocked GS1 code that equals it but for zeros in front. Thirteen digits are judged as if
+a zero came first, and fifteen are ✗. Ctrl-R offers its repairs from anywhere in the label, and a
+repair writes all 14 digits. Nothing else in a label is taken for a code, or changed.
+
+**A date** is YYMMDD, from 2000 to 2099, and day 00 is the month's last. Any other value is ✗, "No
+such date". Tab stops at it, and there Ctrl-R offers nothing.
+
+Labels have limits:
+
+- A scan can't show where a lot or serial ends, so that takes all the rest. If a date comes after
+  the lot, it's shown as part of the lot, and isn't checked. Type such a label with its brackets.
+- A scan with any other field before its lot or serial, or with a digit too many or too few, usually
+  isn't seen. Nor is one that has a depot's shape, even if it only has that once it's repaired.
+- A printed product with a letter in it, or with fewer than 13 digits or more than 15, makes no
+  label. Its fields are then read as ordinary text.
+- A printed product may be divided like any code, so the rule about quantities holds, with its
+  limits. `(01)0952123410740 5 boxes` has 13 digits, and `(01) 1 9521234107405` is no label.
+- White space ends a value, so `(10)AB 12` is lot AB. Lots and serials have no check.
+
 ## What's proved
 
 The numbers are those of the rules in NOTES.md.
 
 1. Every offered repair is in the stock list, and has the shape and passes the check of one of the
    depot's patterns. The offers are just what the search for near codes gives for the code at the
-   cursor. *That search, and the order of the offers, are only tested.*
+   cursor. *That search, and the order of the offers, are only tested. So is that a label's repair
+   passes its check once it's padded.*
 2. Only a key or a paste changes the note, and proofreading adds nothing to the edit that it makes.
    Tab, the keys that move the cursor, Ctrl-S, Ctrl-Q, answering a question and looking through the
    repairs leave the text alone. A repair is made only by Enter in the list that Ctrl-R opens, even
    if it's the only one. *Undo, redo and shortcuts such as Ctrl-W are only proved to do what the
    editor library does.*
 3. After every key, each code that has been found has the verdict for the very text that it covers,
-   and no two overlap. It counts as invalid just when no pattern accepts it, and as stocked just
-   when it's in the list, and then it gets its own item. The three kinds have different marks and
-   styles, even without color. Shapes are matched as described above. Each check agrees with its
-   definition as a weighted sum, and exposes any one mistyped digit, though another pattern of the
-   same shape may still accept the code. *Drawing all this is only tested.*
-4. If whole words have a pattern's shape, at least part of them is always found as a code, however
-   plain spaces, tabs, line breaks or hyphens divide them. That always holds for a stocked code, and
-   for any other unless the rule about quantities reads a comma inside it. *It's only tested that
-   the code is found whole, and apart from its neighbors, and that has the limits above. Where those
-   commas go, other dividers, and codes that fit no pattern, are only tested too.*
-5. Enter puts the selected code in place of the one at the cursor, with the same dividers in the
-   same order, and every byte before and after it stays. *Where the dividers fall in the new code,
-   and whether its letters are small, are only tested.*
+   and no two overlap. Outside a label, it counts as invalid just when no pattern accepts it, and as
+   stocked just when it's in the list, and then it gets its own item. The three kinds have different
+   marks and styles, even without color. Shapes are matched as described above. Each check agrees
+   with its definition as a weighted sum, and exposes any one mistyped digit, though another pattern
+   of the same shape may still accept the code. A label's product that isn't stocked is unknown just
+   when it has 14 digits, once padded, and passes the GS1 check. *Drawing all this is only tested,
+   and so is that a stocked product is recognized, as the item with the longest code.*
+4. If whole words outside labels have a pattern's shape, at least part of them is always found as a
+   code, however plain spaces, tabs, line breaks or hyphens divide them. That always holds for a
+   stocked code, and for any other unless the rule about quantities reads a comma inside it. *It's
+   only tested that the code is found whole, and apart from its neighbors, and that has the limits
+   above. Where those commas go, other dividers, and codes that fit no pattern, are only tested
+   too.*
+5. Enter puts the selected code, padded if it's for a label, in place of the one at the cursor, with
+   the same dividers in the same order, and every byte before and after it stays. *Where the
+   dividers fall in the new code, and whether its letters are small, are only tested.*
 6. Only the answer to a question can ask to discard your changes or to overwrite someone else's, and
    Ctrl-O names only the version that it asked about. The note counts as saved only after a save of
    its whole text has reported success. *What a save writes is only tested. So are noticing a
    colleague's change, quitting, and saving or keeping a copy after a signal or a lost terminal.*
+
+For labels, which rules 9 to 11 cover:
+
+- No other code overlaps a label that has been found. Only its product and its dates are ever
+  marked, and only its product is ever repaired.
+- A product gets an item's name only if it's that item's code, but for zeros in front.
+- If no label is found in a note, its marks come just from the search for codes.
+
+*It's only tested that labels are found, with the right products, fields and dates, that each is
+marked, and that a repaired one is ✓ with the item that you chose.*
 
 *Rules 7 and 8, about a quantity beside a code and the selected repair's whole name, are only
 tested. So is that only you can open the folder of rescued notes.*
@@ -132,3 +184,4 @@ readings as a full search would.
 
 With 200,000 items and a 1 MB note, it starts in 3 s and handles a key in about 30 ms. Each key
 searches its clause again, so in a list of 2,000 codes with no punctuation, a key takes about 75 ms.
+In a 1 MB note that has labels, a key takes about twice as long as in one with as many plain codes.
