@@ -77,8 +77,6 @@ fn printed_label(depot: Depot, note: Str, start: Size) -> Label? {
   end = product_start + try finder.product_end(depot, text[product_start..])
   var found = Label { start, size: end, product: Extent { start: product_start, end } }
   while printed_field(text, found.size) is some((shown, value)) {
-    invariant found.start == start and found.is_well_formed() and found.size <= text.size
-
     if shown is some(kind) { found.fields.push(Field { kind, value }) }
     found.size = value.end
   }

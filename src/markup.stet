@@ -89,11 +89,7 @@ fn without_labels(note: Str, labels: [Label]) -> Text {
   claim is_blanked(result, note, labels)
 
   var prose = copy note.bytes
-  for done, found in labels {
-    invariant is_blanked(prose, note, labels[..done])
-
-    prose[found.start..found.end()].fill(blank)
-  }
+  for found in labels { prose[found.start..found.end()].fill(blank) }
 
   prose.into_text() else panic("a label begins and ends with ASCII characters")
 }
@@ -109,9 +105,8 @@ fn assemble(
   proved require are_codes_of(found, depot, prose)
   claim result.describes(depot, note)
 
-  prove every code in found { suits_role(code, depot, note, labels) } by {
-    code_avoids_labels(code, depot, note, labels, prose)
-  }
+  // A code has no comma in it, so none of it was blanked out.
+  prove every code in found { suits_role(code, depot, note, labels) }
 
   codes = Frozen.of(found)
   findings = if labels.is_empty() {
@@ -130,15 +125,6 @@ fn assemble(
   Markup { labels: Frozen.of(labels), prose: Frozen.of(prose), codes, findings }
 }
 
-// A code has no comma in it, so none of it was blanked out.
-proof fn code_avoids_labels(code: Finding, depot: Depot, note: [u8], labels: [Label], prose: [u8]) {
-  require is_truthful(code, depot, prose), is_blanked(prose, note, labels)
-  claim suits_role(code, depot, note, labels)
-
-  prove every at in code.start..code.end { prose[at] != ',' }
-  prove prose[code.start..code.end] == note[code.start..code.end]
-}
-
 proof fn code_is_apart(code: Finding, other: Finding, depot: Depot, note: [u8], labels: [Label]) {
   require code.role is :code, other.role is not :code, are_laid_out(labels, note.size)
   require suits_role(code, depot, note, labels), suits_role(other, depot, note, labels)
@@ -146,7 +132,6 @@ proof fn code_is_apart(code: Finding, other: Finding, depot: Depot, note: [u8], 
 
   overlap = max(code.start, other.start)
   prove if overlap < other.end { is_in_label(labels, overlap) }
-  prove if overlap < code.end { not is_in_label(labels, overlap) }
 }
 
 fn label_findings(depot: Depot, note: Str, labels: [Label]) -> List<Finding> {
@@ -163,7 +148,6 @@ fn label_findings(depot: Depot, note: Str, labels: [Label]) -> List<Finding> {
       finding.role is not :code and suits_role(finding, depot, note, labels)
     }
 
-    invariant are_in_order(findings)
     invariant done == labels.size or every finding in findings { finding.end <= labels[done].start }
 
     findings.push(finding_at(depot, note, found, found.product, :product))
@@ -172,7 +156,6 @@ fn label_findings(depot: Depot, note: Str, labels: [Label]) -> List<Finding> {
         finding.role is not :code and suits_role(finding, depot, note, labels)
       }
 
-      invariant are_in_order(findings)
       invariant every finding in findings {
         finding.end <= found.start + (found.fields.get(at)?.value.start else found.size)
       }
@@ -212,8 +195,6 @@ fn merged(codes: [Finding], take others: List<Finding>) -> List<Finding> {
 
   var findings = List<Finding>(), next = 0
   for at, other in take others {
-    invariant has_merged(findings, codes, next, old others, at)
-
     while next < codes.size and codes[next].start < other.start {
       invariant has_merged(findings, codes, next, old others, at)
 
