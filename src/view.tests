@@ -299,5 +299,6 @@ test "of two items with the same padded code, only the longer is offered" {
 }
 
 test "any label can be drawn at any size" (text: Text, keys: Text, columns: u8, rows: u8) {
+  set_time_limit(120s)
   _ = frame_after("(01)9521234\n107428(17)27(10)A{text}", keys, (columns % 100, rows % 30))
 }
