@@ -1,11 +1,12 @@
 # Notes
 
 ## Open questions
-- Does rule 7 hold between `(01)` and the next field? It's taken to, so that no repair overwrites
-  the 5 in a list's `(01) 5 9521234107428`. The cost is that `(01) 0 9521234107428` is no label
-  until it's repaired, and that `(01)0952123410742 8(10)AB12` ends before the 8.
-- What does Ctrl-R do just after a label's impossible date? It's taken to offer the product's
-  repairs, as it does just after any label. It offers nothing while the cursor is on the date.
+- Should a repeat that's ? be offered? It passes its check, so the ticket would offer it, but rule 1
+  says that every repair is in the stock list. Rule 1 is kept, so a slip in a new item's code gets no
+  hint from the note, until that item is stocked.
+- Is a repeat the same code, or the same item? It's taken to be the code. If a depot stocks both
+  `9521234107408` and `09521234107408`, a label with that product is a repeat of both, though it
+  only has the longer one's name, and either counts for a label's repair.
 
 ## Rules that must always hold
 1. Every repair that I'm offered passes its check and is in the stock list.
@@ -23,6 +24,9 @@
 10. A label gets an item's name only if its product is that item's code, but for zeros in front.
     Once repaired, it's ✓ with the item that I chose.
 11. A note without labels is read as if the program knew nothing of them.
+12. A repeat never changes how any code is marked.
+13. The offers follow the note as it is now. A code counts as a repeat as soon as I type or repair
+    it, and stops counting when I change or delete it.
 
 Rules 1 to 8 hold for a label's product, allowing for its zeros. Rule 4 doesn't cover a label's other
 fields, even if one spells a stocked code.
@@ -41,14 +45,22 @@ fields, even if one spells a stocked code.
 - The two exceptions to rule 7 reach beyond the code and the one short word, so any stocked or
   printed code may be read across the comma, as in `Ward 3 952123 410740 8`. Where it overlaps the
   other code the scores decide, so `SH-C12-04-1 95 21234 33860 1` is a bad shelf code and a carton.
+- Rule 7 holds between `(01)` and the next field too, so no repair overwrites the 5 in a list's
+  `(01) 5 9521234107428`. So `(01) 0 9521234107428` is no label until it's repaired, and
+  `(01)0952123410742 8(10)AB12` ends before the 8.
 - "Just as its pattern is printed" doesn't allow a line break or two spaces for a space.
 - Seven or more characters that fit no pattern are an invalid code if they're one slip from a
   stocked one. A slip is two neighbors swapped, or a character mistyped, left out or added.
 - An invalid or unknown code is offered the stocked codes that are one slip away. One that fails its
   check is also offered those that are two swaps or mistyped characters away, in separate places.
+  One that's ? is offered those only if they're repeats, and one that fits no pattern never is.
+- A repeat is a code that's marked elsewhere in the note and passes its check. Zeros in front are
+  ignored only if it or the code at the cursor is a label's product, and both are GS1 codes. So a
+  plain `09521234107408`, which is ?, counts as the masks for a label but not for a plain code.
 - A swap costs 3, a neighboring key or a look-alike 4, and any other slip 5. Each word of an item's
-  name takes off 5 if it's in the code's sentence and line, or else 3 if it's in its paragraph. The
-  lowest total comes first, and ties are in the order of their codes.
+  name takes off 5 if it's in the code's sentence and line, or else 3 if it's in its paragraph. A
+  repeat takes off 3 more, once. The lowest total comes first, and ties are in the order of their
+  codes.
 - Only the 25 words on each side of a code are nearby. A stocked code counts as its item's name.
   Plurals count, but a size such as "5 ml" doesn't by itself.
 - A repair keeps the code's spaces and line breaks, and is in small letters if the code had any. It
@@ -67,6 +79,8 @@ fields, even if one spells a stocked code.
   printed product end inside such a code, unless the product is stocked.
 - A label's fields aren't nearby words, so `(10)` doesn't name a 10 ml syringe.
 - Where a label begins just after a code or another label, the cursor between them is at the first.
+- Ctrl-R offers nothing while the cursor is on a label's impossible date. Just after the date, it
+  offers the product's repairs, as it does just after any label.
 - Notes are UTF-8. Line endings are kept as they are, and new ones are LF.
 - A signal or a closed terminal saves the note. README.md says where it goes if that fails.
 - If the program ends after a save has failed, it prints the unsaved note and reports a failure.
