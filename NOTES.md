@@ -2,8 +2,8 @@
 
 ## Open questions
 - Should a repeat that's ? be offered? It passes its check, so the ticket would offer it, but rule 1
-  says that every repair is in the stock list. Rule 1 is kept, so a slip in a new item's code gets no
-  hint from the note, until that item is stocked.
+  says that every repair is in the stock list. Rule 1 is kept, so a slip in a new item's code gets
+  no hint from the note until that item is stocked.
 - Is a repeat the same code, or the same item? It's taken to be the code. If a depot stocks both
   `9521234107408` and `09521234107408`, a label with that product is a repeat of both, though it
   only has the longer one's name, and either counts for a label's repair.

@@ -1,5 +1,6 @@
 import ./helpers {
-  backspace, ctrl_d, ctrl_q, ctrl_r, ctrl_y, ctrl_z, demo_depot, down, escape, events_of, left, up,
+  backspace, ctrl_d, ctrl_end, ctrl_q, ctrl_r, ctrl_y, ctrl_z, demo_depot, down, escape, events_of,
+  left, up,
 }
 import ./code
 import ./markup { Markup }
@@ -173,4 +174,37 @@ test "a label's product names an item nearby, but its fields don't" {
     ("(01)09521234107408(10)A.1 or 9521234107428", "Surgical masks"),
   )
   expect app_with(note).note.offers[0].item.name == first
+}
+
+test "Enter puts in a repeat, and changes only the bad code" {
+  expect first_repair("9521234107408 was wet.\n\nSent back 9521234107428")
+    == "9521234107408 was wet.\n\nSent back 9521234107408"
+  expect first_repair("(01)09521234107408(10)AB12\n\n9521234107428")
+    == "(01)09521234107408(10)AB12\n\n9521234107408"
+}
+
+fn App.reasons(self) -> List<Text> { @note.offers.map(offer => offer.reason()) }
+
+test "a code is a repeat as soon as it's repaired, and until that's undone" {
+  unaided: List<Text> = ["7 and 4 swapped", "2 typed for 0"]
+  aided: List<Text> = ["2 typed for 0; also in this note", "7 and 4 swapped"]
+  var app = app_with("9521234107428\n\n9521234107428")
+  expect app.reasons() == unaided
+
+  _ = app.press("\t")
+  expect app.note.current() == 0 and app.reasons() == unaided
+  _ = app.press("{ctrl_r}{down}\r{ctrl_end}")
+  expect app.note.text == "9521234107408\n\n9521234107428" and app.reasons() == aided
+  _ = app.press("{ctrl_z}{ctrl_end}")
+  expect app.note.current() == 1 and app.reasons() == unaided
+  _ = app.press("{ctrl_y}{ctrl_end}")
+  expect app.reasons() == aided
+}
+
+test "a code is a repeat as soon as it's typed, and until it's deleted" {
+  var app = after("9521234107428", "\r\r9521234107408\t")
+  expect app.reasons() == ["2 typed for 0; also in this note", "7 and 4 swapped"]
+
+  _ = app.press("{ctrl_end}{backspace.repeat(13)}\t")
+  expect app.reasons() == ["7 and 4 swapped", "2 typed for 0"]
 }

@@ -32,6 +32,7 @@ pub fn depot_of(patterns: Str, stock: Str) -> Depot {
 pub const up = "\x1b[A"
 pub const down = "\x1b[B"
 pub const left = "\x1b[D"
+pub const ctrl_end = "\x1b[1;5F"
 pub const escape = "\x1b"
 pub const backspace = "\x7f"
 pub const ctrl_d = "\x04"

@@ -64,7 +64,7 @@ fn Depot.item_for(self, product: Str) -> read Item? {
 }
 
 // An item's own pattern is only the first that accepts its code.
-fn Depot.is_gs1(self, code: Str) -> Bool {
+pub fn Depot.is_gs1(self, code: Str) -> Bool {
   @patterns.any(kind => kind.check == :gs1 and kind.accepts(code))
 }
 

@@ -5,9 +5,10 @@ import ./depot { Depot, Item, padded, pads_to }
 import ./finder { Finding, Role }
 import ./label { product_tag }
 import ./mentions { Mention, Surroundings }
+import ./repeats { Repeats, repeat_points }
 import ./slip { Slip, total_cost }
 
-pub data Repair { item: Item, slips: List<Slip>, mention: Mention }
+pub data Repair { item: Item, slips: List<Slip>, mention: Mention, is_repeat: Bool }
 
 // The item is in the stock list, and its code passes the check of one of the depot's patterns.
 pub spec fn is_sound(repair: Repair, depot: Depot) -> Bool {
@@ -50,6 +51,7 @@ pub fn rank_repairs(depot: Depot, note: Str, findings: [Finding], index: Size) -
   near = near_codes(depot, findings[index])
   if near.is_empty() { return [] }
 
+  repeats = Repeats(depot, findings, index)
   surroundings = Surroundings(note, findings, index)
   var repairs = List<Repair>()
   for code, slips in near {
@@ -59,18 +61,24 @@ pub fn rank_repairs(depot: Depot, note: Str, findings: [Finding], index: Size) -
     }
 
     item = depot.items.get(code) else panic("only stocked codes are indexed")
-    repairs.push(Repair { item, slips, mention: surroundings.mention_of(item.name) })
+    mention = surroundings.mention_of(item.name)
+    repairs.push(Repair { item, slips, mention, is_repeat: repeats.has(depot, code) })
   }
 
-  repairs.sort_by(
-    repair => (total_cost(repair.slips) - repair.mention.points, repair.item.code[..])
-  )
+  repairs.sort_by(repair => (repair.total(), repair.item.code[..]))
   repairs
 }
 
+// A likelier repair has a lower total.
+fn Repair.total(self) -> Int {
+  total_cost(@slips) - @mention.points - if @is_repeat { repeat_points } else { 0 }
+}
+
 pub fn Repair.reason(self) -> Text {
-  slips = @slips.map(slip => slip.describe()).join(", ")
-  if @mention.words.is_empty() { slips } else { "{slips}; \"{@mention.words.join(" ")}\" nearby" }
+  var reason = @slips.map(slip => slip.describe()).join(", ")
+  if not @mention.words.is_empty() { reason.add("; \"{@mention.words.join(" ")}\" nearby") }
+  if @is_repeat { reason.add("; also in this note") }
+  reason
 }
 
 pub fn code_to_write(item: Item, role: Role) -> Code {

@@ -1,0 +1,30 @@
+// The codes that the typist got right elsewhere in the note, and may have meant again.
+import ./code { Code }
+import ./depot { Depot, padded }
+import ./finder { Finding }
+
+// What a repeat takes off a repair's total, on the same scale as a slip's cost.
+pub const repeat_points = 3
+
+// `codes` have to match exactly. `products` are padded, and match whatever their zeros.
+pub type Repeats { codes: Set<Code>, products: Set<Code> }
+
+// Collects the repeats for `findings[index]`.
+pub fn Repeats.new(depot: Depot, findings: [Finding], index: Size) -> Repeats {
+  var codes = Set<Code>(), products = Set<Code>()
+  for at, other in findings {
+    if at == index or other.verdict is not :stocked(_) | :unknown(_) { continue }
+
+    if other.role is :code and findings[index].role is :code {
+      codes.add(other.code)
+    } else if other.role is :product or depot.is_gs1(other.code) {
+      products.add(padded(other.code))
+    }
+  }
+
+  Repeats { codes, products }
+}
+
+pub fn Repeats.has(self, depot: Depot, code: Str) -> Bool {
+  @codes.has(code) or (@products.has(padded(code)) and depot.is_gs1(code))
+}

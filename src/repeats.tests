@@ -1,0 +1,101 @@
+import ./helpers { demo_depot, depot_of, mixed_depot }
+import ./note { Note }
+import ./repairs
+
+// Returns what's offered at the ^ in a note of these paragraphs.
+fn offers_in(listed: Depot, paragraphs: [Str]) -> List<Text> {
+  (before, some(after)) = paragraphs.join("\n\n").cut('^') else panic("the note has no ^")
+  marked = Note(listed, before + after).markup
+  index = marked.position_at(before.size) else panic("the ^ isn't at a code")
+  ranked = repairs.rank_repairs(listed, marked.prose.value, marked.findings.value, index)
+  ranked.map(repair => "{repair.item.name}: {repair.reason()}")
+}
+
+fn offers(paragraphs: [Str]) -> List<Text> { offers_in(demo_depot(), paragraphs) }
+
+const gloves = "Nitrile gloves, medium: 7 and 4 swapped"
+const masks = "Surgical masks: 2 typed for 0"
+const repeated_masks = "Surgical masks: 2 typed for 0; also in this note"
+
+test "a repeat comes first, before or after the bad code and however it's divided" {
+  good = "{each("9521234107408", "9 521234 107408", "9521234-\n107408")} was wet."
+  bad = "Sent back ^9521234107428"
+  expect offers([good, bad]) == [repeated_masks, gloves]
+  expect offers([bad, good]) == [repeated_masks, gloves]
+}
+
+test "a repeat counts once, and for less than a word in the code's sentence" {
+  earlier = "9521234104728 was wet.\n\n".repeat(each(1, 3))
+  expect offers(["{earlier}Sent back masks ^9521234107428"])
+    == [`Surgical masks: 2 typed for 0; "masks" nearby`, "{gloves}; also in this note"]
+}
+
+test "a repeat that's nearby names its item too" {
+  expect offers(["9521234107408 was wet, so I sent back ^9521234107428"])
+    == [`Surgical masks: 2 typed for 0; "surgical masks" nearby; also in this note`, gloves]
+}
+
+test "a repeat takes off just 3, and ties are in the order of their codes" {
+  bins =
+    depot_of("name,shape,check\nBin,B###,none", "code,name\nB110,Low\nB170,Top\nB190,Far\nB810,End")
+
+  // A word in the paragraph is worth 3 too, and each of these slips costs 4.
+  expect offers_in(bins, ["B170", "Far. ^B180"])[..2]
+    == ["Top: 8 typed for 7; also in this note", `Far: 8 typed for 9; "far" nearby`]
+  expect offers_in(bins, ["B190", "Top. ^B180"])[..2]
+    == [`Top: 8 typed for 7; "top" nearby`, "Far: 8 typed for 9; also in this note"]
+}
+
+test "a code that fails its check is no repeat" {
+  expect offers(["^9521234107428", "9521234107428"]) == [gloves, masks]
+  expect offers(["9521234107428", "^9521234107428"]) == [gloves, masks]
+}
+
+test "a repeat that's far from the bad code isn't offered" {
+  expect offers(["9521234107408", "^9521234462050"]) == ["Gauze swabs, sterile: 0 typed for 7"]
+}
+
+test "a repeat that isn't stocked is never offered" {
+  expect offers([each("9521234770152", "(01)09521234770152"), "^9521234770153"]) == []
+}
+
+test "a stocked code and an impossible date are offered nothing" {
+  expect offers(["9521234104735", "^9521234104728"]) == []
+  expect offers(["9521234107408", "(01)09521234107408(17)^9521234107428"]) == []
+}
+
+test "a repeat may have a character that was left out, and be in small letters" {
+  expect offers(["sh c12 04 1", "^SH-C12-4-1"]) == ["Cold room rack: 0 left out; also in this note"]
+}
+
+test "a label's product is a repeat, and is offered one, whatever its zeros" {
+  good =
+    each("9521234107408", "(01)09521234107408(10)AB12", "(01)9521234107408", "0109521234107408")
+  bad = each("9521234107428", "(01)09521234107428(10)AB12", "(01)9521234107428", "0109521234107428")
+  expect offers([good, "^{bad}"]) == [repeated_masks, gloves]
+}
+
+test "a label's lot is no repeat, even if it spells a stocked code" {
+  expect offers(["(01)19521234338601(10)9521234107408", "^9521234107428"]) == [gloves, masks]
+}
+
+test "zeros in front are only ignored for a label" {
+  expect offers(["09521234107408", "^(01)09521234107428"]) == [repeated_masks, gloves]
+  expect offers(["09521234107408", "^9521234107428"]) == [gloves, masks]
+}
+
+test "a product is a repeat of each GS1 code that it equals but for zeros" {
+  expect offers_in(mixed_depot(), ["(01)09521234107408", "^9521234107409"])
+    == ["Old masks: 9 typed for 8; also in this note"]
+  expect offers_in(mixed_depot(), ["9521234107408", "^(01)09521234107409"])
+    == ["New masks: 9 typed for 8; also in this note"]
+}
+
+test "a code of another kind is never taken for a product" {
+  listed = depot_of(
+    "name,shape,check\nCase,##############,gs1\nBin,########,none",
+    "code,name\n00000096385074,Tape\n96385074,Bin",
+  )
+  expect offers_in(listed, ["(01)00000096385074", "^96385075"]) == ["Bin: 5 typed for 4"]
+  expect offers_in(listed, ["96385074", "^(01)00000096385075"]) == ["Tape: 5 typed for 4"]
+}
