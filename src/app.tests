@@ -208,3 +208,20 @@ test "a code is a repeat as soon as it's typed, and until it's deleted" {
   _ = app.press("{ctrl_end}{backspace.repeat(13)}\t")
   expect app.reasons() == ["7 and 4 swapped", "2 typed for 0"]
 }
+
+test "an unknown code stays unknown, and loses its repair when the repeat is changed" {
+  var app = app_with("9521234107408\n\n9521234207405")
+  expect app.note.findings()[1].verdict is :unknown(_)
+  expect app.reasons() == ["2 typed for 1, 5 typed for 8; also in this note"]
+
+  _ = app.press("{left.repeat(15)}{backspace}9{ctrl_end}{ctrl_r}")
+  expect app.note.text == "9521234107409\n\n9521234207405" and app.note.current() == 1
+  expect app.note.offers.is_empty() and app.notice.contains("no repair")
+}
+
+test "an unknown label is repaired to a repeat that's two slips away" {
+  note = "9521234107408\n\n(01)09521234207405(10)AB12"
+  app = app_with(note)
+  expect app.note.findings()[1].verdict is :unknown(_) and app.note.offers.size == 1
+  expect first_repair(note) == "9521234107408\n\n(01)09521234107408(10)AB12"
+}

@@ -80,3 +80,6 @@ pub fn Depot.near(self, code: Str) -> NearCodes {
     :unknown(_) | :no_pattern => @stocked_codes.near(code, 1)
   }
 }
+
+// This is the widest search, whatever the code's verdict.
+pub fn Depot.within_two_slips(self, code: Str) -> NearCodes { @stocked_codes.near(code, 2) }

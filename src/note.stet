@@ -25,7 +25,7 @@ pub type Note {
 
   // The offers are for the code at the cursor, and never left over from another.
   claim if @markup.position_at(@editor.before_cursor.size) is some(index) {
-    are_for_code(@offers, @depot.value, @markup.findings[index])
+    are_for_code(@offers, @depot.value, @markup.findings.value, index)
   } else {
     @offers.is_empty()
   }

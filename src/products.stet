@@ -87,6 +87,11 @@ pub fn Depot.near_product(self, digits: Str) -> NearCodes {
   near
 }
 
+// This is `within_two_slips`, for a product.
+pub fn Depot.within_two_slips_of_product(self, digits: Str) -> NearCodes {
+  @near_padded(padded(digits), 2)
+}
+
 fn Depot.near_padded(self, typed: Str, max_slips: Size) -> NearCodes {
   var near: NearCodes = Map()
   for size in 1..=product_size {

@@ -5,7 +5,7 @@ import ./depot { Depot, Item, padded, pads_to }
 import ./finder { Finding, Role }
 import ./label { product_tag }
 import ./mentions { Mention, Surroundings }
-import ./repeats { Repeats, repeat_points }
+import ./repeats { Repeats, is_repeated, repeat_points }
 import ./slip { Slip, total_cost }
 
 pub data Repair { item: Item, slips: List<Slip>, mention: Mention, is_repeat: Bool }
@@ -18,21 +18,37 @@ pub spec fn is_sound(repair: Repair, depot: Depot) -> Bool {
     and item.pattern.is_valid(item.code)
 }
 
-// The repairs are just those that the depot's search finds for this code, with the same slips.
-pub spec fn are_for_code(repairs: [Repair], depot: Depot, finding: Finding) -> Bool {
+// The repairs are just those that the depot's searches find for `findings[index]`, with the same
+// slips. Each is listed once, and is called a repeat just if it is one.
+pub spec fn are_for_code(repairs: [Repair], depot: Depot, findings: [Finding], index: Int) -> Bool {
+  finding = findings[index]
   if finding.role is :bad_date { return repairs.is_empty() }
 
-  near = if finding.role is :code {
-    depot.near(finding.code)
+  (near, wider) = if finding.role is :code {
+    (depot.near(finding.code), depot.within_two_slips(finding.code))
   } else {
-    depot.near_product(finding.code)
+    (depot.near_product(finding.code), depot.within_two_slips_of_product(finding.code))
   }
 
-  repairs.size == near.size
-    and every repair in repairs { near.get(repair.item.code) == repair.slips }
-    and every meant, _ in near {
-      any repair in repairs { repair.item.code == meant }
+  is_unknown = finding.verdict is :unknown(_)
+  every repair in repairs {
+    meant = repair.item.code
+    repair.is_repeat == is_repeated(meant, depot, findings, index)
+      and repairs.count(other => other.item.code == meant) == 1
+      and if near.has(meant) {
+        near.get(meant) == repair.slips
+      } else {
+        is_unknown and repair.is_repeat and wider.get(meant) == repair.slips
+      }
+  }
+    and every meant, _ in near { is_offered(meant, repairs) }
+    and every meant, _ in wider {
+      if is_unknown and is_repeated(meant, depot, findings, index) { is_offered(meant, repairs) }
     }
+}
+
+spec fn is_offered(meant: Code, repairs: [Repair]) -> Bool {
+  any repair in repairs { repair.item.code == meant }
 }
 
 fn near_codes(depot: Depot, finding: Finding) -> NearCodes {
@@ -43,15 +59,33 @@ fn near_codes(depot: Depot, finding: Finding) -> NearCodes {
   }
 }
 
+// Two slips can pass a check by chance, so an unknown code is also offered any of these that's a
+// repeat. They're kept apart from `near_codes`, since that search also decides what's marked.
+fn long_shots(depot: Depot, finding: Finding) -> NearCodes {
+  match finding.role {
+    _ if finding.verdict is not :unknown(_) => Map()
+    :code => depot.within_two_slips(finding.code)
+    :product => depot.within_two_slips_of_product(finding.code)
+    :bad_date => Map()
+  }
+}
+
 // Returns the repairs for `findings[index]`, with the likeliest first.
 pub fn rank_repairs(depot: Depot, note: Str, findings: [Finding], index: Size) -> List<Repair> {
   claim every repair in result { is_sound(repair, depot) }
-  claim are_for_code(result, depot, findings[index])
+  claim are_for_code(result, depot, findings, index)
 
-  near = near_codes(depot, findings[index])
-  if near.is_empty() { return [] }
+  var near = near_codes(depot, findings[index])
+  wider = long_shots(depot, findings[index])
+  if near.is_empty() and wider.is_empty() { return [] }
 
   repeats = Repeats(depot, findings, index)
+  for code, slips in wider {
+    if not near.has(code) and repeats.has(depot, code) { near[code] = slips }
+  }
+
+  if near.is_empty() { return [] }
+
   surroundings = Surroundings(note, findings, index)
   var repairs = List<Repair>()
   for code, slips in near {

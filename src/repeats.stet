@@ -9,6 +9,24 @@ pub const repeat_points = 3
 // `codes` have to match exactly. `products` are padded, and match whatever their zeros.
 pub type Repeats { codes: Set<Code>, products: Set<Code> }
 
+// Some finding other than `findings[index]` is this code, and passes its check.
+pub spec fn is_repeated(meant: Code, depot: Depot, findings: [Finding], index: Int) -> Bool {
+  any at in 0..findings.size {
+    at != index and is_hint_for(meant, depot, findings[at], findings[index])
+  }
+}
+
+spec fn is_hint_for(meant: Code, depot: Depot, other: Finding, current: Finding) -> Bool {
+  other.verdict is :stocked(_) | :unknown(_)
+    and if other.role is :product or current.role is :product {
+      padded(other.code) == padded(meant)
+        and depot.is_gs1(meant)
+        and (other.role is :product or depot.is_gs1(other.code))
+    } else {
+      other.code == meant
+    }
+}
+
 // Collects the repeats for `findings[index]`.
 pub fn Repeats.new(depot: Depot, findings: [Finding], index: Size) -> Repeats {
   var codes = Set<Code>(), products = Set<Code>()

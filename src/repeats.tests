@@ -99,3 +99,35 @@ test "a code of another kind is never taken for a product" {
   expect offers_in(listed, ["(01)00000096385074", "^96385075"]) == ["Bin: 5 typed for 4"]
   expect offers_in(listed, ["96385074", "^(01)00000096385075"]) == ["Tape: 5 typed for 4"]
 }
+
+const twice_slipped = "Surgical masks: 2 typed for 1, 5 typed for 8; also in this note"
+
+test "an unknown code is offered a repeat that's two slips away, and no other such code" {
+  unknown = each("9521234207405", "(01)09521234207405(10)AB12", "(01)9521234207405")
+  expect offers(["^{unknown}"]) == []
+  expect offers([each("9521234107408", "0109521234107408"), "^{unknown}"]) == [twice_slipped]
+  expect offers(["9521234107409", "^{unknown}"]) == []
+}
+
+test "a repeat that's two slips away is ranked with an unknown code's other repairs" {
+  bins = depot_of(
+    "name,shape,check\nBin,B####,none",
+    "code,name\nB1239,One\nB2143,Two\nB2134,Swap\nB1290,Absent\nB9990,Three",
+  )
+  expect offers_in(bins, ["B2143, B9990", "^B1234"]) == [
+    "Swap: 1 and 2 swapped",
+    "Two: 1 and 2 swapped, 3 and 4 swapped; also in this note",
+    "One: 4 typed for 9",
+  ]
+}
+
+test "a character that's left out or added can't be one of two slips" {
+  slipped = each("(01)095212342074088", "(01)0952123420740", "09521234107415")
+  expect offers(["9521234107408", "^{slipped}"]) == []
+}
+
+test "a code that fits no pattern isn't offered a repeat that's two slips away" {
+  expect offers(["9521234107408", "^95212341074X8"])
+    == ["Surgical masks: X typed for 0; also in this note"]
+  expect offers(["9521234104735", "^952123410472X"]) == ["Nitrile gloves, medium: X typed for 8"]
+}
