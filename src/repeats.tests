@@ -1,6 +1,8 @@
 import ./helpers { demo_depot, depot_of, mixed_depot }
 import ./note { Note }
 import ./repairs
+import ./check_digit
+import ./slip
 
 // Returns what's offered at the ^ in a note of these paragraphs.
 fn offers_in(listed: Depot, paragraphs: [Str]) -> List<Text> {
@@ -130,4 +132,85 @@ test "a code that fits no pattern isn't offered a repeat that's two slips away" 
   expect offers(["9521234107408", "^95212341074X8"])
     == ["Surgical masks: X typed for 0; also in this note"]
   expect offers(["9521234104735", "^952123410472X"]) == ["Nitrile gloves, medium: X typed for 8"]
+}
+
+// The model works from the ticket's words, and compares one pair of codes at a time. Its products
+// are so alike that most are within two slips of each other.
+fn small_product(number: Int) -> Text {
+  body = "952123410{(number % 27).to_radix(3, 3)}"
+  "{body}{Char(check_digit.Method.gs1.digit_for(body))}"
+}
+
+data Entry { number: u8, check: u8, is_label: Bool }
+
+type Entries = List<Entry> where it.size <= 8
+
+// One in three has any last digit.
+fn Entry.digits(self) -> Text {
+  valid = small_product(@number)
+  if @check % 3 == 0 { "{valid[..12]}{@check % 10}" } else { valid }
+}
+
+fn Entry.written(self) -> Text {
+  if @is_label { "(01)0{@digits()}(10)A" } else { @digits() }
+}
+
+fn slips_between(typed: [u8], meant: [u8]) -> Int {
+  if typed.is_empty() { return 0 }
+  if typed[0] == meant[0] { return slips_between(typed[1..], meant[1..]) }
+  width = if typed.size > 1 and typed[..2].reversed() == meant[..2] { 2 } else { 1 }
+  1 + slips_between(typed[width..], meant[width..])
+}
+
+test "the offers are what comparing every pair of codes gives, and no mark changes" (
+  entries: Entries,
+) {
+  stocked = List.filled_by(14, at => small_product(2 * at))
+  rows = stocked.map(meant => "{meant},Thing\n").join("")
+  listed = depot_of("name,shape,check\nProduct,#############,gs1", "code,name\n{rows}")
+  marked = Note(listed, entries.map(entry => entry.written()).join(".\n\n")).markup
+  expect marked.findings.size == entries.size
+
+  for index, entry in entries {
+    alone = Note(listed, entry.written())
+    expect marked.findings[index].verdict == alone.findings()[0].verdict
+
+    typed = entry.digits()
+    others = (entries[..index] + entries[index + 1..]).map(other => other.digits())
+    reach = if typed == small_product(entry.number) { 1 } else { 2 }
+    expected = stocked.filter(meant => {
+      not stocked.has(typed)
+        and slips_between(typed, meant) <= if others.has(meant) { 2 } else { reach }
+    })
+
+    ranked = repairs.rank_repairs(listed, marked.prose.value, marked.findings.value, index)
+    expect ranked.map(repair => copy repair.item.code).sorted() == expected.sorted()
+    expect ranked
+      .map(repair => {
+        bonus = if others.has(repair.item.code) { 3 } else { 0 }
+        (slip.total_cost(repair.slips) - bonus, copy repair.item.code)
+      })
+      .is_sorted()
+
+    for repair in ranked {
+      expect repair.reason().ends_with("; also in this note") == others.has(repair.item.code)
+      if alone.offers.first_where(offer => offer.item == repair.item) is some(unaided) {
+        expect repair.reason().trim_suffix("; also in this note") == unaided.reason()
+      }
+    }
+  }
+}
+
+test "a repeat changes nothing about how doubtful text is read" {
+  doubtful = each(
+    "9521234207405",
+    "9 521234 207405 5 boxes",
+    "9521234 207405 5",
+    "1 9521234 207405",
+    "952123420740",
+    "(01)09521234 207405 5",
+  )
+  alone = Note(demo_depot(), doubtful).findings()
+  with_repeat = Note(demo_depot(), "{doubtful}.\n\n9521234107408").findings()
+  expect with_repeat.size == alone.size + 1 and with_repeat[..alone.size] == alone
 }

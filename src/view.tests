@@ -93,6 +93,17 @@ test "repairs are shown with their reasons, and their changes are picked out" {
   expect changes.map(run => run.text) == ["0", "47"]
 }
 
+test "an unknown code shows the repeat that it's offered" {
+  (list, details) = panels(frame_after("9521234107408\n\n9521234207405"))
+  expect list[2] == "? 9 521234 207405"
+  expect details == [
+    "? 9 521234 207405  Valid, not in stock list",
+    "1 repair from the stock list. Press ^R to choose.",
+    "9 521234 107408  Surgical masks",
+    "2 typed for 1, 5 typed for 8; also in this note",
+  ]
+}
+
 test "the selected repair is pointed at" {
   screen = frame_after("9521234107428", "{ctrl_r}{down}").text()
   expect screen.contains("Repair 2 of 2") and screen.contains("› 9 521234 107408  Surgical masks")

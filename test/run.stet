@@ -56,13 +56,21 @@ fn main() {
   wait_for(terminal, edit screen, "Expires 29 Feb 2028   Lot z9")
   terminal.add("\x12\r".bytes)
   wait_for(terminal, edit screen, "Changed to (01)09521234107408, Surgical masks")
+  terminal.add("\x1b[1;5F, 9521234207405".bytes)  // Ctrl-End first
+  wait_for(
+    terminal,
+    edit screen,
+    "2 typed for 1, 5 typed for 8; \"surgical masks\" nearby; also in this note",
+  )
+  terminal.add("\x12\r".bytes)
+  wait_for(terminal, edit screen, "Changed to 9521234107408, Surgical masks")
   terminal.add("\x13\x11".bytes)  // Ctrl-S and Ctrl-Q
 
   // Read to the end, since it can't end while the terminal's buffer is full.
   while tasks.limit_waits(60s, () => terminal.next()) is not none {}
   if not exec.wait_for_end(child) is :exited(0) { panic("it didn't end cleanly") }
   if io.read_text("fault.txt")
-      != "{earlier_faults}Wet: 9521234\n107408, 01095212341074081728020010z9" {
+      != "{earlier_faults}Wet: 9521234\n107408, 01095212341074081728020010z9, 9521234107408" {
     panic("the repair wasn't saved")
   }
 }
