@@ -70,6 +70,21 @@ fn long_shots(depot: Depot, finding: Finding) -> NearCodes {
   }
 }
 
+fn add_repeats(edit near: NearCodes, wider: NearCodes, repeats: Repeats, depot: Depot) {
+  claim every meant: Code {
+    near.get(meant)
+      == if (old near).has(meant) or not repeats.has(depot, meant) {
+        (old near).get(meant)
+      } else {
+        wider.get(meant)
+      }
+  }
+
+  for code, slips in wider {
+    if not near.has(code) and repeats.has(depot, code) { near[code] = slips }
+  }
+}
+
 // Returns the repairs for `findings[index]`, with the likeliest first.
 pub fn rank_repairs(depot: Depot, note: Str, findings: [Finding], index: Size) -> List<Repair> {
   claim every repair in result { is_sound(repair, depot) }
@@ -80,16 +95,19 @@ pub fn rank_repairs(depot: Depot, note: Str, findings: [Finding], index: Size) -
   if near.is_empty() and wider.is_empty() { return [] }
 
   repeats = Repeats(depot, findings, index)
-  for code, slips in wider {
-    if not near.has(code) and repeats.has(depot, code) { near[code] = slips }
-  }
-
+  add_repeats(edit near, wider, repeats, depot)
   if near.is_empty() { return [] }
 
   surroundings = Surroundings(note, findings, index)
   var repairs = List<Repair>()
   for code, slips in near {
-    invariant every repair in repairs { near.get(repair.item.code) == repair.slips }
+    invariant every repair in repairs {
+      near.get(repair.item.code) == repair.slips
+        and repair.is_repeat == is_repeated(repair.item.code, depot, findings, index)
+        and not _rest.has(repair.item.code)
+        and repairs.count(other => other.item.code == repair.item.code) == 1
+    }
+
     invariant every meant, _ in near {
       _rest.has(meant) or any repair in repairs { repair.item.code == meant }
     }

@@ -29,18 +29,29 @@ spec fn is_hint_for(meant: Code, depot: Depot, other: Finding, current: Finding)
 
 // Collects the repeats for `findings[index]`.
 pub fn Repeats.new(depot: Depot, findings: [Finding], index: Size) -> Repeats {
-  var codes = Set<Code>(), products = Set<Code>()
+  require index < findings.size
+  claim every meant: Code {
+    result.has(depot, meant) == is_repeated(meant, depot, findings, index)
+  }
+
+  var repeats = Repeats { codes: Set(), products: Set() }
   for at, other in findings {
+    invariant every meant: Code {
+      repeats.has(depot, meant) == any done in 0..at {
+        done != index and is_hint_for(meant, depot, findings[done], findings[index])
+      }
+    }
+
     if at == index or other.verdict is not :stocked(_) | :unknown(_) { continue }
 
-    if other.role is :code and findings[index].role is :code {
-      codes.add(other.code)
+    if other.role is not :product and findings[index].role is not :product {
+      repeats.codes.add(other.code)
     } else if other.role is :product or depot.is_gs1(other.code) {
-      products.add(padded(other.code))
+      repeats.products.add(padded(other.code))
     }
   }
 
-  Repeats { codes, products }
+  repeats
 }
 
 pub fn Repeats.has(self, depot: Depot, code: Str) -> Bool {
