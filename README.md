@@ -61,6 +61,30 @@ and is calculated from the digits before it, weighted from the right:
     9521234107408,Surgical masks
     SH-C12-04-1,Cold room rack
 
+## A code that you've already got right
+
+A note often gives the same code twice. For the code at the cursor, a **repeat** is a code that's
+marked anywhere else in the note, before or after, and passes its check, however it's divided. In
+this note, the second code is offered the masks first, with "2 typed for 0; also in this note":
+
+    9521234107408 was wet.
+
+    Sent back 9521234107428
+
+- Repairs are ranked by a total, lowest first, in which a slip costs 3 to 5. A repeat takes off 3,
+  once, however often it's written. Each word of an item's name takes off 5 if it's in the code's
+  sentence, or 3 if it's in its paragraph, whether or not the item is a repeat.
+- A repeat is offered if it's one slip away. If the code fails its check or is ?, so is one that's
+  two swaps or mistyped characters away, in separate places, since two slips can pass by chance.
+  So `9521234207405` has no repairs by itself, but is offered the masks if the note has their code.
+- A label's product can be a repeat and be offered one, whatever its zeros in front. A lot or a
+  serial is never a repeat.
+- A code counts as soon as you type or repair it, and stops when you change or delete it. It never
+  changes how another code is marked, and a ✓ code or an impossible date is still offered nothing.
+
+Every repair is in the stock list, so a ? code is never offered, however often it's written. A
+reason has one row, so a narrow screen may cut off the end of a long one.
+
 ## A quantity beside a code
 
 Since a space may divide a code, the text can't always say where one ends. So there's one rule.
@@ -131,8 +155,9 @@ The numbers are those of the rules in NOTES.md.
 
 1. Every offered repair is in the stock list, and has the shape and passes the check of one of the
    depot's patterns. The offers are just what the search for near codes gives for the code at the
-   cursor. *That search, and the order of the offers, are only tested. So is that a label's repair
-   passes its check once it's padded.*
+   cursor and, if that's ?, the repeats that a search for two slips finds. *Those searches, and the
+   order of the offers, are only tested. So is that a label's repair passes its check once it's
+   padded.*
 2. Only a key or a paste changes the note, and proofreading adds nothing to the edit that it makes.
    Tab, the keys that move the cursor, Ctrl-S, Ctrl-Q, answering a question and looking through the
    repairs leave the text alone. A repair is made only by Enter in the list that Ctrl-R opens, even
@@ -169,6 +194,16 @@ For labels, which rules 9 to 11 cover:
 
 *It's only tested that labels are found, with the right products, fields and dates, that each is
 marked, and that a repaired one is ✓ with the item that you chose.*
+
+For repeats, which rules 12 and 13 cover:
+
+- After every key, an offer counts as a repeat just when its code is marked ✓ or ? elsewhere in the
+  note as it is now, allowing for a label's zeros. No item is listed twice.
+- Nothing else in the note takes away a repair that the search for near codes gives, or changes its
+  slips. A code's verdict depends only on its own characters and the depot.
+
+*It's only tested that a repeat takes off 3 and is named in the reason, that only GS1 codes have
+their zeros ignored, and that a repeat doesn't change where another code is taken to begin and end.*
 
 *Rules 7 and 8, about a quantity beside a code and the selected repair's whole name, are only
 tested. So is that only you can open the folder of rescued notes.*
