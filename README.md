@@ -151,69 +151,77 @@ Labels have limits:
 
 ## What's proved
 
-The numbers are those of the rules in NOTES.md.
+The numbers are those of the rules in NOTES.md. What's in italics isn't proved.
 
 1. Every offered repair is in the stock list, and has the shape and passes the check of one of the
-   depot's patterns. The offers are just what the search for near codes gives for the code at the
-   cursor and, if that's ?, the repeats that a search for two slips finds. *Those searches, and the
-   order of the offers, are only tested. So is that a label's repair passes its check once it's
-   padded.*
-2. Only a key or a paste changes the note, and proofreading adds nothing to the edit that it makes.
-   Tab, the keys that move the cursor, Ctrl-S, Ctrl-Q, answering a question and looking through the
-   repairs leave the text alone. A repair is made only by Enter in the list that Ctrl-R opens, even
-   if it's the only one. *Undo, redo and shortcuts such as Ctrl-W are only proved to do what the
-   editor library does.*
-3. After every key, each code that has been found has the verdict for the very text that it covers,
-   and no two overlap. Outside a label, it counts as invalid just when no pattern accepts it, and as
-   stocked just when it's in the list, and then it gets its own item. The three kinds have different
-   marks and styles, even without color. Shapes are matched as described above. Each check agrees
-   with its definition as a weighted sum, and exposes any one mistyped digit, though another pattern
-   of the same shape may still accept the code. A label's product that isn't stocked is unknown just
-   when it has 14 digits, once padded, and passes the GS1 check. *Drawing all this is only tested,
-   and so is that a stocked product is recognized, as the item with the longest code.*
-4. If whole words outside labels have a pattern's shape, at least part of them is always found as a
-   code, however plain spaces, tabs, line breaks or hyphens divide them. That always holds for a
-   stocked code, and for any other unless the rule about quantities reads a comma inside it. *It's
-   only tested that the code is found whole, and apart from its neighbors, and that has the limits
-   above. Where those commas go, other dividers, and codes that fit no pattern, are only tested
-   too.*
-5. Enter puts the selected code, padded if it's for a label, in place of the one at the cursor, with
-   the same dividers in the same order, and every byte before and after it stays. *Where the
-   dividers fall in the new code, and whether its letters are small, are only tested.*
-6. Only the answer to a question can ask to discard your changes or to overwrite someone else's, and
-   Ctrl-O names only the version that it asked about. The note counts as saved only after a save of
-   its whole text has reported success. *What a save writes is only tested. So are noticing a
-   colleague's change, quitting, and saving or keeping a copy after a signal or a lost terminal.*
+   depot's patterns. The offers are always for the code at the cursor. They're just what the search
+   for near codes finds and, for a ? code, the repeats that it finds two slips away. *It's only
+   tested that the search finds the right codes, that they're in the right order, and that a label's
+   repair still passes its check with zeros in front.*
+2. Only a key or a paste changes the note, and proofreading adds nothing to that edit. Tab, the keys
+   that move the cursor, Ctrl-S, Ctrl-Q, answering a question and looking through the repairs leave
+   the text alone. A repair is made only by Enter in the list that Ctrl-R opens, even if it's the
+   only one. *Undo, redo and shortcuts such as Ctrl-W are only proved to do what the editor library
+   does.*
+3. After every key, each mark is right for the characters that it covers, and no two marks overlap.
+   - Outside a label, a code is ✗ just when no pattern accepts it. It's ✓ just when it's in the
+     stock list, and then it gets its own item's name.
+   - A label's product that isn't ✓ is ? just when it passes the GS1 check as 14 digits.
+   - ✓, ? and ✗ have different styles, even without color.
+   - Shapes and checks work as described above. Each check exposes any one mistyped digit, though
+     another pattern of the same shape may still accept the code.
+4. If whole words outside a label have a pattern's shape, at least part of them is marked, however
+   plain spaces, tabs, line breaks or hyphens divide them. The exception is a code that isn't
+   stocked, if the rule about quantities reads a comma inside it. *Where those commas go, other
+   dividers, and codes that fit no pattern, are only tested.*
+5. Enter puts the selected code in place of the marked characters at the cursor, with zeros in front
+   if it's for a label. It keeps their dividers, in order, and all the text before and after them.
+   *Where the dividers fall in the new code, and whether its letters are small, are only tested.*
+6. Only Ctrl-D can tell the editor to discard your changes, and only Ctrl-O to overwrite a
+   colleague's, and each works only in answer to its question. *Carrying that out is only tested, as
+   is the rest of saving and quitting: what a save writes, noticing a colleague's change, knowing
+   that the note is still unsaved after a save fails, and saving or keeping a copy after a signal or
+   a lost terminal.*
+
+**It isn't proved that a mark covers the whole code and nothing else,** which rules 3 to 5 depend
+on, and sometimes it doesn't. Besides the limits above, a date or a long number beside a divided
+code can be read as part of it, even from the next paragraph. A bad code may then look valid or a
+good one bad, and a repair may add a stray digit. REVIEWS.md has the cases. A comma after the code
+keeps it apart from what follows.
 
 For labels, which rules 9 to 11 cover:
 
-- No other code overlaps a label that has been found. Only its product and its dates are ever
-  marked, and only its product is ever repaired.
+- In a label that has been found, only the product and the dates are ever marked, and only the
+  product is ever repaired.
 - A product gets an item's name only if it's that item's code, but for zeros in front.
-- If no label is found in a note, its marks come just from the search for codes.
+- If no label is found in a note, all of it is searched for codes, and nothing else is marked.
 
-*It's only tested that labels are found, with the right products, fields and dates, that each is
-marked, and that a repaired one is ✓ with the item that you chose.*
+*It's only tested that labels are found and marked, with the right products, fields and dates. So is
+that a stocked product is ✓, as the item with the longest code, and that a repaired one is ✓ with
+the item that you chose.*
 
 For repeats, which rules 12 and 13 cover:
 
 - After every key, an offer counts as a repeat just when its code is marked ✓ or ? elsewhere in the
-  note as it is now, allowing for a label's zeros. No item is listed twice.
-- Nothing else in the note takes away a repair that the search for near codes gives, or changes its
-  slips. A code's verdict depends only on its own characters and the depot.
+  note as it is now. No item is listed twice.
+- A repeat never takes another repair away.
+- Whether the marked characters are ✓, ? or ✗ depends only on them and the depot's files.
 
-*It's only tested that a repeat takes off 3 and is named in the reason, that only GS1 codes have
-their zeros ignored, and that a repeat doesn't change where another code is taken to begin and end.*
+*It's only tested that a label's product counts as a repeat and is offered one, whatever its zeros.
+So is that a repeat takes off 3, is named in the reason, and doesn't change where another code is
+taken to begin and end.*
 
-*Rules 7 and 8, about a quantity beside a code and the selected repair's whole name, are only
-tested. So is that only you can open the folder of rescued notes.*
+*These are only tested too:*
+
+- *Rules 7 and 8, about a quantity beside a code and the selected repair's whole name.*
+- *Reading the CSV files and the keyboard, and all that's drawn on the screen.*
+- *That the marks after an edit are the ones that you'd get by opening the note afresh.*
+- *That only you can open the folder of rescued notes.*
 
 The proofs rely on the claims of Stet's libraries, including the editor's. They don't rule out a
-panic. For instance, it's checked at run time that a near code is stocked, and that its length is
-within one of what was typed. A key that panics is undone and reported, and the note stays open.
-
-Reading the CSV files is only tested, and so is that searching after an edit chooses the same
-readings as a full search would.
+panic, which is a check that fails while the program runs. For instance, rules 1 and 5 rest on
+checks, made on every call, that a near code is stocked and that its length is within one of what
+was typed. A key that panics is undone and reported, and the note stays open.
 
 ## Speed
 
