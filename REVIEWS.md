@@ -75,3 +75,93 @@ README.md or NOTES.md allows each of these, but they could hurt someone.
   9521234107428`, the gloves come first, since their code counts as all three words of their name.
 - **Closing the terminal saves even while it's asking whether to discard.** After I deleted a
   note's only line and pressed Ctrl-Q, closing the terminal left the file empty, with no copy.
+
+## 2027-01-09, a second review, at 08eb025
+
+The code is the same as at e087aa7, so the bugs above still stand. I looked where that review didn't:
+being stopped while busy, dense stock lists, labels with repeats, and nearby words.
+
+Through a throwaway caller, I read 180,000 pairs of neighboring codes, in the demo depot and in one
+with eight patterns, made 11,000 repairs and read the notes again, and compared the offers for 4,000
+labels' products with a model of my own. The products' offers all matched. The few misreadings were
+of the kinds above, or within README.md's limits. In a terminal, I tried about 60 editing keys, CRLF,
+a byte-order mark, control characters, wide names, and a note that's deleted or cut short while open.
+Those were all fine.
+
+The cases use the demo depot unless they say otherwise. The **large depot** has the demo's patterns
+and 200,000 items: the products `9521234` `00000` to `99999` with their check digits, and the carton
+of each, which has a 1 in front. The **medium depot** has the first 5,000 of each. The **list** is a
+note with the first 2,000 cartons as they're printed, one on each line: `1 95 21234 00000 3` and so on.
+
+### Bugs
+
+**1. Closing the terminal, or a signal, loses all the unsaved work if the editor is more than about
+five seconds behind the keys.**
+
+- Input: open the list with the medium depot. Type `EARLIER `, and wait until it's shown. Scan one
+  label, which sends `01095212341074081727033110AB12` and Enter all at once. Close the terminal a
+  second later.
+- Right answer: the note is saved, or a copy is kept. Rule 6 says that what I typed isn't thrown
+  away, and NOTES.md that "a signal or a closed terminal saves the note".
+- What it did: it ended five seconds later with the file as it was opened, so even `EARLIER` was
+  lost. No copy was kept, so the next start has nothing to remind anyone of.
+
+It's the same with the large depot after typing bug 2's sentence at five keys a second, and then
+closing the terminal up to ten seconds later, or sending SIGHUP or SIGTERM. After a signal it prints
+"stopped: the grace period after a signal ran out", and not the note. In two such runs it did save,
+but only the start of the sentence, though in one I had pressed Ctrl-S and Ctrl-Q before closing.
+
+Bug 2 makes this easy to reach, but isn't needed. With the demo depot and the list, 310 characters
+that arrive as keys, as from a terminal that doesn't mark its pastes, did the same.
+
+**2. In a list of carton codes that are written as they're printed, each key takes about a second.**
+
+- Input: open the list with the large depot, and at its end type
+  `All of these were soaked by the leak and have to go back today`. Every code is ✓.
+- Right answer: about 75 ms a key, or 5 s in all. That's README.md's figure for 200,000 items and "a
+  list of 2,000 codes with no punctuation".
+- What it did: the sentence took 45 s to appear, even after a blank line. With 2,000 cartons picked
+  at random, a key took 1.2 s. With the medium depot, the sentence took 13 to 17 s.
+
+The same codes in one piece, or with a comma after each, took under half a second for the sentence.
+
+**3. A slip in a label's 14 digits isn't offered that label's product, unless it has its own `(01)`.**
+
+- Input: `(01)09521234107408(10)AB12`⏎⏎`Sent back 09521234107428`
+- Right answer: the masks, as a repeat. The label's product is ✓, and is one mistyped digit away.
+  README.md says that "a repeat is offered if it's one slip away", and that a label's product can be
+  a repeat "whatever its zeros in front". NOTES.md says that the zeros are ignored here.
+- What it did: no repairs, and "Nothing in the stock list is close. Read the label again."
+
+It's the same for the swap `09521234107480`, for `0 95 21234 10742 8`, and for the two slips in
+`09521234207405`. The masks are offered if the typist drops the zero, or copies the `(01)` too.
+
+**4. A different word is taken for one in an item's name, which puts that item first and gives a
+false reason.**
+
+- Input: `A leaking tap soaked 9521234107428`, where `9521234104728` is "Nitrile gloves" and
+  `9521234107408` is "Surgical tape".
+- Right answer: the gloves first, as with "roof" for "tap". Only a word of the name or its plural
+  counts, and the note has neither.
+- What it did: the tape comes first, with `2 typed for 0; "tape" nearby`.
+
+In the same way, "We can send back" names a "Walking cane", "past its date" names "Stoma paste", and
+the 's in "The ward's gloves" puts "Gloves, size S" ahead of size M. In the demo depot,
+`Casey found 9521234338601` puts the case of 20 ahead of the single saline, with `"case" nearby`.
+
+### For the owner to decide
+
+- **A quantity is taken for a size, and can outrank the size that's written.** In
+  `5 boxes of 10 ml syringes 9521234205190`, the 5 ml syringe comes first, with `"syringe 5 ml"
+  nearby`. With "Five boxes", the 10 ml does. The time `06:10` counts as a 10 too.
+- **A decimal size counts as two separate numbers.** `2 boxes of 5 ml syringes` puts "Syringe 2.5 ml"
+  ahead of "Syringe 5 ml", and `5.0 mm needles` counts as much for "Needle 0.5 mm" as for 5.0 mm.
+- **The word that tells two items apart may count for nothing.** `Sterile gauze`
+  counts as much for "Non-sterile gauze", and `Vitamin A` as much for "Vitamin D". No document says
+  that "a" and other small words never count.
+- **A lot swallows a code that dots or dashes join to it.** The bad code isn't marked in
+  `(01)09521234107408(10)AB12...9521234107428` or `(01)09521234107408(10)AB12--DP-489213-1`. And the
+  good date in `(01)09521234107408(17)270331-damaged` is shown as "No such date".
+- **An expiry before its product, or after a comma, isn't checked.** Month 13 isn't flagged in
+  `(17)271331(01)09521234107408` or `(01)09521234107408, (17)271331`.
+- **Saving separates a note from its hard links,** which keep the old text without a warning.
