@@ -71,6 +71,12 @@ pub fn printed_carton(code: Str) -> Text {
 }
 
 const demo_patterns: Str = embed "../demo/patterns.csv"
+const demo_stock: Str = embed "../demo/stock.csv"
+
+pub fn write_demo_depot() {
+  io.save("patterns.csv", demo_patterns)
+  io.save("stock.csv", demo_stock)
+}
 
 // It has the demo's patterns, 100,000 consecutive products, and the carton of each.
 pub fn write_large_depot() {
