@@ -27,6 +27,7 @@
 12. A repeat never changes how any code is marked.
 13. The offers follow the note as it is now. A code counts as a repeat as soon as I type or repair
     it, and stops counting when I change or delete it.
+14. Closing the terminal, or a signal that asks the editor to stop, never loses what it has shown me.
 
 Rules 1 to 8 hold for a label's product, allowing for its zeros. Rule 4 doesn't cover a label's other
 fields, even if one spells a stocked code.
@@ -82,5 +83,5 @@ fields, even if one spells a stocked code.
 - Ctrl-R offers nothing while the cursor is on a label's impossible date. Just after the date, it
   offers the product's repairs, as it does just after any label.
 - Notes are UTF-8. Line endings are kept as they are, and new ones are LF.
-- A signal or a closed terminal saves the note. README.md says where it goes if that fails.
+- After a signal the editor has 10 seconds to save, and a second signal doesn't cut that short.
 - If the program ends after a save has failed, it prints the unsaved note and reports a failure.

@@ -32,6 +32,16 @@ The arrows, Home, End, Page Up, Page Down, Ctrl-Home and Ctrl-End move the curso
 
 While you choose, the selected repair shows its item's whole name, unless the screen can't hold it.
 
+Closing the terminal, or a signal that asks the editor to stop, saves all that it has shown, however
+far behind the keys it is. The keys that were still waiting are saved too, within these limits:
+
+- They're handled as usual for one more second. The rest are typed in without proofreading, up to
+  the first Tab, Shift-Tab, Ctrl-R, Ctrl-Q or Ctrl-C. The rest are all left out if the list of
+  repairs or a question is open, or if typing them in takes more than two seconds.
+- Keys that it hasn't read by then are lost, and a terminal that closes drops them at once. It reads
+  about 10,000 a second even while it's busy, fewer in a very large note, and none while the
+  terminal has stopped taking its output.
+
 If the terminal closes and the note can't be saved, as when a colleague has changed it, your version
 is kept in `~/.local/state/proofread` (or `$XDG_STATE_HOME/proofread`), which the editor creates so
 that only you can open it. It reminds you each time it starts, until you empty that folder.
@@ -221,7 +231,8 @@ taken to begin and end.*
 The proofs rely on the claims of Stet's libraries, including the editor's. They don't rule out a
 panic, which is a check that fails while the program runs. For instance, rules 1 and 5 rest on
 checks, made on every call, that a near code is stocked and that its length is within one of what
-was typed. A key that panics is undone and reported, and the note stays open.
+was typed. A key that panics is undone and reported, and the note stays open. If drawing panics,
+that's reported too, and the keys still work.
 
 ## Speed
 

@@ -145,6 +145,24 @@ fn App.handle_answer(edit self, event: Event) -> Request {
   request
 }
 
+// Returns the text after some keys that there's no time to proofread. It leaves out the first that
+// depends on the proofreader or asks a question, and the rest, since they might edit the wrong
+// place.
+pub fn App.text_after(self, events: [Event], page: Page) -> Text {
+  if @mode is not :editing { return @note.text }
+
+  end = events.find_where(event => {
+    event is :key(:char('r' | 'q' | 'c'), :ctrl) | :key(:tab, :plain | :shift)
+  })
+
+  edits = events[..end else events.size].filter(event => event is not :key(:char('s'), :ctrl))
+  @note.text_after(edits, page)
+}
+
+pub fn App.report_failed_key(edit self) {
+  @notice = "A bug stopped the last change. Details are shown when you quit."
+}
+
 pub fn App.mark_saved(edit self) {
   @saved = @note.text
   @has_save_failed = false

@@ -1,6 +1,6 @@
 import ./helpers {
-  backspace, ctrl_d, ctrl_end, ctrl_q, ctrl_r, ctrl_y, ctrl_z, demo_depot, down, escape, events_of,
-  left, up,
+  backspace, ctrl_d, ctrl_end, ctrl_q, ctrl_r, ctrl_s, ctrl_y, ctrl_z, demo_depot, down, escape,
+  events_of, left, up,
 }
 import ./code
 import ./markup { Markup }
@@ -121,6 +121,43 @@ test "after any editing, the codes are up to date and a repair changes only its 
       and code.code_of(written)
         == if finding.role is :product { chosen.pad_start(14, '0') } else { chosen }
   }
+}
+
+const edits = [
+  "9521234",
+  "107428",
+  "é",
+  " ",
+  "\r",
+  "\x1b[200~a\rb\x1b[201~",
+  "\x17",
+  "\x1b[1;5H",
+  up,
+  down,
+  left,
+  escape,
+  backspace,
+  ctrl_s,
+  ctrl_y,
+  ctrl_z,
+]
+
+test "keys that aren't proofread leave the same text, up to the first that needs a proofreader" (
+  picks: Picks,
+) {
+  events = picks.flat_map(pick => events_of(edits[pick % edits.size]))
+  page = Page { columns: 10, rows: 3 }
+  start = app_with("DP-489213-1\nWet")
+  var app = copy start
+  for event in events { _ = app.handle(event, page) }
+
+  rest = each("", "\tx", "\x1b[Zx", "{ctrl_r}\r", "{ctrl_q}x", "\x03x")
+  expect start.text_after(events + events_of(rest), page) == app.note.text
+}
+
+test "keys that aren't proofread don't edit the note behind a list or a question" {
+  app = after("DP-489213-1", each("{ctrl_r}", " {ctrl_q}"))
+  expect app.text_after(events_of("x\r"), Page { columns: 40, rows: 10 }) == app.note.text
 }
 
 test "a label's product is repaired from anywhere in the label, and that can be undone" {

@@ -4,13 +4,17 @@
 import cli
 import io
 import screen_io { ScreenIo }
+import sockets
 import system
+import tasks
 import terminal
 import extra/term_ui as ui
-import ./app { App }
+import extra/tui { Event }
+import ./app { App, Request }
 import ./depot { Depot }
 import ./depot_csv { InvalidFile }
-import ./note { Note }
+import ./desk { Bells, Desk, Tray }
+import ./note { Note, Page }
 import ./note_file
 import ./rescue
 import ./view
@@ -27,8 +31,15 @@ Options is cli.Cli { depot as "DEPOT", note as "NOTE" }
 claim never uses Note.update except [App.handle]
 claim never uses files except [io.read_text, note_file.save, rescue.keep, rescue.reminder]
 
-// How long the program has to finish after a signal such as SIGTERM.
-const time_to_stop = 5s
+// After a signal or a hangup, the waiting keys are handled as usual for this long, or until there's
+// a gap in them. The rest then have `time_to_type` to be typed in without proofreading.
+const time_to_catch_up = 1s
+const key_gap = 50ms
+const time_to_type = 2s
+
+// How long the program has to finish after a signal such as SIGTERM. It covers those times, and two
+// saves that have to wait for a colleague's.
+const time_to_stop = 10s
 
 type Failure { message: LogLine }
 
@@ -58,37 +69,147 @@ fn save(edit app: App, path: Path, replacing: [u8]) {
   app.mark_saved()
 }
 
-fn show_and_handle_keys(edit app: App, path: Path, file_name: Str) {
-  page = view.show(app, file_name)
+// Draws the app and puts the keys on the desk, until it's canceled or the terminal closes.
+fn run_screen(screen: terminal.Screen, file_name: Str, bells: Bells) {
+  // Without the mouse, the terminal's own selection works, so codes can be copied out.
+  options = ui.Options { uses_mouse: false, redraw_on: bells.app_changed }
+  var no_state = ()
+  with ScreenIo = screen.io() {
+    _ = ui.run(
+      edit no_state,
+      options,
+      (edit _draft, edit provider) => with ui.View = edit provider {
+        show_and_read_keys(file_name, bells)
+      },
+    )
+  }
+}
+
+fn show_and_read_keys(file_name: Str, bells: Bells) {
+  // Keys that come together are read without a wait, which would hold up the other task.
+  _ = tasks.yield_now()
+
   ui.intercept_keys(event => {
     if event is :key(:char('l'), :ctrl) { return false }  // The library redraws the screen.
 
-    match app.handle(event, page) {
-      :carry_on => {}
-      :save(replacing) => save(edit app, path, replacing)
-      :save_and_quit => {
-        save(edit app, path, copy app.saved)
-        if not app.is_modified() { ui.quit() }
-      }
-      :quit => ui.quit()
-    }
-
+    Desk.add_key(event)
+    bells.key_came.wake_all()
     true
   })
+
+  app = Desk.shown() else return
+  page = view.show(app.value, file_name)
+
+  // The keys that need the page may be read while a list of repairs still covers it.
+  if app.mode is :editing { Desk.set_page(page) }
+}
+
+// Handles the keys on the desk until one quits, none comes for `patience`, or it's canceled.
+fn handle_keys(edit app: Frozen<App>, path: Path, bells: Bells, patience: Duration) -> ui.Ending {
+  while bells.key_came.wait_until(patience, () => Desk.first_key() is not none) {
+    event = Desk.first_key() else panic("only this task takes keys")
+    (next, request) = after_key(app, event, Desk.page()) else break
+    app = next
+
+    // A save that has begun is finished, so that the app knows what's in the file.
+    is_done = tasks.uncanceled(forever, () => carry_out(request, edit app, path))
+    Desk.finish_key(app)
+    bells.app_changed.wake_all()
+    if is_done { return :quit }
+  }
+
+  :interrupted
+}
+
+// Returns none as soon as it's canceled, however long the key would take. A key that panics is
+// undone.
+fn after_key(app: Frozen<App>, event: Event, page: Page) -> (Frozen<App>, Request)? {
+  if not tasks.yield_now() { return none }
+  tasks.isolated_yielding(tasks.Limits {}, forever, () => {
+    var next = copy app.value
+    request = next.handle(event, page)
+    (Frozen.of(next), request)
+  }) catch tasks.StopReport(_) {
+    if not tasks.may_wait() { return none }
+    var same = copy app.value
+    same.report_failed_key()
+    (Frozen.of(same), Request.carry_on)
+  }
+}
+
+// Returns whether to quit.
+fn carry_out(request: Request, edit app: Frozen<App>, path: Path) -> Bool {
+  replacing = match request {
+    :carry_on => return false
+    :quit => return true
+    :save(expected) => copy expected
+    :save_and_quit => copy app.saved.bytes
+  }
+
+  var saving = copy app.value
+  save(edit saving, path, replacing)
+  app = Frozen.of(saving)
+  request is :save_and_quit and not app.is_modified()
+}
+
+// A note that couldn't be saved, and how to end the message about it.
+data Unsaved { text: Text, about_copy: Text = "" }
+
+fn edit_note(edit app: Frozen<App>, path: Path, file_name: Str, bells: Bells) -> Unsaved? {
+  if handle_keys(edit app, path, bells, forever) is :quit { return unsaved_at_quit(app.value) }
+
+  // After a signal or a hangup, there's nobody to ask. A second SIGINT would end the program.
+  Desk.stop_showing()
+  sockets.ignore_signals([:int], () => tasks.uncanceled(forever, () => {
+    ending = tasks.limit_waits(time_to_catch_up, () => handle_keys(edit app, path, bells, key_gap))
+    if ending is :quit { return unsaved_at_quit(app.value) }
+
+    text = with_waiting_keys(app)
+    if text == app.saved { return none }
+    note_file.save(path, text, app.saved) catch _ {
+      return Unsaved { about_copy: keep_copy(text, file_name), text }
+    }
+
+    none
+  }))
+}
+
+fn unsaved_at_quit(app: App) -> Unsaved? {
+  if app.has_save_failed and app.is_modified() { Unsaved { text: app.note.text } } else { none }
+}
+
+// If the waiting keys take too long or panic, what came before them is still saved.
+fn with_waiting_keys(app: Frozen<App>) -> Text {
+  (events, page) = (Desk.waiting_keys(), Desk.page())
+  tasks.isolated_yielding(
+    tasks.Limits {},
+    time_to_type,
+    () => app.text_after(events, page),
+  ) catch tasks.StopReport(_) {
+    copy app.note.text
+  }
 }
 
 fn run(options: Options) {
   path = options.note.path()
   file_name = copy options.note.text()
   depot = load_depot(options.depot.path())
-  var app = App(Note(depot, note_file.load(path)), rescue.reminder() else "")
+  var app = Frozen.of(App(Note(depot, note_file.load(path)), rescue.reminder() else ""))
+  var unsaved: Unsaved? = none
+  bells = Bells()
 
-  // Without the mouse, the terminal's own selection works, so codes can be copied out.
-  ui_options = ui.Options { uses_mouse: false }
-  (ending, received) = terminal.full_screen(time_to_stop, screen => with ScreenIo = screen.io() {
-    ui.run(edit app, ui_options, (edit draft, edit provider) => with ui.View = edit provider {
-      show_and_handle_keys(edit draft, path, file_name)
-    })
+  // The screen stays until the note is safe, since leaving it waits for the terminal, and ends the
+  // program if the terminal has gone.
+  (_, received) = terminal.full_screen(time_to_stop, screen => with Desk = Tray(app) {
+    tasks.cancel_when(
+      () => {
+        unsaved = edit_note(edit app, path, file_name, bells)
+        bells.finished.wake_all()
+      },
+      () => tasks.uncanceled(forever, () => {
+        tasks.cancel_on_wake(bells.finished, () => run_screen(screen, file_name, bells))
+      }),
+    )
   }) catch e {
     fail Failure { message: "can't use the terminal: {e}" }
   }
@@ -96,15 +217,10 @@ fn run(options: Options) {
   // If a signal stopped the program, it exits by that signal once main has returned.
   if received is some(signal) { Signals.exit_with_signal(signal) }
 
-  // After a signal or a hangup, there's nobody to ask.
-  if ending is :interrupted and app.is_modified() { save(edit app, path, copy app.saved) }
-  if app.has_save_failed and app.is_modified() {
-    // The copy comes first, since printing to a terminal that has gone ends the program.
-    about_copy = if ending is :interrupted { keep_copy(app.note.text, file_name) } else { "" }
-    Console.print(app.note.text)
-    fail Failure {
-      message: "the note couldn't be saved, so it's printed above{system.unquoted_line(about_copy)}",
-    }
+  Unsaved { text, about_copy } = unsaved else return
+  Console.print(text)
+  fail Failure {
+    message: "the note couldn't be saved, so it's printed above{system.unquoted_line(about_copy)}",
   }
 }
 

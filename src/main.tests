@@ -190,6 +190,14 @@ test "no other user can list or enter the folder of rescued notes" {
 type Interruption = terminated | hung_up | input_closed
 type Obstacle = nothing | colleague | forbidden | folder_in_its_place
 
+fn interrupt(editor: HostProcess, interruption: Interruption) {
+  match interruption {
+    :terminated => editor.signal(:term)
+    :hung_up => editor.signal(:hup)
+    :input_closed => editor.close_input()
+  }
+}
+
 test "however it's interrupted and whatever stops a save, what was typed is on the disk" {
   (interruption, obstacle) = (each(Interruption.all), each(Obstacle.all))
   keys = each("", ctrl_s, ctrl_q, "{ctrl_q}{ctrl_s}")
@@ -206,16 +214,27 @@ test "however it's interrupted and whatever stops a save, what was typed is on t
     editor.type_text(keys)
     scenarios.wait(5s)
     editor.close_output()
-    match interruption {
-      :terminated => editor.signal(:term)
-      :hung_up => editor.signal(:hup)
-      :input_closed => editor.close_input()
-    }
-
+    interrupt(editor, interruption)
     expect editor.wait_for_exit(10s) is not none
     scenarios.power_loss()
     expect scenarios.count_files_containing("Wet masks") == 1
     expect obstacle is not :colleague or read_file("fault.txt") == "Theirs"
+  })
+}
+
+test "keys that come just as it's interrupted are handled as usual" {
+  interruption = each(Interruption.all)
+  (keys, expected) = each(
+    (" is flat", "DP-489213-1 is flat"),
+    ("{ctrl_r}\r{ctrl_s} is flat", "DP-482913-1 is flat"),
+    (" oops{ctrl_q}{ctrl_d}", "DP-489213-1"),
+  )
+  in_depot(() => {
+    write_file("fault.txt", "DP-489213-1")
+    editor = open_editor()
+    editor.type_text(keys)
+    interrupt(editor, interruption)
+    expect editor.wait_for_exit(10s) is not none and read_file("fault.txt") == expected
   })
 }
 

@@ -60,6 +60,13 @@ pub fn Note.handle(edit self, event: Event, page: Page) {
   @update((edit editor) => apply_event(edit editor, event, page))
 }
 
+// Returns the text that `handle` would leave after these keys, without proofreading any of them.
+pub fn Note.text_after(self, events: [Event], page: Page) -> Text {
+  var editor = copy @editor
+  for event in events { apply_event(edit editor, event, page) }
+  editor.text()
+}
+
 pub spec fn Note.may_become(self, edited: [u8], event: Event) -> Bool {
   is_edit_for(event, @editor, edited)
 }

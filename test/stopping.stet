@@ -7,7 +7,7 @@ type Holdup = slow_keys | one_endless_key | stalled_terminal
 type Stop = closed | terminated | interrupted_twice
 
 // Any of these words could be part of a code, so they're slow to proofread.
-fn digits(count: Size) -> Text { "95 21234 1074 ".repeat(count) }
+fn digits(count: Size) -> Text { "95 21234 1074\n".repeat(count) }
 
 // Returns the open editor, and all that has been typed in it.
 fn hold_up(holdup: Holdup) -> (Editor, Text) {
@@ -16,7 +16,7 @@ fn hold_up(holdup: Holdup) -> (Editor, Text) {
   opened.press("SHOWN", "SHOWN")
 
   waiting = match holdup {
-    :slow_keys => " and waiting".repeat(100)
+    :slow_keys => " and waiting".repeat(20)
     :one_endless_key => " {digits(300_000)}"
     :stalled_terminal => ""
   }
