@@ -560,3 +560,27 @@ test "searching after a cut or a paste anywhere in a busy note finds what a full
     }
   }
 }
+
+test "a date or a long number doesn't tear a code that's written as it's printed" {
+  rest = each("\n\n", " ", " - ") + each("2027-01-03: dried out", "45001234")
+  expect found("Wet carton 9 521234 770153{rest}") == ["9 521234 770153 = wrong"]
+  expect found("Wet carton 1 95 21234 77015 3 2027-01-03") == ["1 95 21234 77015 3 = wrong"]
+  expect found("Order 4500123 9 521234 770152 2027-01-09") == ["9 521234 770152 = unknown"]
+  expect found("9521234107408\n\n9 521234 207405 2027-01-04")
+    == ["9521234107408 = Surgical masks", "9 521234 207405 = unknown"]
+}
+
+test "a date or a long number doesn't tear a stocked code" {
+  (written, rest) = each(
+    ("9521 2341 0740 8", " 2027-01-09 0640"),
+    ("9521 2341 0740 8", "\n2027-01-09 0640 leak found"),
+    ("9521 2341 0740 8", " 036000291452"),
+    ("952123410740\n8", " 2027-01-09 0640"),
+  )
+  expect found("Masks {written}{rest}") == ["{written} = Surgical masks"]
+}
+
+test "where a stocked code overlaps a printed one, the scores decide" {
+  expect found("SH-C12-04-1 95 21234 33860 1")
+    == ["SH-C12-04 = misshapen", "1 95 21234 33860 1 = Saline 0.9% 500 ml, case of 20"]
+}

@@ -111,6 +111,10 @@ test "an unknown code is offered a repeat that's two slips away, and no other su
   expect offers(["9521234107409", "^{unknown}"]) == []
 }
 
+test "a divided code before a date is offered its repeat" {
+  expect offers(["9521234107408", "^9 521234 207405 2027-01-04"]) == [twice_slipped]
+}
+
 test "a repeat that's two slips away is ranked with an unknown code's other repairs" {
   bins = depot_of(
     "name,shape,check\nBin,B####,none",
