@@ -584,3 +584,63 @@ test "where a stocked code overlaps a printed one, the scores decide" {
   expect found("SH-C12-04-1 95 21234 33860 1")
     == ["SH-C12-04 = misshapen", "1 95 21234 33860 1 = Saline 0.9% 500 ml, case of 20"]
 }
+
+// Returns where the note has a code of eight or more characters that's stocked or is as it's
+// printed. All that's between its words may divide a code.
+fn stocked_or_printed_ranges(depot: Depot, note: Str) -> List<(Size, Size)> {
+  words = split_words(depot, note)
+  var ranges = List<(Size, Size)>()
+  for at, first in words {
+    for last in words[at..].first_items(16) {
+      written = note[first.start..last.end]
+      if code_of(written).size >= 8 and is_exception(depot, written) {
+        ranges.push((first.start, last.end))
+      }
+    }
+  }
+
+  ranges
+}
+
+// Of two that overlap, only one can be whole, unless it's inside the other.
+fn expect_nothing_torn(depot: Depot, note: Str) {
+  (ranges, findings) = (stocked_or_printed_ranges(depot, note), find_codes(depot, note))
+  for (start, end) in ranges {
+    if ranges.any(((from, to)) => from < end and start < to and (start < from or to < end)) {
+      continue
+    }
+
+    expect findings.any(finding => finding.start <= start and end <= finding.end)
+  }
+}
+
+data DrawnNumber { size: u8, digits: u32, gap_pick: u8 }
+type DrawnNumbers = List<DrawnNumber> where it.size <= 4
+
+// Each has one to nine digits, and a gap on either side.
+fn numbers_of(drawn: [DrawnNumber]) -> Text {
+  numbers = drawn.map(number => {
+    digits = Int(number.digits).zero_pad(9).last_bytes(1 + number.size % 9)
+    digits + gaps[1 + number.gap_pick % (gaps.size - 1)]
+  })
+
+  " {numbers.join("")}"
+}
+
+test "no numbers tear a long code that's stocked or is as it's printed" (
+  drawn: DrawnPatterns,
+  picks: Picks,
+  gap_picks: Picks,
+  before: DrawnNumbers,
+  after: DrawnNumbers,
+) {
+  depot = each(demo_depot(), drawn_depot(drawn))
+  sparse_picks = gap_picks.map(pick => if pick % 2 == 0 { 0 } else { pick / 2 })
+  printed = depot.patterns.flat_map(kind => {
+    codes_of_every_status(depot, kind, picks).map(code => kind.format(code))
+  })
+
+  for written in printed + depot.items.keys().map(code => divided(code, sparse_picks)) {
+    expect_nothing_torn(depot, numbers_of(before) + written + numbers_of(after))
+  }
+}
