@@ -28,6 +28,8 @@
 13. The offers follow the note as it is now. A code counts as a repeat as soon as I type or repair
     it, and stops counting when I change or delete it.
 14. Closing the terminal, or a signal that asks the editor to stop, never loses what it has shown me.
+15. Outside labels, no number tears a code of eight or more characters that's stocked or is written
+    just as it's printed, unless two such codes overlap.
 
 Rules 1 to 8 hold for a label's product, allowing for its zeros. Rule 4 doesn't cover a label's other
 fields, even if one spells a stocked code.
@@ -39,8 +41,10 @@ fields, even if one spells a stocked code.
 - Codes are ASCII, in either case, and begin and end at the edges of words, so `REF9521234107408`
   isn't one.
 - Any white space or hyphen may divide a code. Each of `. / _ :` may only if some shape has it.
-- If digits can be read in several ways, long readings that are in or near the stock list win. But a
-  code that's written plainly, in one piece or divided just like its pattern, isn't torn apart for a
+- Rule 15 still holds for a code that only overlaps ones that it's inside. It also holds for a
+  stocked code inside a mistyped one, so `1-95-21234-33860 4` is a 1 and the single saline.
+- Where rule 15 leaves a choice, long readings that are in or near the stock list win. But a code
+  that's written plainly, in one piece or divided just like its pattern, isn't torn apart for a
   reading that isn't plain and is mostly made of plain codes' digits, or wholly if it's stocked.
   That doesn't protect a code that's half the reading's length or less, or two that partly overlap.
 - The two exceptions to rule 7 reach beyond the code and the one short word, so any stocked or

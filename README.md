@@ -95,9 +95,24 @@ this note, the second code is offered the masks first, with "2 typed for 0; also
 Every repair is in the stock list, so a ? code is never offered, however often it's written. A
 reason has one row, so a narrow screen may cut off the end of a long one.
 
-## A quantity beside a code
+## A number beside a code
 
-Since a space may divide a code, the text can't always say where one ends. So there's one rule.
+Since a space may divide a code, the text can't always say where one ends. So there are two rules.
+
+### Stocked and printed codes
+
+Outside labels, a code of eight or more characters is **never torn** if it's stocked, however it's
+divided, or if it's written just as it's printed. One mark covers all of it, whatever dates or
+numbers are beside it.
+
+The only exception is where two such codes overlap, and then the likelier reading wins. In
+`SH-C12-04-1 95 21234 33860 1`, the rack and the case of saline share a 1, and it's read as a bad
+shelf code and the case.
+
+A long number can still tear any other divided code, such as a mistyped one that isn't divided as
+it's printed, even from the next paragraph. A comma after the code keeps it apart from what follows.
+
+### Quantities
 
 Take a number of one or two digits, or a single letter, with only white space between it and a code,
 on either side. **It isn't part of that code** if the code would be marked by itself, and either has
@@ -194,10 +209,8 @@ The numbers are those of the rules in NOTES.md. What's in italics isn't proved.
    a lost terminal.*
 
 **It isn't proved that a mark covers the whole code and nothing else,** which rules 3 to 5 depend
-on, and sometimes it doesn't. Besides the limits above, a date or a long number beside a divided
-code can be read as part of it, even from the next paragraph. A bad code may then look valid or a
-good one bad, and a repair may add a stray digit. REVIEWS.md has the cases. A comma after the code
-keeps it apart from what follows.
+on, and within the limits above it may not. *Rule 15, that a stocked or printed code isn't torn, is
+only tested.*
 
 For labels, which rules 9 to 11 cover:
 

@@ -3,8 +3,9 @@
 // Since spaces may divide a code, the same digits can often be read in several ways, as when a
 // quantity comes just before it. So each run of words that could be a code gets a score, and the
 // note is read in the way that has the highest total. A reading that would tear a plainly written
-// code apart is only a last resort, and one that takes in a quantity may be ruled out altogether.
-part finder_proofs, label_products, plain_codes, short_words
+// code apart is only a last resort. One that would tear a firm code is ruled out altogether, and so
+// may be one that takes in a quantity.
+part finder_proofs, firm_codes, label_products, plain_codes, short_words
 
 import unicode
 import ./code { Code, code_of, is_alphanumeric, is_code_byte, spelled_by }
@@ -84,8 +85,16 @@ spec fn are_whole_words(note: [u8], start: Int, end: Int) -> Bool {
 spec fn is_plain_gap(byte: u8) -> Bool { byte is ' ' | '\t' | '\r' | '\n' | '-' }
 
 // A run of digits and letters. It's joined if a code could carry on into it from the word before.
-// `follows_comma` says that it's read as if a comma came before it (see short_words.stet).
-data Word { start: Size, end: Size, has_digit: Bool, is_joined: Bool, follows_comma: Bool = false }
+// `follows_comma` says that it's read as if a comma came before it (see short_words.stet), and
+// `is_bound` that it can't be parted from the word before (see firm_codes.stet).
+data Word {
+  start: Size,
+  end: Size,
+  has_digit: Bool,
+  is_joined: Bool,
+  follows_comma: Bool = false,
+  is_bound: Bool = false,
+}
 
 // A run of words that could be a code. `next_word` is the position of the word after it.
 data Reading { finding: Finding, next_word: Size, score: Int }
@@ -111,6 +120,7 @@ pub fn find_codes(depot: Depot, note: Str) -> List<Finding> {
 
   var words = split_words(depot, note)
   add_implied_commas(depot, note, edit words)
+  bind_firm_codes(depot, note, edit words)
   chosen = best_readings(depot, note, words)
   var findings = List<Finding>(), first_free = 0
   for at in 0..words.size {
@@ -143,7 +153,7 @@ fn best_readings(depot: Depot, note: Str, words: [Word]) -> Map<Size, Reading> {
   claim every first in 0..words.size { is_settled(depot, note, words, result, first) }
 
   // A reading that runs across an implied comma is judged as if there were none, or a stocked code
-  // could take the end of a mistyped one that a comma has cut, as in "1-95-21234-33860 4".
+  // that isn't bound could take the end of a mistyped one that a comma has cut.
   spans = plain_spans(depot, note, words)
   uncut = spans.filter(span => not is_cut_by_comma(depot, note, words[span.first..span.next_word]))
   (with_commas, without_commas) = (PlainCodes(uncut, words), PlainCodes(spans, words))
@@ -251,6 +261,8 @@ fn readings_from(depot: Depot, note: Str, words: [Word], first: Size) -> List<Re
     if is_candidate(depot, note, words, first, last) { has_reading_to(result, last) }
   }
 
+  if words[first].is_bound { return [] }
+
   var readings = List<Reading>(), size = 0, has_digit = false
   start = words[first].start
   for last in first..words.size {
@@ -285,7 +297,9 @@ fn readings_from(depot: Depot, note: Str, words: [Word], first: Size) -> List<Re
       continue
     }
 
-    if is_cut_by_comma(depot, note, words[first..=last]) { continue }
+    if is_bound_at(words, last + 1) or is_cut_by_comma(depot, note, words[first..=last]) {
+      continue
+    }
 
     written = note[start..word.end]
     code = code_of(written)

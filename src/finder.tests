@@ -435,6 +435,8 @@ test "no short word changes how a stocked code that lacks an end is read, but by
       for note in short_words.flat_map(word => ["{word} {written}", "{written} {word}"]) {
         expected = if depot.items.get(code_of(note)) is some(completed) {
           ["{note} = {completed.name}"]
+        } else if note == "1-95-21234-33860 4" {
+          ["95-21234-33860 4 = Saline 0.9% 500 ml"]  // All but its first group is a stocked code.
         } else {
           alone
         }

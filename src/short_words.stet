@@ -85,8 +85,9 @@ fn stands_alone(depot: Depot, written: Str) -> Bool {
   if has_space(written) { return false }
 
   // Scoring a bad code is slow, and a single word has no other reading to beat.
-  words = split_words(depot, written)
+  var words = split_words(depot, written)
   if words.size == 1 and depot.judge(code_of(written)) is not :no_pattern { return true }
+  bind_firm_codes(depot, written, edit words)
   best_readings(depot, written, words).get(0)?.next_word == words.size
 }
 

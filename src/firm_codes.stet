@@ -1,0 +1,49 @@
+// A firm code has eight or more characters, and is stocked or written just as it's printed.
+//
+// That's too unlikely to be chance, so its words are bound together, and no reading may part them.
+// Two firm codes that overlap can't both be whole, so those are left to the scores.
+part of finder
+
+const min_firm_size = 8
+
+fn bind_firm_codes(depot: Depot, note: Str, edit words: List<Word>) {
+  spans = firm_spans(depot, note, words)
+
+  // Each word's core is what all the firm codes that it's in have in common.
+  var cores = List.filled(words.size, Span { first: 0, next_word: words.size })
+  for span in spans {
+    for edit core in cores[span.first..span.next_word] {
+      core.first = max(core.first, span.first)
+      core.next_word = min(core.next_word, span.next_word)
+    }
+  }
+
+  // A code that only overlaps ones that it's inside is whole whichever of them wins.
+  for span in spans {
+    if cores[span.first..span.next_word].all(core => core == span) {
+      for at in span.first + 1..span.next_word { words[at].is_bound = true }
+    }
+  }
+}
+
+fn firm_spans(depot: Depot, note: Str, words: [Word]) -> List<Span> {
+  longest = longest_code_size(depot)
+  var spans = List<Span>()
+  for first in 0..words.size {
+    var size = 0
+    for last in first..words.size {
+      size += words[last].size()
+      if size > longest or (last > first and not words[last].is_joined) { break }
+      if size >= min_firm_size
+          and depot.patterns.any(pattern => pattern.slots.size == size)
+          and is_stocked_or_printed(depot, note[words[first].start..words[last].end]) {
+        spans.push(Span { first, next_word: last + 1 })
+      }
+    }
+  }
+
+  spans
+}
+
+// Returns whether a reading that began or ended just before this word would tear a firm code.
+fn is_bound_at(words: [Word], at: Int) -> Bool { 0 <= at < words.size and words[at].is_bound }
