@@ -250,5 +250,7 @@ that's reported too, and the keys still work.
 ## Speed
 
 With 200,000 items and a 1 MB note, it starts in 3 s and handles a key in about 30 ms. Each key
-searches its clause again, so in a list of 2,000 codes with no punctuation, a key takes about 75 ms.
+searches its clause again, so in a list of 2,000 codes with no punctuation, a key takes up to about
+75 ms, whatever their status, if they're in one piece or as they're printed. A list that's divided
+in other ways can be slower: about 0.2 s with hyphens for spaces, and up to 1 s if none is stocked.
 In a 1 MB note that has labels, a key takes about twice as long as in one with as many plain codes.

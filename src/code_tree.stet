@@ -76,16 +76,35 @@ fn CodeTree.search(self, rest: [u8], slips: [Slip], spare: Size, edit found: Nea
   for branch in @branches {
     meant = branch.byte
     if rest is [typed, ..] and typed != meant {
-      branch.tree.search(rest[1..], slips + [:mistyped(typed, meant)], spare - 1, edit found)
+      branch.tree.search_after(:mistyped(typed, meant), rest[1..], slips, spare - 1, edit found)
       if rest.get(1) == meant and branch.tree.below(typed) is some(tree) {
-        tree.search(rest[2..], slips + [:swapped(typed, meant)], spare - 1, edit found)
+        tree.search_after(:swapped(typed, meant), rest[2..], slips, spare - 1, edit found)
       }
     }
 
-    if slips.is_empty() { branch.tree.search(rest, [:missing(meant)], 0, edit found) }
+    if slips.is_empty() {
+      branch.tree.search_after(:missing(meant), rest, slips, 0, edit found)
+    }
   }
 
   if slips.is_empty() and rest is [typed, ..] { @search(rest[1..], [:extra(typed)], 0, edit found) }
+}
+
+// Goes on after one more slip. Most last slips lead nowhere, so those aren't put in a list.
+fn CodeTree.search_after(
+  self,
+  slip: Slip,
+  rest: [u8],
+  slips: [Slip],
+  spare: Size,
+  edit found: NearCodes,
+) {
+  if spare > 0 or @has(rest) { @search(rest, slips + [slip], spare, edit found) }
+}
+
+fn CodeTree.has(self, rest: [u8]) -> Bool {
+  byte = rest.first() else return @code is not none
+  @below(byte)?.has(rest[1..]) else false
 }
 
 fn CodeTree.below(self, byte: u8) -> read CodeTree? {

@@ -81,5 +81,7 @@ pub fn Depot.near(self, code: Str) -> NearCodes {
   }
 }
 
+pub fn Depot.within_one_slip(self, code: Str) -> NearCodes { @stocked_codes.near(code, 1) }
+
 // This is the widest search, whatever the code's verdict.
 pub fn Depot.within_two_slips(self, code: Str) -> NearCodes { @stocked_codes.near(code, 2) }

@@ -9,6 +9,7 @@ part finder_proofs, firm_codes, label_products, plain_codes, short_words
 
 import unicode
 import ./code { Code, code_of, is_alphanumeric, is_code_byte, spelled_by }
+import ./code_tree { NearCodes }
 import ./depot { Depot, Verdict, product_size }
 import ./label_reader
 import ./pattern { dividers }
@@ -322,23 +323,32 @@ fn score_of(depot: Depot, finding: Finding, written: Str) -> Int? {
   size = finding.code.size
   match finding.verdict {
     :stocked(_) => size * Evidence.stocked.points
-    :unknown(_) => {
-      max(size * Evidence.passes_check.points, near_miss_score(depot, finding.code) else 0)
-    }
+    :unknown(_) =>
+      max(size * Evidence.passes_check.points, one_slip_score(depot, finding.code) else 0)
     :wrong_check_digit(_) => {
-      max(size * Evidence.has_shape.points, near_miss_score(depot, finding.code) else 0)
+      // Looking for two slips is far slower, so it's only done if that could raise the score.
+      score = one_slip_score(depot, finding.code) else 0
+      if score >= size * Evidence.two_slips_from_stock.points { return score }
+      max(
+        size * Evidence.has_shape.points,
+        near_miss_score(depot.near(finding.code), finding.code) else 0,
+      )
     }
     :no_pattern if size < min_misshapen_size => none
     :no_pattern => {
-      score = try near_miss_score(depot, finding.code)
+      score = try one_slip_score(depot, finding.code)
       score - lone_letters_at_ends(written) * Evidence.one_slip_from_stock.points
     }
   }
 }
 
+fn one_slip_score(depot: Depot, code: Str) -> Int? {
+  near_miss_score(depot.within_one_slip(code), code)
+}
+
 // An extra character scores nothing, since it's as likely to be a quantity beside the code.
-fn near_miss_score(depot: Depot, code: Str) -> Int? {
-  scores = depot.near(code).map((meant, slips) => {
+fn near_miss_score(near: NearCodes, code: Str) -> Int? {
+  scores = near.map((meant, slips) => {
     evidence: Evidence = if slips.size == 1 { :one_slip_from_stock } else { :two_slips_from_stock }
     min(meant.size, code.size) * evidence.points
   })

@@ -72,7 +72,7 @@ fn save(edit app: App, path: Path, replacing: [u8]) {
 // Draws the app and puts the keys on the desk, until it's canceled or the terminal closes.
 fn run_screen(screen: terminal.Screen, file_name: Str, bells: Bells) {
   // Without the mouse, the terminal's own selection works, so codes can be copied out.
-  options = ui.Options { uses_mouse: false, redraw_on: bells.app_changed }
+  options = ui.Options { uses_mouse: false, redraw_on: bells.app_changed, frame_interval: 2ms }
   var no_state = ()
   with ScreenIo = screen.io() {
     _ = ui.run(

@@ -86,7 +86,11 @@ fn stands_alone(depot: Depot, written: Str) -> Bool {
 
   // Scoring a bad code is slow, and a single word has no other reading to beat.
   var words = split_words(depot, written)
-  if words.size == 1 and depot.judge(code_of(written)) is not :no_pattern { return true }
+  if words.size == 1 {
+    if depot.judge(code_of(written)) is not :no_pattern { return true }
+    if written.size < min_misshapen_size { return false }
+  }
+
   bind_firm_codes(depot, written, edit words)
   best_readings(depot, written, words).get(0)?.next_word == words.size
 }

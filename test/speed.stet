@@ -3,14 +3,15 @@ import ./editor { Editor, carton, printed_carton, product, with_check_digit, wri
 
 const sentence = "All of these were soaked by the leak and have to go back today"
 
-table Kind      | tally: Str {
-  carton        | "2000 ✓"
-  product       | "2000 ✓"
-  in_fours      | "2000 ✓"
-  with_numbers  | "2000 ✓"
-  unknown       | "2000 ?"
-  invalid       | "2000 ✗"
-  invalid_whole | "2000 ✗"
+// Each limit is about three times what it takes, to allow for a slower machine.
+table Kind      | tally: Str | limit: Duration {
+  carton        | "2000 ✓"   | 5s
+  product       | "2000 ✓"   | 5s
+  in_fours      | "2000 ✓"   | 5s
+  with_numbers  | "2000 ✓"   | 5s
+  unknown       | "2000 ?"   | 5s
+  invalid       | "2000 ✗"   | 12s
+  invalid_whole | "2000 ✗"   | 12s
 }
 
 fn line(kind: Kind, number: Int) -> Text {
@@ -34,7 +35,7 @@ fn main() {
     started_at = Clock.monotonic()
     opened.press(sentence, "today")
     time = Clock.monotonic() - started_at
-    if time > 5s { panic("{kind.name}: the sentence took {time}") }
+    if time > kind.limit { panic("{kind.name}: the sentence took {time}") }
 
     opened.wait_for("Codes: {kind.tally} ─")
     opened.close()
