@@ -1,4 +1,4 @@
-import ./helpers { demo_depot, depot_of }
+import ./helpers { demo_depot, demo_patterns, depot_of }
 
 // Returns the repairs for the note's first code.
 fn offers_in(depot: Depot, note: Str) -> List<Text> {
@@ -86,4 +86,27 @@ test "any one slip in a stocked code is noticed, and can be repaired" {
       expect rewrite(written, item).bytes.filter(byte => byte.is_space()) == " \n"
     }
   }
+}
+
+test "a word that only begins like one of an item's name doesn't name it" {
+  expect offers("Casey found 9521234338601")
+    == ["Saline 0.9% 500 ml: 1 typed for 4", "Saline 0.9% 500 ml, case of 20: 1 left out"]
+  expect offers("Two cases 9521234338601")[0]
+    == `Saline 0.9% 500 ml, case of 20: 1 left out; "case" nearby`
+
+  depot =
+    depot_of(demo_patterns, "code,name\n9521234104728,Nitrile gloves\n9521234107408,Surgical tape")
+  expect offers_in(depot, "A leaking {each("tap", "taps")} soaked 9521234107428")
+    == ["Nitrile gloves: 7 and 4 swapped", "Surgical tape: 2 typed for 0"]
+  expect offers_in(depot, "A leaking tapes soaked 9521234107428")[0].starts_with("Surgical tape")
+}
+
+test "the s of an ending 's isn't a size" {
+  depot = depot_of(demo_patterns, """
+    code,name
+    9521234104728,"Gloves, size M"
+    9521234107408,"Gloves, size S"
+    """)
+  expect offers_in(depot, "The ward's gloves 9521234107428")[0].starts_with("Gloves, size M")
+  expect offers_in(depot, "Gloves size S 9521234107428")[0].starts_with("Gloves, size S")
 }
