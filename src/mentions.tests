@@ -41,3 +41,45 @@ test "a stocked code names its item, and its pieces aren't sizes" {
   expect mention_in("9521234107408 and CODE", "Surgical masks").points == 10
   expect mention_in("syringe CODE, 952123477 01 5 2", "Syringe 5 ml").words == ["syringe"]
 }
+
+// The model takes the ending off the longer word, as README.md words the rule.
+fn is_plural(word: Str, singular: Str) -> Bool {
+  if singular.char_count() <= 2 { return false }
+  if word.strip_suffix("s") == singular { return true }
+  if word.strip_suffix("es") == singular {
+    return ["s", "x", "z", "o", "ch", "sh"].any(ending => singular.ends_with(ending))
+  }
+
+  word.strip_suffix("ies") is some(root) and singular == "{root}y"
+}
+
+const endings = ["", "s", "e", "i", "y", "x", "z", "o", "h", "ch", "sh", "es", "ies", "ys", "ses"]
+
+test "a word counts just when it's in the name, or one is the other's plural" {
+  root = each("g", "gé", "tap")
+  words = endings.flat_map(first => ["", "s", "es"].map(second => "{root}{first}{second}"))
+  for word in words {
+    note = "Pump {word} 9521234107428"
+    nearby = Surroundings(note, finder.find_codes(demo_depot(), note), 0)
+    for named in words {
+      counts = word == named or is_plural(word, named) or is_plural(named, word)
+      expect nearby.mention_of("Pump {named}").words.has(named) == counts
+    }
+  }
+}
+
+test "the s of an ending 's is no word, whatever it follows, but any other s is" {
+  apostrophe = each("'", "’")
+  for owner in ["ward", "WARD 5", "Dr.", "9521234205180", "9521234770152"] {
+    for note in ["CODE {owner}'s gloves", "{owner}'S gloves CODE"] {
+      expect mention_in(note.replace("'", apostrophe), "Gloves S").words == ["gloves"]
+    }
+  }
+
+  expect mention_in("gloves, 'the ward's' CODE", "Gloves S").words == ["gloves"]
+  expect mention_in("CODE{apostrophe}s gloves", "Gloves S").words == ["gloves"]
+  expect mention_in("Ringer S CODE", "Ringer{apostrophe}s lactate").words == ["ringer"]
+  for note in ["gloves S CODE", "gloves 'S' CODE", "gloves ('S') CODE", "'S gloves' CODE"] {
+    expect mention_in(note.replace("'", apostrophe), "Gloves S").words == ["gloves", "s"]
+  }
+}
