@@ -67,7 +67,8 @@ fields, even if one spells a stocked code.
   repeat takes off 3 more, once. The lowest total comes first, and ties are in the order of their
   codes.
 - Only the 25 words on each side of a code are nearby. A stocked code counts as its item's name.
-  Plurals count, but a size such as "5 ml" doesn't by itself.
+  A size such as "5 ml" doesn't count by itself. An ending 's may have a curly apostrophe, and may
+  follow a number or a code, but a quoted 'S' is a word.
 - A repair keeps the code's spaces and line breaks, and is in small letters if the code had any. It
   adds or drops a character in whichever group leaves the code most as it's printed.
 - The selected repair's name wraps, and takes its room from the other repairs, then from the note,

@@ -71,6 +71,15 @@ and is calculated from the digits before it, weighted from the right:
     9521234107408,Surgical masks
     SH-C12-04-1,Cold room rack
 
+## Items that are named nearby
+
+Repairs are ranked by a total, lowest first, in which a slip costs 3 to 5. Each word of an item's
+name takes off 5 if it's in the code's sentence, or 3 if it's in its paragraph.
+
+A word counts only if it's a word of the name, or one is the other's plural. A plural adds s, or es
+after s, x, z, o, ch or sh, or has ies for y. A word of one or two letters has none. The s of an
+ending 's is no word. So "cases" names a case, but "Casey" doesn't, and "ward's" isn't size S.
+
 ## A code that you've already got right
 
 A note often gives the same code twice. For the code at the cursor, a **repeat** is a code that's
@@ -81,9 +90,7 @@ this note, the second code is offered the masks first, with "2 typed for 0; also
 
     Sent back 9521234107428
 
-- Repairs are ranked by a total, lowest first, in which a slip costs 3 to 5. A repeat takes off 3,
-  once, however often it's written. Each word of an item's name takes off 5 if it's in the code's
-  sentence, or 3 if it's in its paragraph, whether or not the item is a repeat.
+- A repeat takes 3 off its total, once, however often it's written. Nearby words count as well.
 - A repeat is offered if it's one slip away. If the code fails its check or is ?, so is one that's
   two swaps or mistyped characters away, in separate places, since two slips can pass by chance.
   So `9521234207405` has no repairs by itself, but is offered the masks if the note has their code.

@@ -6,7 +6,7 @@ import ./finder { Finding }
 const reach = 25
 
 const min_word_size = 3
-const plural_letters = ascii_set("eisy")
+const endings_before_es = ["s", "x", "z", "o", "ch", "sh"]
 const filler_words = ["a", "an", "and", "for", "in", "of", "on", "or", "per", "the", "to", "with"]
 
 // The points are on the same scale as a slip's cost. One word is enough to put an item ahead of any
@@ -16,8 +16,8 @@ table Closeness  | points: Int {
   same_paragraph | 3
 }
 
-// The stems of the words near a code.
-pub type Surroundings { stems: Map<Text, Closeness> = Map() }
+// The words near a code.
+pub type Surroundings { words: Map<Text, Closeness> = Map() }
 
 // `words` are those of an item's name that were found nearby.
 pub data Mention { words: List<Text> = [], points: Int = 0 }
@@ -29,7 +29,7 @@ pub fn Surroundings.new(note: Str, findings: [Finding], index: Size) -> Surround
 
   var surroundings = Surroundings {}
   surroundings.add_outward(tokenize(before).reversed())
-  surroundings.add_outward(tokenize(after))
+  surroundings.add_outward(tokenize("(){after}"))  // An 's may follow the code too.
   surroundings
 }
 
@@ -38,13 +38,26 @@ pub fn Surroundings.mention_of(self, name: Str) -> Mention {
   var mention = Mention {}
   for token in tokenize(name) {
     :word(word) = token else continue
-    closeness = @stems.get(stem(word)) else continue
+    points = @points_for(word) else continue
     if filler_words.has(word) or mention.words.has(word) { continue }
     mention.words.push(word)
-    mention.points += closeness.points
+    mention.points += points
   }
 
   if mention.words.any(word => is_proper_word(word)) { mention } else { Mention {} }
+}
+
+// The closest counts, if a word is nearby as both a singular and a plural.
+fn Surroundings.points_for(self, named: Str) -> Int? {
+  found = @words.filter_map((word, closeness) => {
+    if word == named or is_plural_of(word, named) or is_plural_of(named, word) {
+      closeness.points
+    } else {
+      none
+    }
+  })
+
+  found.max()
 }
 
 // The tokens are in order of their distance from the code.
@@ -55,9 +68,7 @@ fn Surroundings.add_outward(edit self, tokens: [Token]) {
     match token {
       :word(word) => {
         word_count += 1
-        if closeness is :same_sentence or not @stems.has(stem(word)) {
-          @stems[stem(word)] = closeness
-        }
+        if closeness is :same_sentence or not @words.has(word) { @words[word] = closeness }
       }
       :line_break if at > 0 and tokens[at - 1] is :line_break => return
       :line_break | :sentence_end => closeness = :same_paragraph
@@ -85,6 +96,11 @@ type Token = word(Text) | sentence_end | line_break | punctuation
 fn tokenize(prose: Str) -> List<Token> {
   var tokens = List<Token>(), rest = prose
   while rest.chars.first() is some(first) {
+    if after_ending_s(prose[..prose.size - rest.size], rest) is some(later) {
+      rest = later
+      continue
+    }
+
     (word, _) = unicode.split_prefix_where(rest, char => {
       if first.is_digit() { char.is_digit() } else { unicode.is_letter(char) }
     })
@@ -106,8 +122,27 @@ fn tokenize(prose: Str) -> List<Token> {
 
 fn is_proper_word(word: Str) -> Bool { word.size >= min_word_size and not word[0].is_digit() }
 
-// Gives an English plural and its singular the same stem, as with box and boxes, or battery and
-// batteries.
-fn stem(word: Str) -> Str {
-  word.first_bytes(max(word.trim_end_chars(plural_letters).size, min_word_size))
+// If `rest` begins with an ending 's, returns what follows it. The quotes in "size 'S'" aren't one.
+fn after_ending_s(before: Str, rest: Str) -> Str? {
+  after_quote = try after_apostrophe(rest)
+  later = try (after_quote.strip_prefix("s") else after_quote.strip_prefix("S"))
+  previous = try before.last_bytes(4).chars.last()
+  if previous.is_space() or (later.chars.first() is some(next) and unicode.is_letter(next)) {
+    return none
+  }
+
+  ends_word = previous.is_digit() or unicode.is_letter(previous)
+  if ends_word or after_apostrophe(later) is none { later } else { none }
+}
+
+fn after_apostrophe(text: Str) -> Str? { text.strip_prefix("'") else text.strip_prefix("’") }
+
+fn is_plural_of(plural: Str, word: Str) -> Bool {
+  is_formed = match plural.strip_prefix(word) {
+    some("s") => true
+    some("es") => endings_before_es.any(ending => word.ends_with(ending))
+    else => word.strip_suffix("y") is some(root) and plural.strip_prefix(root) == "ies"
+  }
+
+  is_formed and word.char_count() >= min_word_size
 }
