@@ -262,3 +262,18 @@ test "an unknown label is repaired to a repeat that's two slips away" {
   expect app.note.findings()[1].verdict is :unknown(_) and app.note.offers.size == 1
   expect first_repair(note) == "9521234107408\n\n(01)09521234107408(10)AB12"
 }
+
+test "a slip in a label's 14 digits is offered its product, and is repaired as that's stocked" {
+  (label, typed) =
+    ("(01)09521234107408(10)AB12", each("09521234107428", "09521234107480", "09521234207405"))
+  app = app_with("{label}\n\nSent back {typed}")
+  expect (app.note.findings()[1].verdict is :unknown(_)) == (typed == "09521234207405")
+  expect app.note.offers is [offer]
+    and offer.item.name == "Surgical masks"
+    and offer.reason().ends_with("; also in this note")
+
+  repaired = after(app.note.text, "{ctrl_r}\r").note
+  expect repaired.text == "{label}\n\nSent back 9521234107408"
+  expect repaired.findings()[1].verdict is :stocked(_)
+  expect app_with("{each("", "9521234107408")}\n\nSent back {typed}").note.offers.is_empty()
+}
