@@ -1,4 +1,6 @@
-import ./helpers { backspace, ctrl_y, ctrl_z, demo_depot, down, events_of, mixed_depot, up }
+import ./helpers {
+  backspace, ctrl_y, ctrl_z, demo_depot, depot_of, down, events_of, mixed_depot, up,
+}
 
 fn Note.type_keys(edit self, keys: Str) {
   for event in events_of(keys) { @handle(event, Page { columns: 40, rows: 2 }) }
@@ -171,5 +173,47 @@ test "however a product is divided, each repair gives the item chosen" (
 
   for rest in ["", "\n(10)ab", " 5 (17)270331", " 12 boxes", "-1", " 9 521234 104728"] {
     _ = try_product_repairs(listed, "(01)\n{written}{rest}")
+  }
+}
+
+// It has a GS1 pattern of each length, and items that a label gives none to six zeros.
+fn depot_of_every_length() -> Depot {
+  patterns = [8, 12, 13, 14].map(size => "GS1,{"#".repeat(size)},gs1\n").join("")
+  depot_of(
+    "name,shape,check\n{patterns}",
+    """
+      code,name
+      96385074,Swabs
+      036000291452,Tape
+      9521234107408,Masks
+      04006381333931,Markers
+      19521234338601,Saline
+      """,
+  )
+}
+
+test "a label's product is offered for any slip in it, with any zeros, and is then stocked" {
+  listed = depot_of_every_length()
+  item = each(listed.items.values())
+  product = item.code.pad_start(14, '0')
+  label = "(01){product}(10)AB12.\n\n"
+  for size in [8, 12, 13, 14].filter(size => size >= product.trim_start_chars("0").size) {
+    right = product[14 - size..]
+    for digits in slips_within_groups(right).filter(typed => size == 14 or typed.size == size) {
+      for written in [copy digits, "{digits[..1]}-{digits[1..5]}-{digits[5..]}"] {
+        var note = Note(listed, label + written)
+
+        // A repeat doesn't change what's marked.
+        if note.findings().size != 2 or note.current() != 1 { continue }
+        finding = note.code_to_repair()
+        if finding.start != label.size or finding.verdict is :stocked(_) { continue }
+
+        choice = note.offers.find_where(offer => offer.item == item) else panic("{written}")
+        expect note.offers[choice].is_repeat
+        note.apply_repair(choice)
+        expect note.text.starts_with(label) and code.code_of(note.text[label.size..]) == item.code
+        expect note.findings() is [_, mended] and mended.verdict == :stocked(item)
+      }
+    }
   }
 }
