@@ -62,6 +62,9 @@ fields, even if one spells a stocked code.
 - A repeat is a code that's marked elsewhere in the note and passes its check. Zeros in front are
   ignored only if it or the code at the cursor is a label's product, and both are GS1 codes. So a
   plain `09521234107408`, which is ?, counts as the masks for a label but not for a plain code.
+- A code outside a label is compared with a label's 14 digits, and with fewer zeros too if it has a
+  GS1 pattern's shape. If only its zeros differ, it's offered that product all the same. If an item
+  is near enough as it's stocked, one with the same code but for zeros isn't offered beside it.
 - A swap costs 3, a neighboring key or a look-alike 4, and any other slip 5. Each word of an item's
   name takes off 5 if it's in the code's sentence and line, or else 3 if it's in its paragraph. A
   repeat takes off 3 more, once. The lowest total comes first, and ties are in the order of their

@@ -94,8 +94,9 @@ this note, the second code is offered the masks first, with "2 typed for 0; also
 - A repeat is offered if it's one slip away. If the code fails its check or is ?, so is one that's
   two swaps or mistyped characters away, in separate places, since two slips can pass by chance.
   So `9521234207405` has no repairs by itself, but is offered the masks if the note has their code.
-- A label's product can be a repeat and be offered one, whatever its zeros in front. A lot or a
-  serial is never a repeat.
+- A label's product can be a repeat and be offered one, whatever its zeros in front. So after
+  `(01)09521234107408`, the slip `09521234107428` is offered the masks. Outside a label, Enter writes
+  the code as it's stocked, `9521234107408`. A lot or a serial is never a repeat.
 - A code counts as soon as you type or repair it, and stops when you change or delete it. It never
   changes how another code is marked, and a ✓ code or an impossible date is still offered nothing.
 
@@ -187,9 +188,10 @@ The numbers are those of the rules in NOTES.md. What's in italics isn't proved.
 
 1. Every offered repair is in the stock list, and has the shape and passes the check of one of the
    depot's patterns. The offers are always for the code at the cursor. They're just what the search
-   for near codes finds and, for a ? code, the repeats that it finds two slips away. *It's only
-   tested that the search finds the right codes, that they're in the right order, and that a label's
-   repair still passes its check with zeros in front.*
+   for near codes finds, the repeats that it finds two slips from a ? code, and the products of the
+   note's labels that it finds with other zeros. *It's only tested that the search finds the right
+   codes, that they're in the right order, and that a label's repair still passes its check with
+   zeros in front.*
 2. Only a key or a paste changes the note, and proofreading adds nothing to that edit. Tab, the keys
    that move the cursor, Ctrl-S, Ctrl-Q, answering a question and looking through the repairs leave
    the text alone. A repair is made only by Enter in the list that Ctrl-R opens, even if it's the
@@ -249,9 +251,8 @@ taken to begin and end.*
 - *That only you can open the folder of rescued notes.*
 
 The proofs rely on the claims of Stet's libraries, including the editor's. They don't rule out a
-panic, which is a check that fails while the program runs. For instance, rules 1 and 5 rest on
-checks, made on every call, that a near code is stocked and that its length is within one of what
-was typed. A key that panics is undone and reported, and the note stays open. If drawing panics,
+panic, which is a check that fails while the program runs. For instance, rule 1 rests on a
+check, made on every call, that a near code is stocked. A key that panics is undone and reported, and the note stays open. If drawing panics,
 that's reported too, and the keys still work.
 
 ## Speed

@@ -123,9 +123,11 @@ fn reason_row(repair: Repair) { ui.label("    {repair.reason()}", style: dim) }
 
 // Returns the item's code, with the part from its first change to its last picked out.
 fn with_changes_marked(finding: Finding, repair: Repair) -> List<Run> {
-  is_padded = finding.role is :product and repair.slips is not [:missing(_)]
-  typed = if is_padded { padded(finding.code) } else { finding.code }
   meant = code_to_write(repair.item, finding.role)
+
+  // Zeros in front aren't a change, unless one is the slip.
+  is_padded = repair.slips is not [:missing(_) | :extra(_)] and finding.code.size != meant.size
+  typed = if is_padded { copy padded(finding.code).last_bytes(meant.size) } else { finding.code }
   first = typed.common_prefix(meant).size
   end = meant.size - typed[first..].common_suffix(meant[first..]).size
 

@@ -5,7 +5,7 @@ import ./depot { Depot, Item, padded, pads_to }
 import ./finder { Finding, Role }
 import ./label { product_tag }
 import ./mentions { Mention, Surroundings }
-import ./repeats { Repeats, is_repeated, repeat_points }
+import ./repeats { Repeats, is_on_a_label, is_repeated, repeat_points }
 import ./slip { Slip, total_cost }
 
 pub data Repair { item: Item, slips: List<Slip>, mention: Mention, is_repeat: Bool }
@@ -30,20 +30,30 @@ pub spec fn are_for_code(repairs: [Repair], depot: Depot, findings: [Finding], i
     (depot.near_product(finding.code), depot.within_two_slips_of_product(finding.code))
   }
 
-  is_unknown = finding.verdict is :unknown(_)
+  copied = depot.near_but_for_zeros(finding.code)
+  (is_unknown, is_outside_label) = (finding.verdict is :unknown(_), finding.role is :code)
   every repair in repairs {
     meant = repair.item.code
     repair.is_repeat == is_repeated(meant, depot, findings, index)
       and repairs.count(other => other.item.code == meant) == 1
       and if near.has(meant) {
         near.get(meant) == repair.slips
+      } else if is_unknown and repair.is_repeat and wider.has(meant) {
+        wider.get(meant) == repair.slips
       } else {
-        is_unknown and repair.is_repeat and wider.get(meant) == repair.slips
+        is_outside_label
+          and is_on_a_label(meant, depot, findings, index)
+          and copied.get(meant) == repair.slips
       }
   }
     and every meant, _ in near { is_offered(meant, repairs) }
     and every meant, _ in wider {
       if is_unknown and is_repeated(meant, depot, findings, index) { is_offered(meant, repairs) }
+    }
+    and every meant, _ in copied {
+      if is_outside_label and is_on_a_label(meant, depot, findings, index) {
+        is_offered(meant, repairs)
+      }
     }
 }
 
@@ -70,10 +80,15 @@ fn long_shots(depot: Depot, finding: Finding) -> NearCodes {
   }
 }
 
-fn add_repeats(edit near: NearCodes, wider: NearCodes, repeats: Repeats, depot: Depot) {
+// A code outside a label is also offered any of these that's a label's product in the note.
+fn with_other_zeros(depot: Depot, finding: Finding) -> NearCodes {
+  if finding.role is :code { depot.near_but_for_zeros(finding.code) } else { Map() }
+}
+
+fn add_repeats(edit near: NearCodes, wider: NearCodes, is_repeat: pure fn(Code) -> Bool) {
   claim every meant: Code {
     near.get(meant)
-      == if (old near).has(meant) or not repeats.has(depot, meant) {
+      == if (old near).has(meant) or not is_repeat(meant) {
         (old near).get(meant)
       } else {
         wider.get(meant)
@@ -81,7 +96,7 @@ fn add_repeats(edit near: NearCodes, wider: NearCodes, repeats: Repeats, depot: 
   }
 
   for code, slips in wider {
-    if not near.has(code) and repeats.has(depot, code) { near[code] = slips }
+    if not near.has(code) and is_repeat(code) { near[code] = slips }
   }
 }
 
@@ -92,10 +107,12 @@ pub fn rank_repairs(depot: Depot, note: Str, findings: [Finding], index: Size) -
 
   var near = near_codes(depot, findings[index])
   wider = long_shots(depot, findings[index])
-  if near.is_empty() and wider.is_empty() { return [] }
+  copied = with_other_zeros(depot, findings[index])
+  if near.is_empty() and wider.is_empty() and copied.is_empty() { return [] }
 
   repeats = Repeats(depot, findings, index)
-  add_repeats(edit near, wider, repeats, depot)
+  add_repeats(edit near, wider, meant => repeats.has(depot, meant))
+  add_repeats(edit near, copied, meant => repeats.has_product(depot, meant))
   if near.is_empty() { return [] }
 
   surroundings = Surroundings(note, findings, index)
@@ -128,6 +145,7 @@ fn Repair.total(self) -> Int {
 
 pub fn Repair.reason(self) -> Text {
   var reason = @slips.map(slip => slip.describe()).join(", ")
+  if @slips.is_empty() { reason.add("the same but for zeros in front") }
   if not @mention.words.is_empty() { reason.add("; \"{@mention.words.join(" ")}\" nearby") }
   if @is_repeat { reason.add("; also in this note") }
   reason
@@ -150,7 +168,6 @@ pub fn code_to_show(item: Item, role: Role) -> Text {
 // Rewrites a code as the item's, keeping the typist's spaces and line breaks. If they used small
 // letters, so does the result.
 pub fn rewrite(written: Str, item: Item, role: Role = :code) -> Text {
-  require (code_of(written).size - code_to_write(item, role).size).abs() <= 1
   proved require role is :product or spelled_by(written).size > 0
   claim spelled_by(result) == code_to_write(item, role).bytes
   claim layout_of(result) == layout_of(written)
@@ -181,10 +198,11 @@ pub fn rewrite(written: Str, item: Item, role: Role = :code) -> Text {
       continue
     }
 
-    // Any change of length is made at the slip, so that the other groups stay as they are.
+    // Any change of length is made at the slip, so that the other groups stay as they are. Zeros in
+    // front can make that several characters.
     typed_at += 1
     is_past_slip = typed_at > slip_at or typed_at == typed.size
-    end = if is_past_slip { typed_at + meant.size - typed.size } else { typed_at }
+    end = if is_past_slip { max(typed_at + meant.size - typed.size, meant_at) } else { typed_at }
     rewritten.extend(letters.bytes[meant_at..end])
     prove spelled_by(letters.bytes[meant_at..end]) == meant.bytes[meant_at..end]
     prove layout_of(letters.bytes[meant_at..end]).size == 0

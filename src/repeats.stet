@@ -16,6 +16,15 @@ pub spec fn is_repeated(meant: Code, depot: Depot, findings: [Finding], index: I
   }
 }
 
+// It's repeated by a label's product.
+pub spec fn is_on_a_label(meant: Code, depot: Depot, findings: [Finding], index: Int) -> Bool {
+  any at in 0..findings.size {
+    at != index
+      and findings[at].role is :product
+      and is_hint_for(meant, depot, findings[at], findings[index])
+  }
+}
+
 spec fn is_hint_for(meant: Code, depot: Depot, other: Finding, current: Finding) -> Bool {
   other.verdict is :stocked(_) | :unknown(_)
     and if other.role is :product or current.role is :product {
@@ -34,11 +43,27 @@ pub fn Repeats.new(depot: Depot, findings: [Finding], index: Size) -> Repeats {
     result.has(depot, meant) == is_repeated(meant, depot, findings, index)
   }
 
+  claim if findings[index].role is :code {
+    every meant: Code {
+      result.has_product(depot, meant) == is_on_a_label(meant, depot, findings, index)
+    }
+  }
+
   var repeats = Repeats { codes: Set(), products: Set() }
   for at, other in findings {
     invariant every meant: Code {
       repeats.has(depot, meant) == any done in 0..at {
         done != index and is_hint_for(meant, depot, findings[done], findings[index])
+      }
+    }
+
+    invariant if findings[index].role is :code {
+      every meant: Code {
+        repeats.has_product(depot, meant) == any done in 0..at {
+          done != index
+            and findings[done].role is :product
+            and is_hint_for(meant, depot, findings[done], findings[index])
+        }
       }
     }
 
@@ -55,5 +80,10 @@ pub fn Repeats.new(depot: Depot, findings: [Finding], index: Size) -> Repeats {
 }
 
 pub fn Repeats.has(self, depot: Depot, code: Str) -> Bool {
-  @codes.has(code) or (@products.has(padded(code)) and depot.is_gs1(code))
+  @codes.has(code) or @has_product(depot, code)
+}
+
+// For a code outside a label, only labels' products count.
+pub fn Repeats.has_product(self, depot: Depot, code: Str) -> Bool {
+  @products.has(padded(code)) and depot.is_gs1(code)
 }

@@ -86,6 +86,20 @@ test "zeros in front are only ignored for a label" {
   expect offers(["09521234107408", "^9521234107428"]) == [gloves, masks]
 }
 
+test "a label's zeros aren't slips in a code outside it" {
+  label = "(01)09521234107408(10)AB12"
+  expect offers([label, each("^09521234107428", "^0 95 21234 10742 8")]) == [repeated_masks]
+  expect offers([label, "^09521234207405"]) == [twice_slipped]
+  expect offers([label, "^0952123410748"]) == ["Surgical masks: 0 left out; also in this note"]
+  expect offers([label, "^09521234107408"]) == ["Surgical masks: an extra 0; also in this note"]
+  expect offers_in(mixed_depot(), ["(01)00036000291452", "^00036000291452"])
+    == ["Tape: the same but for zeros in front; also in this note"]
+}
+
+test "a zero that wasn't typed isn't taken for a mistyped digit" {
+  expect offers(["(01)19521234338601", "^9521234338605"]) == ["Saline 0.9% 500 ml: 5 typed for 4"]
+}
+
 test "a product is a repeat of each GS1 code that it equals but for zeros" {
   expect offers_in(mixed_depot(), ["(01)09521234107408", "^9521234107409"])
     == ["Old masks: 9 typed for 8; also in this note"]

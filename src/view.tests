@@ -104,6 +104,12 @@ test "an unknown code shows the repeat that it's offered" {
   ]
 }
 
+test "a label's zero isn't picked out as a change" {
+  frame = frame_after("(01)09521234107408(10)AB12\n\n09521234107482")
+  changes = frame.runs().flat_map(row => row.filter(run => run.style.color is :cyan))
+  expect changes.map(run => run.text) == ["08"]
+}
+
 test "the selected repair is pointed at" {
   screen = frame_after("9521234107428", "{ctrl_r}{down}").text()
   expect screen.contains("Repair 2 of 2") and screen.contains("› 9 521234 107408  Surgical masks")
