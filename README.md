@@ -251,8 +251,9 @@ taken to begin and end.*
 - *That only you can open the folder of rescued notes.*
 
 The proofs rely on the claims of Stet's libraries, including the editor's. They don't rule out a
-panic, which is a check that fails while the program runs. For instance, rule 1 rests on a
-check, made on every call, that a near code is stocked. A key that panics is undone and reported, and the note stays open. If drawing panics,
+panic, which is a check that fails while the program runs. For instance, rules 1, 4 and 5 rest on
+checks, made on every call, that a near code is stocked, that a code which mustn't be torn has been
+read, and that a label's repair is within one digit of the length that was typed. A key that panics is undone and reported, and the note stays open. If drawing panics,
 that's reported too, and the keys still work.
 
 ## Speed

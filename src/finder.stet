@@ -126,9 +126,12 @@ pub fn find_codes(depot: Depot, note: Str) -> List<Finding> {
   var findings = List<Finding>(), first_free = 0
   for at in 0..words.size {
     invariant every done in 0..max(at, first_free) {
-      if chosen.has(done) { is_marked(findings, words[done].start, words[done].end) }
+      if chosen.has(done) or words[done].is_bound {
+        is_marked(findings, words[done].start, words[done].end)
+      }
     }
 
+    invariant not is_bound_at(words, max(at, first_free))
     invariant 0 <= first_free
       and if first_free < words.size {
         every finding in findings { finding.end <= words[first_free].start }
@@ -206,6 +209,10 @@ fn best_readings(depot: Depot, note: Str, words: [Word]) -> Map<Size, Reading> {
       }
     }
 
+    if is_bound_at(words, first + 1) and not words[first].is_bound and not chosen.has(first) {
+      panic("a firm code always has a reading")
+    }
+
     prove is_settled(depot, note, words, chosen, first)
     spec next_chosen = if chosen.has(first) { first } else { next_chosen }
   }
@@ -259,7 +266,9 @@ fn readings_from(depot: Depot, note: Str, words: [Word], first: Size) -> List<Re
   }
 
   claim every last in first..words.size {
-    if is_candidate(depot, note, words, first, last) { has_reading_to(result, last) }
+    if is_candidate(depot, note, words, first, last) and tears_nothing(words, first, last) {
+      has_reading_to(result, last)
+    }
   }
 
   if words[first].is_bound { return [] }
@@ -272,7 +281,9 @@ fn readings_from(depot: Depot, note: Str, words: [Word], first: Size) -> List<Re
     invariant last == first or is_in_one_clause(depot, note, start, words[last - 1].end)
     invariant has_digit or every at in first..last { not words[at].has_digit }
     invariant every at in first..last {
-      if is_candidate(depot, note, words, first, at) { has_reading_to(readings, at) }
+      if is_candidate(depot, note, words, first, at) and tears_nothing(words, first, at) {
+        has_reading_to(readings, at)
+      }
     }
 
     invariant every reading in readings {
@@ -364,7 +375,7 @@ fn lone_letters_at_ends(written: Str) -> Int {
 
 fn split_words(depot: Depot, note: Str) -> List<Word> {
   claim are_all_words(depot, result, note)
-  claim every word in result { not word.follows_comma }
+  claim every word in result { not word.follows_comma and not word.is_bound }
 
   var words = List<Word>(), end = 0
   while note.bytes[end..].find_where(is_code_byte) is some(gap_size) {

@@ -1,7 +1,8 @@
 // Why the finder overlooks nothing.
 //
 // Whatever looks like a code is a run of words, called a candidate, whose reading scores more than
-// nothing. So a best total can't leave all of those words unread.
+// nothing. So a best total can't leave all of those words unread. A candidate that would tear a
+// firm code has no reading, but shares a word with that code, all of which is marked.
 part of finder
 
 spec fn gap_start(words: [Word], at: Int) -> Int {
@@ -48,13 +49,19 @@ spec fn Reading.starts_at(self, first: Int, words: [Word]) -> Bool {
   0 <= first < @next_word <= words.size
     and @finding.start == words[first].start
     and @finding.end == words[@next_word - 1].end
+    and not is_bound_at(words, @next_word)
 }
 
 spec fn has_reading_to(readings: [Reading], last: Int) -> Bool {
   any reading in readings { reading.next_word == last + 1 and reading.score > 0 }
 }
 
-// A chosen reading starts somewhere in each candidate that begins at `first`.
+spec fn tears_nothing(words: [Word], first: Int, last: Int) -> Bool {
+  not is_bound_at(words, first) and not is_bound_at(words, last + 1)
+}
+
+// A chosen reading starts somewhere in each candidate that begins at `first` and tears no firm
+// code. One starts at `first` itself if a firm code does.
 spec fn is_settled(
   depot: Depot,
   note: [u8],
@@ -62,11 +69,12 @@ spec fn is_settled(
   chosen: Map<Size, Reading>,
   first: Int,
 ) -> Bool {
-  every last in first..words.size {
-    if is_candidate(depot, note, words, first, last) {
-      any at, _ in chosen { first <= at <= last }
+  (is_bound_at(words, first) or not is_bound_at(words, first + 1) or chosen.has(first))
+    and every last in first..words.size {
+      if is_candidate(depot, note, words, first, last) and tears_nothing(words, first, last) {
+        any at, _ in chosen { first <= at <= last }
+      }
     }
-  }
 }
 
 proof fn spelled_sizes_add(note: [u8], start: Int, middle: Int, end: Int) {
@@ -142,6 +150,10 @@ proof fn marking_chosen_words_is_enough(
     at < words.size and is_marked(findings, words[at].start, words[at].end)
   }
 
+  require every word in words {
+    if word.is_bound { is_marked(findings, word.start, word.end) }
+  }
+
   claim overlook_nothing(findings, depot, note)
 
   prove every start in 0..note.size {
@@ -151,6 +163,14 @@ proof fn marking_chosen_words_is_enough(
   } by {
     if must_be_marked(depot, note, start, end) {
       code_is_a_candidate(depot, note, words, start, end)
+      first = words.find_where(word => word.start == start) else 0
+      last = words.find_where(word => word.end == end) else 0
+      prove is_candidate(depot, note, words, first, last)
+        and words[first].start == start
+        and words[last].end == end
+      prove is_settled(depot, note, words, chosen, first)
+        and is_settled(depot, note, words, chosen, last)
+      prove any at in first..=last { chosen.has(at) or words[at].is_bound }
     }
   }
 }

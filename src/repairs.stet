@@ -21,8 +21,21 @@ pub spec fn is_sound(repair: Repair, depot: Depot) -> Bool {
 // The repairs are just those that the depot's searches find for `findings[index]`, with the same
 // slips. Each is listed once, and is called a repeat just if it is one.
 pub spec fn are_for_code(repairs: [Repair], depot: Depot, findings: [Finding], index: Int) -> Bool {
+  every repair in repairs {
+    meant = repair.item.code
+    repair.is_repeat == is_repeated(meant, depot, findings, index)
+      and repairs.count(other => other.item.code == meant) == 1
+      and slips_to_offer(meant, depot, findings, index) == repair.slips
+  }
+    and every meant: Code {
+      if slips_to_offer(meant, depot, findings, index) is not none { is_offered(meant, repairs) }
+    }
+}
+
+// Returns none if that code isn't to be offered for `findings[index]`.
+spec fn slips_to_offer(meant: Code, depot: Depot, findings: [Finding], index: Int) -> List<Slip>? {
   finding = findings[index]
-  if finding.role is :bad_date { return repairs.is_empty() }
+  if finding.role is :bad_date { return none }
 
   (near, wider) = if finding.role is :code {
     (depot.near(finding.code), depot.within_two_slips(finding.code))
@@ -30,31 +43,16 @@ pub spec fn are_for_code(repairs: [Repair], depot: Depot, findings: [Finding], i
     (depot.near_product(finding.code), depot.within_two_slips_of_product(finding.code))
   }
 
-  copied = depot.near_but_for_zeros(finding.code)
-  (is_unknown, is_outside_label) = (finding.verdict is :unknown(_), finding.role is :code)
-  every repair in repairs {
-    meant = repair.item.code
-    repair.is_repeat == is_repeated(meant, depot, findings, index)
-      and repairs.count(other => other.item.code == meant) == 1
-      and if near.has(meant) {
-        near.get(meant) == repair.slips
-      } else if is_unknown and repair.is_repeat and wider.has(meant) {
-        wider.get(meant) == repair.slips
-      } else {
-        is_outside_label
-          and is_on_a_label(meant, depot, findings, index)
-          and copied.get(meant) == repair.slips
-      }
+  is_long_shot = finding.verdict is :unknown(_) and is_repeated(meant, depot, findings, index)
+  if near.has(meant) {
+    near.get(meant)
+  } else if is_long_shot and wider.has(meant) {
+    wider.get(meant)
+  } else if finding.role is :code and is_on_a_label(meant, depot, findings, index) {
+    depot.near_but_for_zeros(finding.code).get(meant)
+  } else {
+    none
   }
-    and every meant, _ in near { is_offered(meant, repairs) }
-    and every meant, _ in wider {
-      if is_unknown and is_repeated(meant, depot, findings, index) { is_offered(meant, repairs) }
-    }
-    and every meant, _ in copied {
-      if is_outside_label and is_on_a_label(meant, depot, findings, index) {
-        is_offered(meant, repairs)
-      }
-    }
 }
 
 spec fn is_offered(meant: Code, repairs: [Repair]) -> Bool {
@@ -113,6 +111,10 @@ pub fn rank_repairs(depot: Depot, note: Str, findings: [Finding], index: Size) -
   repeats = Repeats(depot, findings, index)
   add_repeats(edit near, wider, meant => repeats.has(depot, meant))
   add_repeats(edit near, copied, meant => repeats.has_product(depot, meant))
+  prove every meant: Code {
+    near.get(meant) == slips_to_offer(meant, depot, findings, index)
+  }
+
   if near.is_empty() { return [] }
 
   surroundings = Surroundings(note, findings, index)
@@ -135,6 +137,7 @@ pub fn rank_repairs(depot: Depot, note: Str, findings: [Finding], index: Size) -
   }
 
   repairs.sort_by(repair => (repair.total(), repair.item.code[..]))
+  prove every meant, _ in near { is_offered(meant, repairs) }
   repairs
 }
 
@@ -168,6 +171,8 @@ pub fn code_to_show(item: Item, role: Role) -> Text {
 // Rewrites a code as the item's, keeping the typist's spaces and line breaks. If they used small
 // letters, so does the result.
 pub fn rewrite(written: Str, item: Item, role: Role = :code) -> Text {
+  require role is not :product
+    or (code_of(written).size - code_to_write(item, role).size).abs() <= 1
   proved require role is :product or spelled_by(written).size > 0
   claim spelled_by(result) == code_to_write(item, role).bytes
   claim layout_of(result) == layout_of(written)
