@@ -1,12 +1,7 @@
 # Notes
 
 ## Open questions
-- Should a repeat that's ? be offered? It passes its check, so the ticket would offer it, but rule 1
-  says that every repair is in the stock list. Rule 1 is kept, so a slip in a new item's code gets
-  no hint from the note until that item is stocked.
-- Is a repeat the same code, or the same item? It's taken to be the code. If a depot stocks both
-  `9521234107408` and `09521234107408`, a label with that product is a repeat of both, though it
-  only has the longer one's name, and either counts for a label's repair.
+None.
 
 ## Rules that must always hold
 1. Every repair that I'm offered passes its check and is in the stock list.
@@ -22,7 +17,8 @@
 8. Where the screen has room, I can read the whole name of the item that Enter would put in.
 9. Nothing in a label but its product is ever taken for a code, or changed by a repair.
 10. A label gets an item's name only if its product is that item's code, but for zeros in front.
-    Once repaired, it's ✓ with the item that I chose.
+    Once repaired, it's ✓ with the item that I chose. The exception is a scan that has one of the
+    depot's shapes once it's repaired, which is no label.
 11. A note without labels is read as if the program knew nothing of them.
 12. A repeat never changes how any code is marked.
 13. The offers follow the note as it is now. A code counts as a repeat as soon as I type or repair
@@ -62,6 +58,11 @@ fields, even if one spells a stocked code.
 - A repeat is a code that's marked elsewhere in the note and passes its check. Zeros in front are
   ignored only if it or the code at the cursor is a label's product, and both are GS1 codes. So a
   plain `09521234107408`, which is ?, counts as the masks for a label but not for a plain code.
+- A repeat that's ? is never offered, so a slip in a new item's code gets no hint from the note until
+  that item is stocked.
+- A repeat is the same code, and not the same item. If a depot stocks both `9521234107408` and
+  `09521234107408`, a label with that product is a repeat of both, though it only has the longer
+  one's name, and either counts for a label's repair.
 - A code outside a label is compared with a label's 14 digits, and with fewer zeros too if it has a
   GS1 pattern's shape. If only its zeros differ, it's offered that product all the same. If an item
   is near enough as it's stocked, one with the same code but for zeros isn't offered beside it.

@@ -46,6 +46,9 @@ If the terminal closes and the note can't be saved, as when a colleague has chan
 is kept in `~/.local/state/proofread` (or `$XDG_STATE_HOME/proofread`), which the editor creates so
 that only you can open it. It reminds you each time it starts, until you empty that folder.
 
+Closing the terminal saves even while the editor is asking whether to discard your changes. A save
+replaces the file, so any hard links to it keep the old text.
+
 ## The depot's files
 
 `patterns.csv` has a row for each kind of code:
@@ -74,11 +77,20 @@ and is calculated from the digits before it, weighted from the right:
 ## Items that are named nearby
 
 Repairs are ranked by a total, lowest first, in which a slip costs 3 to 5. Each word of an item's
-name takes off 5 if it's in the code's sentence, or 3 if it's in its paragraph.
+name takes off 5 if it's in the code's sentence and on its line, or else 3 if it's in its paragraph.
 
 A word counts only if it's a word of the name, or one is the other's plural. A plural adds s, or es
 after s, x, z, o, ch or sh, or has ies for y. A word of one or two letters has none. The s of an
 ending 's is no word. So "cases" names a case, but "Casey" doesn't, and "ward's" isn't size S.
+
+Nearby words have limits, so read the reason before you choose:
+
+- A stocked code nearby counts as every word of its item's name, which can outweigh the one word
+  beside the slip.
+- A quantity or a time can be taken for a size, so `5 boxes of 10 ml syringes` may put the 5 ml
+  syringe first. A decimal size counts as two separate numbers.
+- "Sterile" counts as much for "Non-sterile". Small words such as "a", "of" and "the" never count,
+  even in "Vitamin A".
 
 ## A code that you've already got right
 
@@ -141,9 +153,11 @@ The rule has limits:
 - It doesn't cover a longer number, one that a hyphen joins to the code, or a code with any other
   white space in it, even a line break where a space is printed. `9521234 770153 5 boxes` is shown
   as a valid carton code, and repairing `9 521234 10740 5 boxes` overwrites the 5. **Put a comma
-  between such a code and a quantity** to keep them apart.
+  between such a code and a quantity** to keep them apart. A dash or a bullet doesn't, so repairing
+  `952123410740 - 5 boxes` overwrites the 5 too.
+- A word can be taken for a code's letters, so repairing `Picked up 482913-1` changes the "up".
 - Something that fits no pattern is only marked if it's one slip from a stocked code, so that phone
-  numbers aren't. So `952123477015` and `9521234107408x3` aren't marked.
+  numbers aren't. So `952123477015`, `9521234107408x3` and `95212341O74O8` aren't marked.
 
 ## Labels
 
@@ -175,12 +189,18 @@ Labels have limits:
 - A scan can't show where a lot or serial ends, so that takes all the rest. If a date comes after
   the lot, it's shown as part of the lot, and isn't checked. Type such a label with its brackets.
 - A scan with any other field before its lot or serial, or with a digit too many or too few, usually
-  isn't seen. Nor is one that has a depot's shape, even if it only has that once it's repaired.
+  isn't seen. Nor is one that has a depot's shape, even if it only has that once it's repaired, or
+  one with a scanner's prefix, such as `]C1`.
 - A printed product with a letter in it, or with fewer than 13 digits or more than 15, makes no
   label. Its fields are then read as ordinary text.
 - A printed product may be divided like any code, so the rule about quantities holds, with its
-  limits. `(01)0952123410740 5 boxes` has 13 digits, and `(01) 1 9521234107405` is no label.
+  limits. `(01)0952123410740 5 boxes` has 13 digits, and `(01) 1 9521234107405` is no label. A
+  slip in a case's code that's divided like that is only offered the single item.
 - White space ends a value, so `(10)AB 12` is lot AB. Lots and serials have no check.
+- A value takes in whatever dots or dashes join to it, such as a code after a lot, or a word after a
+  date, which is then ✗. A code on the line after a bare `(10)` is taken for the lot.
+- A date isn't checked if it comes before `(01)`, or after the label has ended, as it does at a
+  comma, at a `_` in a lot, or before the last digit of a mistyped product if that's on a new line.
 
 ## What's proved
 
@@ -214,8 +234,8 @@ The numbers are those of the rules in NOTES.md. What's in italics isn't proved.
 6. Only Ctrl-D can tell the editor to discard your changes, and only Ctrl-O to overwrite a
    colleague's, and each works only in answer to its question. *Carrying that out is only tested, as
    is the rest of saving and quitting: what a save writes, noticing a colleague's change, knowing
-   that the note is still unsaved after a save fails, and saving or keeping a copy after a signal or
-   a lost terminal.*
+   that the note is still unsaved after a save fails, and rule 14, about saving or keeping a copy
+   after a signal or a lost terminal, with the keys that were waiting.*
 
 **It isn't proved that a mark covers the whole code and nothing else,** which rules 3 to 5 depend
 on, and within the limits above it may not. *Rule 15, that a stocked or printed code isn't torn, is
@@ -246,6 +266,7 @@ taken to begin and end.*
 *These are only tested too:*
 
 - *Rules 7 and 8, about a quantity beside a code and the selected repair's whole name.*
+- *Which words count as naming an item.*
 - *Reading the CSV files and the keyboard, and all that's drawn on the screen.*
 - *That the marks after an edit are the ones that you'd get by opening the note afresh.*
 - *That only you can open the folder of rescued notes.*
