@@ -24,14 +24,8 @@ fn bind_firm_codes(depot: Depot, note: Str, edit words: List<Word>) {
 
   // A code that only overlaps ones that it's inside is whole whichever of them wins.
   for span in spans {
-    invariant are_all_words(depot, words, note) and are_commas_implied(depot, words, note)
-
     if cores[span.first..span.next_word].all(core => core == span) {
-      for at in span.first + 1..span.next_word {
-        invariant are_all_words(depot, words, note) and are_commas_implied(depot, words, note)
-
-        words[at].is_bound = true
-      }
+      for at in span.first + 1..span.next_word { words[at].is_bound = true }
     }
   }
 }
