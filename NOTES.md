@@ -23,12 +23,13 @@ None.
 12. A repeat never changes how any code is marked.
 13. The offers follow the note as it is now. A code counts as a repeat as soon as I type or repair
     it, and stops counting when I change or delete it.
-14. Closing the terminal, or a signal that asks the editor to stop, never loses what it has shown me.
+14. Closing the terminal, or a signal that asks the editor to stop, never loses what it has shown
+    me.
 15. Outside labels, no number tears a code of eight or more characters that's stocked or is written
     just as it's printed, unless two such codes overlap.
 
-Rules 1 to 8 hold for a label's product, allowing for its zeros. Rule 4 doesn't cover a label's other
-fields, even if one spells a stocked code.
+Rules 1 to 8 hold for a label's product, allowing for its zeros. Rule 4 doesn't cover a label's
+other fields, even if one spells a stocked code.
 
 ## Other rules
 - The program won't start if a stock code fails its check, fits no pattern, has no name or is listed
@@ -58,8 +59,8 @@ fields, even if one spells a stocked code.
 - A repeat is a code that's marked elsewhere in the note and passes its check. Zeros in front are
   ignored only if it or the code at the cursor is a label's product, and both are GS1 codes. So a
   plain `09521234107408`, which is ?, counts as the masks for a label but not for a plain code.
-- A repeat that's ? is never offered, so a slip in a new item's code gets no hint from the note until
-  that item is stocked.
+- A repeat that's ? is never offered, so a slip in a new item's code gets no hint from the note
+  until that item is stocked.
 - A repeat is the same code, and not the same item. If a depot stocks both `9521234107408` and
   `09521234107408`, a label with that product is a repeat of both, though it only has the longer
   one's name, and either counts for a label's repair.

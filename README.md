@@ -107,8 +107,8 @@ this note, the second code is offered the masks first, with "2 typed for 0; also
   two swaps or mistyped characters away, in separate places, since two slips can pass by chance.
   So `9521234207405` has no repairs by itself, but is offered the masks if the note has their code.
 - A label's product can be a repeat and be offered one, whatever its zeros in front. So after
-  `(01)09521234107408`, the slip `09521234107428` is offered the masks. Outside a label, Enter writes
-  the code as it's stocked, `9521234107408`. A lot or a serial is never a repeat.
+  `(01)09521234107408`, the slip `09521234107428` is offered the masks. Outside a label, Enter
+  writes the code as it's stocked, `9521234107408`. A lot or a serial is never a repeat.
 - A code counts as soon as you type or repair it, and stops when you change or delete it. It never
   changes how another code is marked, and a ✓ code or an impossible date is still offered nothing.
 
@@ -274,8 +274,9 @@ taken to begin and end.*
 The proofs rely on the claims of Stet's libraries, including the editor's. They don't rule out a
 panic, which is a check that fails while the program runs. For instance, rules 1, 4 and 5 rest on
 checks, made on every call, that a near code is stocked, that a code which mustn't be torn has been
-read, and that a label's repair is within one digit of the length that was typed. A key that panics is undone and reported, and the note stays open. If drawing panics,
-that's reported too, and the keys still work.
+read, and that a label's repair is within one digit of the length that was typed. A key that panics
+is undone and reported, and the note stays open. If drawing panics, that's reported too, and the
+keys still work.
 
 ## Speed
 
