@@ -202,81 +202,81 @@ Labels have limits:
 - A date isn't checked if it comes before `(01)`, or after the label has ended, as it does at a
   comma, at a `_` in a lot, or before the last digit of a mistyped product if that's on a new line.
 
-## What's proved
+## What's proved, and what's only tested
 
-The numbers are those of the rules in NOTES.md. What's in italics isn't proved.
+What's proved holds for every note and every depot, and `stet prove` checks it. What's only tested
+has been tried on chosen and generated cases, which `stet test --scripts` runs.
 
-1. Every offered repair is in the stock list, and has the shape and passes the check of one of the
-   depot's patterns. The offers are always for the code at the cursor. They're just what the search
-   for near codes finds, the repeats that it finds two slips from a ? code, and the products of the
-   note's labels that it finds with other zeros. *It's only tested that the search finds the right
-   codes, that they're in the right order, and that a label's repair still passes its check with
-   zeros in front.*
-2. Only a key or a paste changes the note, and proofreading adds nothing to that edit. Tab, the keys
-   that move the cursor, Ctrl-S, Ctrl-Q, answering a question and looking through the repairs leave
-   the text alone. A repair is made only by Enter in the list that Ctrl-R opens, even if it's the
-   only one. *Undo, redo and shortcuts such as Ctrl-W are only proved to do what the editor library
-   does.*
-3. After every key, each mark is right for the characters that it covers, and no two marks overlap.
-   - Outside a label, a code is ✗ just when no pattern accepts it. It's ✓ just when it's in the
-     stock list, and then it gets its own item's name.
-   - A label's product that isn't ✓ is ? just when it passes the GS1 check as 14 digits.
-   - ✓, ? and ✗ have different styles, even without color.
-   - Shapes and checks work as described above. Each check exposes any one mistyped digit, though
-     another pattern of the same shape may still accept the code.
-4. If whole words outside a label have a pattern's shape, at least part of them is marked, however
-   plain spaces, tabs, line breaks or hyphens divide them. The exception is a code that isn't
-   stocked, if the rule about quantities reads a comma inside it. *Where those commas go, other
-   dividers, and codes that fit no pattern, are only tested.*
-5. Enter puts the selected code in place of the marked characters at the cursor, with zeros in front
-   if it's for a label. It keeps their dividers, in order, and all the text before and after them.
-   *Where the dividers fall in the new code, and whether its letters are small, are only tested.*
-6. Only Ctrl-D can tell the editor to discard your changes, and only Ctrl-O to overwrite a
-   colleague's, and each works only in answer to its question. *Carrying that out is only tested, as
-   is the rest of saving and quitting: what a save writes, noticing a colleague's change, knowing
-   that the note is still unsaved after a save fails, and rule 14, about saving or keeping a copy
-   after a signal or a lost terminal, with the keys that were waiting.*
+### Proved
 
-**It isn't proved that a mark covers the whole code and nothing else,** which rules 3 to 5 depend
-on, and within the limits above it may not. *Rule 15, that a stocked or printed code isn't torn, is
-only tested.*
+About the marks, after every key:
 
-For labels, which rules 9 to 11 cover:
-
-- In a label that has been found, only the product and the dates are ever marked, and only the
-  product is ever repaired.
-- A product gets an item's name only if it's that item's code, but for zeros in front.
+- Outside a label, a marked code is ✗ just when no pattern accepts it. It's ✓ just when it's in the
+  stock list, and then it gets its own item's name. That depends only on the marked characters and
+  the depot's files.
+- Shapes and checks work as described above. Each check exposes any one mistyped digit, though
+  another pattern of the same shape may still accept the code.
+- If whole words outside a label have a pattern's shape, at least part of them is marked, however
+  plain spaces, tabs, line breaks or hyphens divide them. The exception is a code that isn't
+  stocked, if the rule about quantities reads a comma inside it.
+- In a label that has been found, only the product and the dates are ever marked. A product gets an
+  item's name only if it's that item's code, but for zeros in front. Any other is ? just when it
+  passes the GS1 check as 14 digits.
 - If no label is found in a note, all of it is searched for codes, and nothing else is marked.
+- No two marks overlap, and ✓, ? and ✗ have different styles, even without color.
 
-*It's only tested that labels are found and marked, with the right products, fields and dates. So is
-that a stocked product is ✓, as the item with the longest code, and that a repaired one is ✓ with
-the item that you chose.*
+About the repairs, after every key:
 
-For repeats, which rules 12 and 13 cover:
+- Every offered repair is in the stock list, and has the shape and passes the check of one of the
+  depot's patterns.
+- The offers are always for the code at the cursor, and no item is listed twice. They're just what
+  the search for near codes finds, the repeats that it finds two slips from a ? code, and the
+  products of the note's labels that it finds with other zeros.
+- An offer counts as a repeat just when its code is marked ✓ or ? elsewhere in the note as it is
+  now. A repeat never takes another repair away.
+- Enter puts the selected code in place of the marked characters at the cursor, with zeros in front
+  if it's for a label. It keeps their dividers, in order, and all the text before and after them. In
+  a label, only the product is ever repaired.
 
-- After every key, an offer counts as a repeat just when its code is marked ✓ or ? elsewhere in the
-  note as it is now. No item is listed twice.
-- A repeat never takes another repair away.
-- Whether the marked characters are ✓, ? or ✗ depends only on them and the depot's files.
+About your text:
 
-*It's only tested that a label's product counts as a repeat and is offered one, whatever its zeros.
-So is that a repeat takes off 3, is named in the reason, and doesn't change where another code is
-taken to begin and end.*
-
-*These are only tested too:*
-
-- *Rules 7 and 8, about a quantity beside a code and the selected repair's whole name.*
-- *Which words count as naming an item.*
-- *Reading the CSV files and the keyboard, and all that's drawn on the screen.*
-- *That the marks after an edit are the ones that you'd get by opening the note afresh.*
-- *That only you can open the folder of rescued notes.*
+- Only a key or a paste changes the note, and proofreading adds nothing to that edit. Undo, redo and
+  shortcuts such as Ctrl-W do what they do in the editor library.
+- Tab, the keys that move the cursor, Ctrl-S, Ctrl-Q, answering a question and looking through the
+  repairs leave the text alone.
+- A repair is made only by Enter in the list that Ctrl-R opens, even if it's the only one.
+- Only Ctrl-D can tell the editor to discard your changes, and only Ctrl-O to overwrite a
+  colleague's, and each works only in answer to its question.
 
 The proofs rely on the claims of Stet's libraries, including the editor's. They don't rule out a
-panic, which is a check that fails while the program runs. For instance, rules 1, 4 and 5 rest on
-checks, made on every call, that a near code is stocked, that a code which mustn't be torn has been
-read, and that a label's repair is within one digit of the length that was typed. A key that panics
-is undone and reported, and the note stays open. If drawing panics, that's reported too, and the
-keys still work.
+panic, which is a check that fails while the program runs. For instance, it's checked on every call
+that a near code is stocked, that a code which mustn't be torn has been read, and that a label's
+repair is within one digit of the length that was typed.
+
+### Only tested
+
+- **It isn't proved that a mark covers the whole code and nothing else,** and within the limits
+  above it may not. A mark's status and its repairs both depend on that. So it's only tested that a
+  stocked or printed code isn't torn, that a quantity is kept out of a code and its repair, and that
+  a repeat doesn't change where another code begins and ends.
+- Finding a code that has other dividers, or that fits no pattern, is only tested. So is that the
+  marks after an edit are the ones that you'd get by opening the note afresh.
+- It's only tested that labels are found and marked, with the right products, fields and dates, and
+  that a stocked product is ✓, as the item with the longest code.
+- It's only tested that the search finds the right near codes, and that the repairs are in the right
+  order. That includes which words name an item, that a repeat takes off 3 and is named in the
+  reason, and that a label's product counts as a repeat and is offered one, whatever its zeros.
+- In a repair, it's only tested where the dividers fall and whether the letters are small. So is
+  that a repaired label passes its check with zeros in front, and is ✓ with the item that you chose.
+- Saving and quitting are only tested: what a save writes, discarding and overwriting, noticing a
+  colleague's change, and knowing that the note is still unsaved after a save fails. So is saving
+  after a signal or a lost terminal, with the keys that were waiting, or else keeping a copy in a
+  folder that only you can open.
+- Reading the CSV files and the keyboard is only tested. So is all that's drawn on the screen, such
+  as the selected repair's whole name.
+
+A key that panics is undone and reported, and the note stays open. If drawing panics, that's
+reported too, and the keys still work. Those have only been tried by hand.
 
 ## Speed
 
