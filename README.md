@@ -74,14 +74,36 @@ and is calculated from the digits before it, weighted from the right:
     9521234107408,Surgical masks
     SH-C12-04-1,Cold room rack
 
-## Items that are named nearby
+## How repairs are chosen
 
-Repairs are ranked by a total, lowest first, in which a slip costs 3 to 5. Each word of an item's
-name takes off 5 if it's in the code's sentence and on its line, or else 3 if it's in its paragraph.
+A **slip** is two neighbors swapped, or a character that's mistyped, left out or added. A **repeat**
+is a code that you've already got right elsewhere in the note. A code is offered the stocked codes
+that are this many slips away, or fewer:
+
+| The code at the cursor | Any stocked code | A repeat |
+|-|-|-|
+| ✗, since it fails its check | 2 | 2 |
+| ✗, since it fits no pattern | 1 | 1 |
+| ?, since it isn't stocked | 1 | 2, since two slips can pass a check by chance |
+
+Two slips have to be swaps or mistyped characters, in separate places. A ✓ code or an impossible
+date is offered nothing.
+
+Repairs are ranked by a total, lowest first, and ties are in the order of their codes:
+
+- A swap costs 3, a neighboring key or a look-alike 4, and any other slip 5.
+- Each word of an item's name takes off 5 if it's in the code's sentence and on its line, or else 3
+  if it's in its paragraph. Only the 25 words on each side of the code count.
+- A repeat takes off 3 more, once, however often it's written.
+
+Each repair is shown with its reason. That has one row, so a narrow screen may cut off its end.
+
+### Items that are named nearby
 
 A word counts only if it's a word of the name, or one is the other's plural. A plural adds s, or es
 after s, x, z, o, ch or sh, or has ies for y. A word of one or two letters has none. The s of an
-ending 's is no word. So "cases" names a case, but "Casey" doesn't, and "ward's" isn't size S.
+ending 's is no word. So "cases" names a case, but "Casey" doesn't, and "ward's" isn't size S. A
+size such as "5 ml" doesn't count by itself.
 
 Nearby words have limits, so read the reason before you choose:
 
@@ -92,28 +114,34 @@ Nearby words have limits, so read the reason before you choose:
 - "Sterile" counts as much for "Non-sterile". Small words such as "a", "of" and "the" never count,
   even in "Vitamin A".
 
-## A code that you've already got right
+### Repeats
 
-A note often gives the same code twice. For the code at the cursor, a **repeat** is a code that's
-marked anywhere else in the note, before or after, and passes its check, however it's divided. In
-this note, the second code is offered the masks first, with "2 typed for 0; also in this note":
+A repeat may come before or after the code at the cursor, and be divided in any way, so long as it's
+marked and passes its check. It counts as soon as you type or repair it, and stops when you change
+or delete it. In this note, the second code is offered the masks first, with "2 typed for 0; also in
+this note":
 
     9521234107408 was wet.
 
     Sent back 9521234107428
 
-- A repeat takes 3 off its total, once, however often it's written. Nearby words count as well.
-- A repeat is offered if it's one slip away. If the code fails its check or is ?, so is one that's
-  two swaps or mistyped characters away, in separate places, since two slips can pass by chance.
-  So `9521234207405` has no repairs by itself, but is offered the masks if the note has their code.
-- A label's product can be a repeat and be offered one, whatever its zeros in front. So after
-  `(01)09521234107408`, the slip `09521234107428` is offered the masks. Outside a label, Enter
-  writes the code as it's stocked, `9521234107408`. A lot or a serial is never a repeat.
-- A code counts as soon as you type or repair it, and stops when you change or delete it. It never
-  changes how another code is marked, and a ✓ code or an impossible date is still offered nothing.
+Likewise, `9521234207405` has no repairs by itself, but is offered the masks if the note has their
+code. Every repair is in the stock list, so a ? code is never offered, however often it's written,
+and a slip in a new item's code gets no hint from the note.
 
-Every repair is in the stock list, so a ? code is never offered, however often it's written. A
-reason has one row, so a narrow screen may cut off the end of a long one.
+A label's product can be a repeat and be offered one, but a lot or a serial can't. So after
+`(01)09521234107408`, the slip `09521234107428` is offered the masks, and Enter writes their code as
+it's stocked, `9521234107408`. Zeros in front are treated like this:
+
+- They're ignored only if the repeat or the code at the cursor is a label's product, and both are
+  GS1 codes. So a plain `09521234107408`, which is ?, counts as the masks for a label but not for a
+  plain code.
+- A code outside a label is compared with a label's 14 digits, and with fewer zeros too if it has a
+  GS1 pattern's shape. If only its zeros differ, it's offered that product all the same. If an item
+  is near enough as it's stocked, one with the same code but for zeros isn't offered beside it.
+- A repeat is the same code, and not the same item. If a depot stocks both `9521234107408` and
+  `09521234107408`, a label with that product is a repeat of both, though it only has the longer
+  one's name, and either counts for a label's repair.
 
 ## A number beside a code
 
