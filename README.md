@@ -1,18 +1,37 @@
 # Stock Code Proofreader
 
-A terminal note editor for a supply depot. It finds the product and shelf codes in what you type,
-even when spaces or line breaks divide them, tests their check digits and shows each item's name.
-For a bad code it suggests what you probably meant, and changes nothing until you choose. It also
-reads a carton's whole GS1 label, with its dates and lot.
+This is a terminal editor for the fault notes of a hospital supply depot. It finds the product and
+shelf codes in what you type, even when spaces or line breaks divide them, tests their check digits
+and shows each item's name. For a bad code it suggests what you probably meant, and changes nothing
+until you choose. It also reads a carton's whole GS1 label, with its dates and lot.
+
+This page begins with everyday use. Then come [the fine print](#the-fine-print),
+[what's proved](#whats-proved-and-whats-only-tested) and [how fast it is](#speed).
+
+## Try it
+
+Run these commands in the project's folder:
 
     stet build
     cp demo/note.txt tmp/note.txt
     tmp/main demo tmp/note.txt
 
 `demo` is the folder with the depot's files, and the note is a text file, which needn't exist yet.
-Press Tab to go to the first bad code, Ctrl-R to choose among its repairs, and Enter to make one.
-The masks come first because the sentence names them. Delete that word, and the gloves do, since
-swapping two digits is the likelier slip.
+The note is on the left, and its codes are listed on the right, under `Codes: 4 ✓  1 ?  2 ✗`. Press
+Tab to go to the first bad code, and the bottom of the screen shows this:
+
+    ✗ 9 521234 107428  Fails its check
+    2 repairs from the stock list. Press ^R to choose.
+      9 521234 107408  Surgical masks
+        2 typed for 0; "masks" nearby
+      9 521234 104728  Nitrile gloves, medium
+        7 and 4 swapped
+
+The masks come first because the sentence names them. Without that word the gloves would, since
+swapping two digits is the likelier slip. Press Ctrl-R and then Enter to put in the masks' code,
+Ctrl-S to save, and Ctrl-Q to quit.
+
+## Everyday use
 
 | A code that's | Looks |
 |-|-|
@@ -23,31 +42,28 @@ swapping two digits is the likelier slip.
 | Key | Action |
 |-|-|
 | Tab, Shift-Tab | Go to the next or previous invalid or unknown code, or impossible date |
-| Ctrl-R | Choose a repair for the code or label at the cursor, with ↑, ↓ and Enter. Esc leaves it alone |
+| Ctrl-R | Choose a repair for the code or label at the cursor, with ↑, ↓ and Enter. Esc, Ctrl-Q or Ctrl-C leaves it alone |
 | Ctrl-Z, Ctrl-Y | Undo, redo |
 | Ctrl-S | Save |
 | Ctrl-Q or Ctrl-C | Quit, after asking about any unsaved changes |
+| Ctrl-L | Draw the screen again |
 
 The arrows, Home, End, Page Up, Page Down, Ctrl-Home and Ctrl-End move the cursor.
 
 While you choose, the selected repair shows its item's whole name, unless the screen can't hold it.
+Read its reason too, since the first repair is only the likeliest.
 
-Closing the terminal, or a signal that asks the editor to stop, saves all that it has shown, however
-far behind the keys it is. The keys that were still waiting are saved too, within these limits:
+Put a comma between a code and a number beside it. The editor can usually tell them apart without
+one, but not always.
 
-- They're handled as usual for one more second. The rest are typed in without proofreading, up to
-  the first Tab, Shift-Tab, Ctrl-R, Ctrl-Q or Ctrl-C. The rest are all left out if the list of
-  repairs or a question is open, or if typing them in takes more than two seconds.
-- Keys that it hasn't read by then are lost, and a terminal that closes drops them at once. It reads
-  about 10,000 a second even while it's busy, fewer in a very large note, and none while the
-  terminal has stopped taking its output.
+You can type a carton's label as it's printed, or scan it. Both of these are the masks, and with the
+cursor in either or just after it, the details show "Expires 31 Mar 2027" and "Lot AB12":
 
-If the terminal closes and the note can't be saved, as when a colleague has changed it, your version
-is kept in `~/.local/state/proofread` (or `$XDG_STATE_HOME/proofread`), which the editor creates so
-that only you can open it. It reminds you each time it starts, until you empty that folder.
+    (01)09521234107408(17)270331(10)AB12
+    01095212341074081727033110AB12
 
-Closing the terminal saves even while the editor is asking whether to discard your changes. A save
-replaces the file, so any hard links to it keep the old text.
+If a colleague has changed the note since you opened it, saving asks before it overwrites their
+version. If the terminal closes, the editor saves your note.
 
 ## The depot's files
 
@@ -74,7 +90,9 @@ and is calculated from the digits before it, weighted from the right:
     9521234107408,Surgical masks
     SH-C12-04-1,Cold room rack
 
-## How repairs are chosen
+## The fine print
+
+### How repairs are chosen
 
 A **slip** is two neighbors swapped, or a character that's mistyped, left out or added. A **repeat**
 is a code that you've already got right elsewhere in the note. A code is offered the stocked codes
@@ -98,7 +116,7 @@ Repairs are ranked by a total, lowest first, and ties are in the order of their 
 
 Each repair is shown with its reason. That has one row, so a narrow screen may cut off its end.
 
-### Items that are named nearby
+#### Items that are named nearby
 
 A word counts only if it's a word of the name, or one is the other's plural. A plural adds s, or es
 after s, x, z, o, ch or sh, or has ies for y. A word of one or two letters has none. The s of an
@@ -114,7 +132,7 @@ Nearby words have limits, so read the reason before you choose:
 - "Sterile" counts as much for "Non-sterile". Small words such as "a", "of" and "the" never count,
   even in "Vitamin A".
 
-### Repeats
+#### Repeats
 
 A repeat may come before or after the code at the cursor, and be divided in any way, so long as it's
 marked and passes its check. It counts as soon as you type or repair it, and stops when you change
@@ -143,11 +161,11 @@ it's stocked, `9521234107408`. Zeros in front are treated like this:
   `09521234107408`, a label with that product is a repeat of both, though it only has the longer
   one's name, and either counts for a label's repair.
 
-## A number beside a code
+### A number beside a code
 
 Since a space may divide a code, the text can't always say where one ends. So there are two rules.
 
-### Stocked and printed codes
+#### Stocked and printed codes
 
 Outside labels, a code of eight or more characters is **never torn** if it's stocked, however it's
 divided, or if it's written just as it's printed. One mark covers all of it, whatever dates or
@@ -160,7 +178,7 @@ shelf code and the case.
 A long number can still tear any other divided code, such as a mistyped one that isn't divided as
 it's printed, even from the next paragraph. A comma after the code keeps it apart from what follows.
 
-### Quantities
+#### Quantities
 
 Take a number of one or two digits, or a single letter, with only white space between it and a code,
 on either side. **It isn't part of that code** if the code would be marked by itself, and either has
@@ -187,13 +205,7 @@ The rule has limits:
 - Something that fits no pattern is only marked if it's one slip from a stocked code, so that phone
   numbers aren't. So `952123477015`, `9521234107408x3` and `95212341O74O8` aren't marked.
 
-## Labels
-
-Type a label as it's printed, or scan it. Both of these are the masks, and with the cursor in either
-or just after it, the details show "Expires 31 Mar 2027" and "Lot AB12":
-
-    (01)09521234107408(17)270331(10)AB12
-    01095212341074081727033110AB12
+### Labels
 
 **A printed label** is `(01)` and its product, then any of `(17)` expiry, `(11)` date made, `(10)`
 lot and `(21)` serial, in any order. White space with at most one line break may come on either side
@@ -230,10 +242,32 @@ Labels have limits:
 - A date isn't checked if it comes before `(01)`, or after the label has ended, as it does at a
   comma, at a `_` in a lot, or before the last digit of a mistyped product if that's on a new line.
 
+### Saving, and closing the terminal
+
+Closing the terminal, or a signal that asks the editor to stop, saves all that it has shown, however
+far behind the keys it is. The keys that were still waiting are saved too, within these limits:
+
+- They're handled as usual for one more second. The rest are typed in without proofreading, up to
+  the first Tab, Shift-Tab, Ctrl-R, Ctrl-Q or Ctrl-C. The rest are all left out if the list of
+  repairs or a question is open, or if typing them in takes more than two seconds.
+- Keys that it hasn't read by then are lost, and a terminal that closes drops them at once. It reads
+  about 10,000 a second even while it's busy, fewer in a very large note, and none while the
+  terminal has stopped taking its output.
+
+If the terminal closes and the note can't be saved, as when a colleague has changed it, your version
+is kept in `~/.local/state/proofread` (or `$XDG_STATE_HOME/proofread`), which the editor creates so
+that only you can open it. It reminds you each time it starts, until you empty that folder.
+
+Closing the terminal saves even while the editor is asking whether to discard your changes. A save
+replaces the file, so any hard links to it keep the old text.
+
 ## What's proved, and what's only tested
 
 What's proved holds for every note and every depot, and `stet prove` checks it. What's only tested
 has been tried on chosen and generated cases, which `stet test --scripts` runs.
+
+Here a mark is the ✓, ? or ✗ on a piece of the note, a product is the code on a carton's label, and
+a repeat is a code that's written correctly elsewhere in the note.
 
 ### Proved
 
@@ -246,7 +280,7 @@ About the marks, after every key:
   another pattern of the same shape may still accept the code.
 - If whole words outside a label have a pattern's shape, at least part of them is marked, however
   plain spaces, tabs, line breaks or hyphens divide them. The exception is a code that isn't
-  stocked, if the rule about quantities reads a comma inside it.
+  stocked, if a short number or a letter in it is taken for a quantity or a word.
 - In a label that has been found, only the product and the dates are ever marked. A product gets an
   item's name only if it's that item's code, but for zeros in front. Any other is ? just when it
   passes the GS1 check as 14 digits.
