@@ -1,3 +1,5 @@
+import ./helpers { slips_between }
+
 // Few digits and short codes make near misses common.
 type Digit = u8 where it <= 2
 type Digits = List<Digit> where it.size <= 5
@@ -33,15 +35,8 @@ test "a swap isn't taken for two mistyped digits" {
 
 // The model compares one pair of codes at a time.
 fn fewest_slips(typed: [u8], meant: [u8]) -> Int? {
-  if typed.size == meant.size { return fewest_in_place(typed, meant) }
+  if typed.size == meant.size { return slips_between(typed, meant) }
   if has_one_more(typed, meant) or has_one_more(meant, typed) { 1 } else { none }
-}
-
-fn fewest_in_place(typed: [u8], meant: [u8]) -> Int {
-  if typed.is_empty() { return 0 }
-  if typed[0] == meant[0] { return fewest_in_place(typed[1..], meant[1..]) }
-  width = if typed.size > 1 and typed[..2].reversed() == meant[..2] { 2 } else { 1 }
-  1 + fewest_in_place(typed[width..], meant[width..])
 }
 
 fn has_one_more(longer: [u8], shorter: [u8]) -> Bool {

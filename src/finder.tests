@@ -1,19 +1,9 @@
 import ./check_digit { Method }
-import ./helpers { demo_depot, demo_patterns, depot_of }
+import ./helpers { demo_depot, demo_patterns, depot_of, describe, picked_from }
 import ./pattern { Pattern }
 
-// Returns each code as it's written, and its item's name or what's wrong with it.
 fn found_in(depot: Depot, note: Str) -> List<Text> {
-  find_codes(depot, note).map(finding => {
-    label = match finding.verdict {
-      :stocked(item) => item.name[..]
-      :unknown(_) => "unknown"
-      :wrong_check_digit(_) => "wrong"
-      :no_pattern => "misshapen"
-    }
-
-    "{note[finding.start..finding.end]} = {label}"
-  })
+  find_codes(depot, note).map(finding => describe(finding, note))
 }
 
 fn found(note: Str) -> List<Text> { found_in(demo_depot(), note) }
@@ -295,15 +285,14 @@ fn is_as_printed(depot: Depot, written: Str) -> Bool {
   depot.patterns.any(kind => kind.fits(code) and kind.format(code) == written.upper_ascii())
 }
 
-// Such a code keeps its short words.
-fn is_exception(depot: Depot, written: Str) -> Bool {
+fn is_stocked_or_as_printed(depot: Depot, written: Str) -> Bool {
   depot.items.has(code_of(written)) or is_as_printed(depot, written)
 }
 
 // Returns whether some of a code's pieces look like a code by themselves, with a short word beside
 // them. README.md gives this limit.
 fn is_divided_at_short_word(depot: Depot, written: Str) -> Bool {
-  if is_exception(depot, written) { return false }
+  if is_stocked_or_as_printed(depot, written) { return false }
 
   pieces = split_words(depot, written)
   for at, piece in pieces {
@@ -453,7 +442,7 @@ fn compact_or_printed_codes(depot: Depot, picks: Picks) -> List<Text> {
   depot.patterns.flat_map(kind => codes_of_every_status(depot, kind, picks).flat_map(code => {
     printed = kind.format(code).trim_chars(dividers).lower_ascii()
     [copy code, copy code[1..], copy code[..code.size - 1], printed.replace(" ", "-")]
-      + if is_exception(depot, printed) { [printed] } else { [] }
+      + if is_stocked_or_as_printed(depot, printed) { [printed] } else { [] }
   }))
 }
 
@@ -462,7 +451,7 @@ fn is_bridged(depot: Depot, left: Str, space: Str, right: Str) -> Bool {
   any start in 0..left.size {
     (start == 0 or not is_code_byte(left[start - 1])) and any end in 1..=right.size {
       (end == right.size or not is_code_byte(right[end]))
-        and is_exception(depot, left[start..] + space + right[..end])
+        and is_stocked_or_as_printed(depot, left[start..] + space + right[..end])
     }
   }
 }
@@ -525,13 +514,11 @@ const fragments = [
   "9521234", "107408", "107428", "1", "SH", "c12", "04", " ", " ", "\n", "-", "é", ".",
 ]
 
-fn assemble(picks: [u8]) -> Text { picks.map(pick => fragments[pick % fragments.size]).join("") }
-
 test "findings are in order, and each has the code that's written there" (
   picks: List<u8>,
   end: Text,
 ) {
-  note = assemble(picks) + end
+  note = picked_from(fragments, picks) + end
   var previous_end = 0
   for finding in find_codes(demo_depot(), note) {
     expect previous_end <= finding.start < finding.end
@@ -547,8 +534,8 @@ fn expect_same_as_full_search(depot: Depot, original: Str, edited: Str) {
 
 test "searching after any edit finds what a full search would" (parts: [List<u8>; 4]) {
   [before, removed, added, after] = parts
-  original = assemble(before + removed + after)
-  expect_same_as_full_search(demo_depot(), original, assemble(before + added + after))
+  original = picked_from(fragments, before + removed + after)
+  expect_same_as_full_search(demo_depot(), original, picked_from(fragments, before + added + after))
 }
 
 test "searching after a cut or a paste anywhere in a busy note finds what a full search would" {
@@ -595,7 +582,7 @@ fn stocked_or_printed_ranges(depot: Depot, note: Str) -> List<(Size, Size)> {
   for at, first in words {
     for last in words[at..].first_items(16) {
       written = note[first.start..last.end]
-      if code_of(written).size >= 8 and is_exception(depot, written) {
+      if code_of(written).size >= 8 and is_stocked_or_as_printed(depot, written) {
         ranges.push((first.start, last.end))
       }
     }

@@ -1,17 +1,7 @@
-import ./helpers { demo_depot, depot_of, mixed_depot }
+import ./helpers { demo_depot, depot_of, describe, mixed_depot, picked_from }
 
-// Returns each thing that's marked as it's written, with its role and what's said of it.
 fn marked_in(depot: Depot, note: Str) -> List<Text> {
-  Markup(depot, note).findings.map(finding => {
-    verdict = match finding.verdict {
-      :stocked(item) => item.name[..]
-      :unknown(_) => "unknown"
-      :wrong_check_digit(_) => "wrong"
-      :no_pattern => "misshapen"
-    }
-
-    "{finding.role.name} {note[finding.start..finding.end]} = {verdict}"
-  })
+  Markup(depot, note).findings.map(finding => "{finding.role.name} {describe(finding, note)}")
 }
 
 fn marked(note: Str) -> List<Text> { marked_in(demo_depot(), note) }
@@ -93,8 +83,6 @@ const fragments = [
   "\u{a0}",
 ]
 
-fn note_of(picks: [u8]) -> Text { picks.map(pick => fragments[pick % fragments.size]).join("") }
-
 // In the second depot, a scan may be a piece of a code, and a period doesn't end a clause.
 fn demo_or_long_codes() -> Depot {
   each(demo_depot(), depot_of("name,shape,check\nPallet,#.########/########,none", "code,name"))
@@ -102,8 +90,12 @@ fn demo_or_long_codes() -> Depot {
 
 test "after any edit, the markup is what a full reading would give" (parts: [List<u8>; 4]) {
   [before, removed, added, after] = parts
-  original = note_of(before + removed + after)
-  expect_same_as_full_reading(demo_or_long_codes(), original, note_of(before + added + after))
+  original = picked_from(fragments, before + removed + after)
+  expect_same_as_full_reading(
+    demo_or_long_codes(),
+    original,
+    picked_from(fragments, before + added + after),
+  )
 }
 
 test "after a cut or a paste anywhere among labels, the markup is what a full reading would give" {

@@ -1,5 +1,5 @@
 import ./helpers {
-  backspace, ctrl_y, ctrl_z, demo_depot, depot_of, down, events_of, mixed_depot, up,
+  backspace, ctrl_y, ctrl_z, demo_depot, depot_of, down, events_of, mixed_depot, up, with_one_slip,
 }
 
 fn Note.type_keys(edit self, keys: Str) {
@@ -70,28 +70,10 @@ test "a repair takes an extra character out of its own group" {
   expect note.text == "SH-C12-04-1"
 }
 
-// Returns every way to leave out, add or mistype a character that keeps all of the code's groups.
-fn slips_within_groups(printed: Str) -> List<Text> {
-  var slipped = List<Text>()
-  for at, byte in printed.bytes {
-    if not code.is_code_byte(byte) { continue }
-    (before, here, after) = (printed[..at], printed[at..at + 1], printed[at + 1..])
-    if code.is_code_byte(before.bytes.last() else ' ') or code.is_code_byte(after.get(0) else ' ') {
-      slipped.push(before + after)
-    }
-
-    for key in 0..10 {
-      slipped.extend(["{key}", "{key}{here}", "{here}{key}"].map(keys => before + keys + after))
-    }
-  }
-
-  slipped.filter(written => written != printed)
-}
-
 test "repairing any slip in a code that's written as it's printed gives just what's printed" {
   depot = demo_depot()
   for _, item in depot.items {
-    for written in slips_within_groups(item.formatted_code()) {
+    for written in with_one_slip(item.formatted_code()) {
       var note = Note(depot, written)
 
       // With an extra digit, a group at one end may be read as a number beside a complete code.
@@ -151,7 +133,7 @@ fn each_stocked_product() -> (Depot, Text, Text) {
 
 test "any slip in a label's product is offered its item, and each repair gives the item chosen" {
   (listed, product, name) = each_stocked_product()
-  for digits in slips_within_groups(product).filter(slipped => "0{slipped}" != product) {
+  for digits in with_one_slip(product).filter(slipped => "0{slipped}" != product) {
     expect try_product_repairs(listed, "(01){digits}(17)270331(10)ab").has(name)
     if digits.size == 14 {
       expect try_product_repairs(listed, "01{digits}1727033110ab").has(name)
@@ -164,7 +146,7 @@ test "however a product is divided, each repair gives the item chosen" (
   pick: u16,
 ) {
   (listed, product, _) = each_stocked_product()
-  slipped = slips_within_groups(product)
+  slipped = with_one_slip(product)
   var written = ""
   for at, byte in slipped[pick % slipped.size].bytes {
     if at > 0 { written.add(product_gaps[gap_picks[at] % product_gaps.size]) }
@@ -199,7 +181,7 @@ test "a label's product is offered for any slip in it, with any zeros, and is th
   label = "(01){product}(10)AB12.\n\n"
   for size in [8, 12, 13, 14].filter(size => size >= product.trim_start_chars("0").size) {
     right = product[14 - size..]
-    for digits in slips_within_groups(right).filter(typed => size == 14 or typed.size == size) {
+    for digits in with_one_slip(right).filter(typed => size == 14 or typed.size == size) {
       for written in [copy digits, "{digits[..1]}-{digits[1..5]}-{digits[5..]}"] {
         var note = Note(listed, label + written)
 

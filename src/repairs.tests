@@ -1,12 +1,4 @@
-import ./helpers { demo_depot, demo_patterns, depot_of }
-
-// Returns the repairs for the note's first code.
-fn offers_in(depot: Depot, note: Str) -> List<Text> {
-  ranked = rank_repairs(depot, note, finder.find_codes(depot, note), 0)
-  ranked.map(repair => "{repair.item.name}: {repair.reason()}")
-}
-
-fn offers(note: Str) -> List<Text> { offers_in(demo_depot(), note) }
+import ./helpers { demo_depot, demo_patterns, depot_of, offers, offers_in, with_one_slip }
 
 test "a swap comes before a mistyped digit" {
   expect offers("9521234107428")
@@ -45,21 +37,6 @@ test "a rewrite keeps the typist's layout" {
   expect rewrite("99 521234 104728", gloves) == "9 521234 104728"
 }
 
-// Returns every text that one slip can make of the code.
-fn with_one_slip(code: Str) -> List<Text> {
-  var variants = List<Text>()
-  for at in 0..code.size {
-    (before, here, after) = (code[..at], code[at..at + 1], code[at + 1..])
-    variants.push("{before}{after}")
-    if not after.is_empty() { variants.push("{before}{after[..1]}{here}{after[1..]}") }
-    for key in "0123456789OX".chars {
-      variants.extend(["{before}{key}{after}", "{before}{key}{here}{after}", "{code}{key}"])
-    }
-  }
-
-  variants.filter(variant => variant != code)
-}
-
 test "a valid code is offered just the stocked codes that are one slip away" (picks: List<u8>) {
   // So few codes are possible that many are one or two slips apart, and all of them are valid.
   codes = List.filled_by(81, number => "B{number.to_radix(3, 4)}")
@@ -76,7 +53,7 @@ test "a valid code is offered just the stocked codes that are one slip away" (pi
 test "any one slip in a stocked code is noticed, and can be repaired" {
   depot = demo_depot()
   for meant, item in depot.items {
-    for typed in with_one_slip(meant) {
+    for typed in with_one_slip(meant, "0123456789OX") {
       written = "{typed[..3]} {typed[3..6]}\n{typed[6..]}"
       note = "See {written} today."
       findings = finder.find_codes(depot, note)
