@@ -1,27 +1,21 @@
 // Stops the built program while it's behind the keys, in the long list with the large depot.
 import io
 import tasks
-import ./editor { Editor, long_list, write_large_depot }
+import ./editor { Editor, Stop, long_list, write_large_depot }
 
 const scan = "01095212341074081727033110AB12\r"
 
-type Stop = closed | terminated | closed_after_a_colleague
-
-fn expect_kept(keys: Str, stop: Stop) {
+fn expect_kept(keys: Str, stop: Stop, has_colleague_saved: Bool = false) {
   var opened = Editor.open(long_list())
   opened.press("EARLIER ", "EARLIER")
-  if stop is :closed_after_a_colleague { io.save("fault.txt", "Theirs") }
+  if has_colleague_saved { io.save("fault.txt", "Theirs") }
   opened.send(keys)
   _ = tasks.sleep(1s)
-  if stop is :terminated {
-    opened.signal(:term)
-    _ = opened.wait_for_end()
-  } else {
-    opened.close()
-  }
+  opened.stop(stop)
+  if stop is not :closed { _ = opened.wait_for_end() }
 
   var kept = io.read_text("fault.txt")
-  if stop is :closed_after_a_colleague {
+  if has_colleague_saved {
     if kept != "Theirs" { panic("a colleague's note was replaced") }
     [name] = io.list_names(".local/state/proofread") else panic("there isn't just one copy")
     kept = io.read_text(".local/state/proofread/{name}")
@@ -34,8 +28,9 @@ fn expect_kept(keys: Str, stop: Stop) {
 
 fn main() {
   write_large_depot()
-  for stop in Stop.all {
-    expect_kept(scan, stop)
-    expect_kept("wet boxes ".repeat(2000), stop)
+  for keys in [scan, "wet boxes ".repeat(2000)] {
+    expect_kept(keys, :closed)
+    expect_kept(keys, :terminated)
+    expect_kept(keys, :closed, has_colleague_saved: true)
   }
 }

@@ -4,7 +4,6 @@ import io
 import net
 import settings
 import tasks
-import unix
 import extra/tui
 import /src/check_digit { Method }
 
@@ -46,18 +45,28 @@ pub fn Editor.wait_for(edit self, text: Str) {
   }
 }
 
-pub fn Editor.signal(self, kind: unix.SignalKind) { _ = Exec.signal(@child, kind, false) }
+pub type Stop = closed | terminated | interrupted_twice
+
+// Closes the terminal or sends the signals. After a signal, it doesn't read the terminal or wait.
+pub fn Editor.stop(self, stop: Stop) {
+  match stop {
+    :closed => {
+      Net.close(@terminal.into_owner())
+      _ = exec.wait_for_end(@child)
+    }
+    :terminated => _ = Exec.signal(@child, :term, false)
+    :interrupted_twice => {
+      _ = Exec.signal(@child, :int, false)
+      _ = tasks.sleep(300ms)
+      _ = Exec.signal(@child, :int, false)
+    }
+  }
+}
 
 // This reads to the end, since the program can't end while the terminal's buffer is full.
 pub fn Editor.wait_for_end(self) -> exec.StopResult {
   while tasks.limit_waits(60s, () => @terminal.next()) is not none {}
   exec.wait_for_end(@child)
-}
-
-// Closes the terminal, and waits for the program to end.
-pub fn Editor.close(self) {
-  Net.close(@terminal.into_owner())
-  _ = exec.wait_for_end(@child)
 }
 
 pub fn with_check_digit(body: Str) -> Text { "{body}{Char(Method.gs1.digit_for(body))}" }

@@ -38,6 +38,6 @@ fn main() {
     if time > kind.limit { panic("{kind.name}: the sentence took {time}") }
 
     opened.wait_for("Codes: {kind.tally} ─")
-    opened.close()
+    opened.stop(:closed)
   }
 }

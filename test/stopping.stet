@@ -1,10 +1,9 @@
 // Whatever is holding the built program up, and however it's stopped, it saves all that was typed.
 import io
 import tasks
-import ./editor { Editor, write_demo_depot }
+import ./editor { Editor, Stop, write_demo_depot }
 
 type Holdup = slow_keys | one_endless_key | stalled_terminal
-type Stop = closed | terminated | interrupted_twice
 
 // Any of these words could be part of a code, so they're slow to proofread.
 fn digits(count: Size) -> Text { "95 21234 1074\n".repeat(count) }
@@ -38,15 +37,7 @@ fn hold_up(holdup: Holdup) -> (Editor, Text) {
 
 fn expect_saved(holdup: Holdup, stop: Stop) {
   (opened, typed) = hold_up(holdup)
-  match stop {
-    :closed => opened.close()
-    :terminated => opened.signal(:term)
-    :interrupted_twice => {
-      opened.signal(:int)
-      _ = tasks.sleep(300ms)
-      opened.signal(:int)
-    }
-  }
+  opened.stop(stop)
 
   // The terminal isn't read until then.
   give_up_at = Clock.monotonic() + 15s
