@@ -1,4 +1,6 @@
-import ./helpers { demo_depot, demo_patterns, depot_of, offers, offers_in, with_one_slip }
+import ./helpers {
+  demo_depot, demo_patterns, depot_of, mixed_depot, offers, offers_in, with_one_slip,
+}
 
 test "a swap comes before a mistyped digit" {
   expect offers("9521234107428")
@@ -25,6 +27,10 @@ test "a stocked code needs no repair, and an unknown one is offered its neighbor
   depot = depot_of("name,shape,check\nBin,B###,none", "code,name\nB190,Low\nB170,Top\nB999,Far")
   expect offers_in(depot, "B170") == []
   expect offers_in(depot, "B180") == ["Top: 8 typed for 7", "Low: 8 typed for 9"]
+}
+
+test "of two items with the same padded code, only the longer is offered" {
+  expect offers_in(mixed_depot(), "(01)09521234107409") == ["New masks: 9 typed for 8"]
 }
 
 test "a rewrite keeps the typist's layout" {
