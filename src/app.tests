@@ -66,6 +66,11 @@ test "a repair still mends a short group of a code that has other spaces in it" 
   expect first_repair("Battery DP 482913 2") == "Battery DP 482913 1"
 }
 
+test "a repair keeps a soft hyphen, a zero-width space or an en dash" {
+  divider = each("\u{ad}", "\u{200b}", "\u{2013}")
+  expect first_repair("9521234{divider}107428") == "9521234{divider}104728"
+}
+
 test "Ctrl-R says why there's nothing to choose" {
   expect after("Wet", ctrl_r).notice.starts_with("The cursor isn't at a code")
   expect after(each("9521234107408", "9521234770153"), ctrl_r).notice.contains("no repair")
@@ -276,4 +281,14 @@ test "a slip in a label's 14 digits is offered its product, and is repaired as t
   expect repaired.text == "{label}\n\nSent back 9521234107408"
   expect repaired.findings()[1].verdict is :stocked(_)
   expect app_with("{each("", "9521234107408")}\n\nSent back {typed}").note.offers.is_empty()
+}
+
+test "a repair that drops a label's zero keeps the space that followed it" {
+  label = "(01)09521234107408(10)AB12"
+  note = "{label}\n\nMasks 0 95 21234 10742 8"
+  expect app_with(note).reasons() == [`2 typed for 0; "masks" nearby; also in this note`]
+
+  repaired = after(note, "{ctrl_r}\r").note
+  expect repaired.text == "{label}\n\nMasks  95 21234 10740 8"
+  expect repaired.findings()[1].verdict is :stocked(item) and item.name == "Surgical masks"
 }

@@ -35,6 +35,32 @@ test "thirteen digits that happen to pass are unknown, despite a quantity" {
   expect panels(frame_after("(01)0952123410740 5 boxes")).list[0] == "? (01)0952123410740"
 }
 
+// The details of a code that has no repairs
+
+test "the details say what to make of a code or a date" {
+  (note, advice) = each(
+    ("9521234770152", "Product code, with the right check digit. It may be a new item."),
+    ("9521234770153", "Nothing in the stock list is close. Read the label again."),
+    ("(01)09521234107408(17)271331", "A date is written YYMMDD. Read the label again."),
+  )
+  expect panels(frame_after(note, "\t")).details.last() == advice
+}
+
+fn details_among_bins(note: Str) -> List<Text> {
+  bins = depot_of("name,shape,check\nBin,B-###,none", "code,name\nB-170,Top bin")
+  var app = App(Note(bins, note))
+  panels(render(edit app, "", (80, 24))).details
+}
+
+test "the details name a code's pattern, and don't vouch for a check that it doesn't have" {
+  expect details_among_bins("B-999").last() == "Bin, which has no check digit."
+  expect details_among_bins("B-170").last() == "Bin, in the stock list."
+}
+
+test "away from any code, the details explain the marks and list the shapes" {
+  expect details_among_bins("B-170 is wet") == ["✓ stocked   ? unknown   ✗ invalid", "Bin: B-###"]
+}
+
 // Repairs
 
 test "repairs are shown with their reasons, and their changes are picked out" {

@@ -178,6 +178,12 @@ test "a slash divides a code only if one of the depot's shapes has it" {
   expect found("9521234/107408") == []
 }
 
+test "a soft hyphen, a zero-width space or an en dash divides a code, but an em dash doesn't" {
+  written = "9521234{each("\u{ad}", "\u{200b}", "\u{2013}")}107428"
+  expect found(written) == ["{written} = wrong"]
+  expect found("9521234\u{2014}107428") == []
+}
+
 const gaps = ["", " ", "\n", "\r\n", "\t", "-", "-\n  ", "\n\n", "\u{a0}", "\u{2009}", "\u{2011}"]
 
 // Puts a gap before each character but the first.
@@ -567,6 +573,12 @@ test "a date or a long number doesn't tear a stocked code" {
     ("952123410740\n8", " 2027-01-09 0640"),
   )
   expect found("Masks {written}{rest}") == ["{written} = Surgical masks"]
+}
+
+test "a stocked code is only part of a longer one if that's written as it's printed" {
+  expect found("Order 4500123 1 95 21234 33860 4 2027-01-09") == ["1 95 21234 33860 4 = wrong"]
+  expect found("Order 4500123 95 21234 33860 4 2027-01-09")
+    == ["95 21234 33860 4 = Saline 0.9% 500 ml"]
 }
 
 test "where a stocked code overlaps a printed one, the scores decide" {

@@ -8,6 +8,7 @@ import ./repairs { rank_repairs }
 
 pub const demo_patterns: Str = embed "../demo/patterns.csv"
 pub const demo_stock: Str = embed "../demo/stock.csv"
+pub const demo_note: Str = embed "../demo/note.txt"
 
 pub fn demo_depot() -> Depot { depot_of(demo_patterns, demo_stock) }
 
@@ -94,7 +95,9 @@ pub const left = "\x1b[D"
 pub const ctrl_end = "\x1b[1;5F"
 pub const escape = "\x1b"
 pub const backspace = "\x7f"
+pub const ctrl_c = "\x03"
 pub const ctrl_d = "\x04"
+pub const ctrl_l = "\x0c"
 pub const ctrl_o = "\x0f"
 pub const ctrl_q = "\x11"
 pub const ctrl_r = "\x12"

@@ -4,14 +4,19 @@ import extra/tui
 import server/scenarios {
   CommandResult, HostProcess, becomes_true, read_file, run_command, start_command, write_file,
 }
-import ./helpers { ctrl_d, ctrl_o, ctrl_q, ctrl_r, ctrl_s, escape, demo_patterns, demo_stock }
+import ./helpers {
+  ctrl_c, ctrl_d, ctrl_l, ctrl_o, ctrl_q, ctrl_r, ctrl_s, demo_note, demo_patterns, demo_stock,
+  escape,
+}
 
 with scenarios
 
 const arguments = "depot fault.txt"
 
-fn in_depot(scene: fn()) {
-  scenarios.run(main, autostart: false, settings: ["HOME=/home/ann"], () => {
+fn in_depot(scene: fn()) { in_depot_with(["HOME=/home/ann"], scene) }
+
+fn in_depot_with(settings: [Str], scene: fn()) {
+  scenarios.run(main, autostart: false, settings: settings, () => {
     write_file("depot/patterns.csv", demo_patterns)
     write_file("depot/stock.csv", demo_stock)
     scene()
@@ -34,6 +39,11 @@ fn open_editor() -> HostProcess {
   editor = start_command(arguments, has_terminal: true)
   expect becomes_true(1s, () => screen(editor).contains("fault.txt"))
   editor
+}
+
+fn files_in(folder: Str) -> List<Text> {
+  names = scenarios.main_host().edit_disk((edit disk) => disk.files.keys())
+  names.filter(name => name.starts_with(folder))
 }
 
 fn refusal(message: Str) -> CommandResult {
@@ -70,6 +80,24 @@ test "it says so if there's no terminal" {
   })
 }
 
+test "the demo's note is gone through, repaired and saved" {
+  in_depot(() => {
+    write_file("fault.txt", demo_note)
+    editor = open_editor()
+    expect screen(editor).contains("Codes: 4 ✓  1 ?  2 ✗")
+    for code in ["✗ 9 521234 107428", "? 9 521234 770152", "✗ DP-489213-1", "✗ 9 521234 107428"] {
+      press(editor, "\t", "› {code}")
+    }
+
+    press(editor, ctrl_r, "› 9 521234 107408  Surgical masks")
+    expect screen(editor).contains(`2 typed for 0; "masks" nearby`)
+    press(editor, "\r\t\t{ctrl_r}\r", "Codes: 6 ✓  1 ? ─")
+    press(editor, ctrl_s, "Saved.")
+    expect read_file("fault.txt")
+      == demo_note.replace("107428", "107408").replace("DP-489213-1", "DP-482913-1")
+  })
+}
+
 test "a note is typed, repaired and saved, and outlasts a power cut" {
   in_depot(() => {
     editor = open_editor()
@@ -100,6 +128,27 @@ test "neither waiting, resizing nor saving repairs a code" {
     editor.type_text(ctrl_s)
     expect editor.wait_for_exit(1s) == 0 and read_file("fault.txt") == "Flat:\r\nDP-489213-1"
   })
+}
+
+test "Ctrl-L leaves the repairs open, and a key that quits only closes them at first" {
+  quit = each(ctrl_c, ctrl_q)
+  in_depot(() => {
+    write_file("fault.txt", "DP-489213-1")
+    editor = open_editor()
+    press(editor, ctrl_r, "Choose a repair")
+    editor.type_text(ctrl_l)
+    scenarios.wait(1s)
+    expect screen(editor).contains("Choose a repair")
+
+    press(editor, quit, "At the cursor")
+    expect editor.exit_code() is none and not screen(editor).contains("(modified)")
+    editor.type_text(quit)
+    expect editor.wait_for_exit(1s) == 0 and read_file("fault.txt") == "DP-489213-1"
+  })
+}
+
+test "Ctrl-C asks about unsaved changes" {
+  in_depot(() => press(open_editor(), "Wet{ctrl_c}", "changes that aren't saved"))
 }
 
 test "changes are discarded when the user says so" {
@@ -166,6 +215,26 @@ test "each note that couldn't be saved is kept, and the next run says where" {
   })
 }
 
+test "after SIGINT a copy is kept in XDG_STATE_HOME, and the next run says so until a key comes" {
+  in_depot_with(["HOME=/home/ann", "XDG_STATE_HOME=/state"], () => {
+    write_file("fault.txt", "Wet")
+    editor = open_editor()
+    press(editor, " masks", "Wet masks")
+    write_file("fault.txt", "Theirs")
+    editor.signal(:int)
+    expect editor.wait_for_exit(10s) == 130 and read_file("fault.txt") == "Theirs"
+    expect files_in("/state/proofread") is [kept]
+      and kept.ends_with("-fault.txt")
+      and read_file(kept) == "Wet masks"
+
+    reopened = open_editor()
+    scenarios.wait(1m)
+    expect screen(reopened).contains("Notes that couldn't be saved are in /state/proofread")
+    press(reopened, "!", "next problem")
+    expect not screen(reopened).contains("couldn't be saved")
+  })
+}
+
 test "no other user can list or enter the folder of rescued notes" {
   in_depot(() => {
     editor = open_editor()
@@ -181,9 +250,7 @@ test "no other user can list or enter the folder of rescued notes" {
     })
 
     expect stat is :ok(details) and details.mode == 0o700
-    names = scenarios.main_host().edit_disk((edit disk) => disk.files.keys())
-    expect names.filter(name => name.starts_with(folder.display())) is [copy_name]
-      and read_file(copy_name) == "Wet masks"
+    expect files_in(folder.display()) is [kept] and read_file(kept) == "Wet masks"
   })
 }
 

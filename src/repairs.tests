@@ -1,5 +1,5 @@
 import ./helpers {
-  demo_depot, demo_patterns, depot_of, mixed_depot, offers, offers_in, with_one_slip,
+  demo_depot, demo_note, demo_patterns, depot_of, mixed_depot, offers, offers_in, with_one_slip,
 }
 
 test "a swap comes before a mistyped digit" {
@@ -12,10 +12,27 @@ test "an item that's named nearby comes first" {
     == [`Surgical masks: 2 typed for 0; "masks" nearby`, "Nitrile gloves, medium: 7 and 4 swapped"]
 }
 
+test "in the demo's note, the gloves come first once the masks aren't named" {
+  expect offers(demo_note.replace("masks, 9", ", ^9"))
+    == ["Nitrile gloves, medium: 7 and 4 swapped", "Surgical masks: 2 typed for 0"]
+}
+
+test "a word counts for less after the end of its sentence, but not after a comma" {
+  gloves = `Nitrile gloves, medium: 7 and 4 swapped; "gloves" nearby`
+  masks = `Surgical masks: 2 typed for 0; "masks" nearby`
+  expect offers("Gloves, masks 9521234107428") == [gloves, masks]
+  expect offers("Gloves{each(";", "!", "?", ".")} masks 9521234107428") == [masks, gloves]
+}
+
 test "one slip comes before two, unless the size is named" {
   expect offers("9521234205181")
     == ["Syringe 5 ml: 1 typed for 0", "Syringe 10 ml: 8 typed for 9, 1 typed for 7"]
   expect offers("10ml syringes 9521234205181")[0].starts_with("Syringe 10 ml")
+}
+
+test "a mistyped carton code is offered the case, and then the item that's in it" {
+  expect offers("Order 4500123 1 95 21234 33860 4 2027-01-09")
+    == ["Saline 0.9% 500 ml, case of 20: 4 typed for 1", "Saline 0.9% 500 ml: an extra 1"]
 }
 
 test "a valid code that isn't stocked is never offered" {
