@@ -15,11 +15,13 @@ pub fn Item.formatted_code(self) -> Text { @pattern.format(@code) }
 
 pub type Depot {
   pub readonly patterns: List<Pattern>,
+  pub readonly longest_code_size: Size,
   pub readonly items: Map<Code, Item> = Map(),
   stocked_codes: CodeTree = CodeTree(),
 }
   // Each item is filed under its own code, and is checked by one of the depot's patterns.
   claim every code, item in @items { item.code == code and @patterns.has(item.pattern) }
+  claim every pattern in @patterns { pattern.slots.size <= @longest_code_size }
 
 pub table Refusal   | message: Str {
   no_name           | "has no name"
@@ -34,7 +36,9 @@ pub type Verdict =
   | wrong_check_digit(Pattern)
   | no_pattern
 
-pub fn Depot.new(take patterns: List<Pattern>) -> Depot { Depot { patterns } }
+pub fn Depot.new(take patterns: List<Pattern>) -> Depot {
+  Depot { longest_code_size: patterns.map(pattern => pattern.slots.size).max() else 0, patterns }
+}
 
 // The code may be written with or without dividers.
 pub fn Depot.add_item(edit self, written: Str, name: Str) {
@@ -69,6 +73,20 @@ pub fn Depot.judge(self, code: Str) -> Verdict {
   }
 
   :no_pattern
+}
+
+pub fn Depot.is_stocked_or_printed(self, written: Str) -> Bool {
+  @items.has(code_of(written)) or @is_printed(written)
+}
+
+// Returns whether a code is written just as its pattern is printed. The dividers have to be the
+// very ones in the pattern's shape, but letters may be small.
+pub fn Depot.is_printed(self, written: Str) -> Bool {
+  @patterns.any(pattern => {
+    if written.size != pattern.shape.size { return false }
+    code = code_of(written)
+    pattern.fits(code) and pattern.format(code) == written.upper_ascii()
+  })
 }
 
 // Returns the stocked codes that may have been meant. A code that's known to be wrong gets the

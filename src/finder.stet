@@ -5,7 +5,7 @@
 // note is read in the way that has the highest total. A reading that would tear a plainly written
 // code apart is only a last resort. One that would tear a firm code is ruled out altogether, and so
 // may be one that takes in a quantity.
-part finder_proofs, firm_codes, label_products, plain_codes, short_words
+part finder_proofs, firm_codes, label_products, plain_codes, scores, short_words, words
 
 import unicode
 import ./code { Code, code_of, is_alphanumeric, is_code_byte, spelled_by }
@@ -85,33 +85,8 @@ spec fn are_whole_words(note: [u8], start: Int, end: Int) -> Bool {
 
 spec fn is_plain_gap(byte: u8) -> Bool { byte is ' ' | '\t' | '\r' | '\n' | '-' }
 
-// A run of digits and letters. It's joined if a code could carry on into it from the word before.
-// `follows_comma` says that it's read as if a comma came before it (see short_words.stet), and
-// `is_bound` that it can't be parted from the word before (see firm_codes.stet).
-data Word {
-  start: Size,
-  end: Size,
-  has_digit: Bool,
-  is_joined: Bool,
-  follows_comma: Bool = false,
-  is_bound: Bool = false,
-}
-
 // A run of words that could be a code. `next_word` is the position of the word after it.
 data Reading { finding: Finding, next_word: Size, score: Int }
-
-// What each character of a reading scores. Stocked is more than twice unknown, so that a stocked
-// code isn't torn in two to complete the stray numbers on either side of it.
-table Evidence         | points: Int {
-  stocked              | 12
-  one_slip_from_stock  | 10
-  two_slips_from_stock | 7
-  passes_check         | 5
-  has_shape            | 4
-}
-
-// Shorter numbers are too often one slip from a stocked code by chance.
-const min_misshapen_size = 7
 
 // Returns the codes in the order that they're written.
 pub fn find_codes(depot: Depot, note: Str) -> List<Finding> {
@@ -254,10 +229,6 @@ fn shifted(findings: [Finding], offset: Int) -> List<Finding> {
   findings.map(each => Finding { ..each, start: each.start + offset, end: each.end + offset })
 }
 
-pub fn ends_clause(depot: Depot, byte: u8) -> Bool {
-  byte < 0x80 and not is_code_byte(byte) and not may_divide_code(depot, Char(byte))
-}
-
 // Returns the readings that begin with the word at `first`, from the shortest to the longest.
 fn readings_from(depot: Depot, note: Str, words: [Word], first: Size) -> List<Reading> {
   proved require are_all_words(depot, words, note)
@@ -322,96 +293,4 @@ fn readings_from(depot: Depot, note: Str, words: [Word], first: Size) -> List<Re
   }
 
   readings
-}
-
-// Returns none if there's no reason to take it for a code. Something that fits no pattern is a code
-// only if it's a slip away from a stocked one.
-fn score_of(depot: Depot, finding: Finding, written: Str) -> Int? {
-  claim if finding.verdict is not :no_pattern and finding.code.size > 0 {
-    result is some(score) and score > 0
-  }
-
-  size = finding.code.size
-  match finding.verdict {
-    :stocked(_) => size * Evidence.stocked.points
-    :unknown(_) =>
-      max(size * Evidence.passes_check.points, one_slip_score(depot, finding.code) else 0)
-    :wrong_check_digit(_) => {
-      // Looking for two slips is far slower, so it's only done if that could raise the score.
-      score = one_slip_score(depot, finding.code) else 0
-      if score >= size * Evidence.two_slips_from_stock.points { return score }
-      max(
-        size * Evidence.has_shape.points,
-        near_miss_score(depot.near(finding.code), finding.code) else 0,
-      )
-    }
-    :no_pattern if size < min_misshapen_size => none
-    :no_pattern => {
-      score = try one_slip_score(depot, finding.code)
-      score - lone_letters_at_ends(written) * Evidence.one_slip_from_stock.points
-    }
-  }
-}
-
-fn one_slip_score(depot: Depot, code: Str) -> Int? {
-  near_miss_score(depot.within_one_slip(code), code)
-}
-
-// An extra character scores nothing, since it's as likely to be a quantity beside the code.
-fn near_miss_score(near: NearCodes, code: Str) -> Int? {
-  scores = near.map((meant, slips) => {
-    evidence: Evidence = if slips.size == 1 { :one_slip_from_stock } else { :two_slips_from_stock }
-    min(meant.size, code.size) * evidence.points
-  })
-
-  scores.max()
-}
-
-// Such a letter is more likely to be a word, such as "a", than a mistyped digit.
-fn lone_letters_at_ends(written: Str) -> Int {
-  parts = unicode.words(written)
-  [parts[0], parts[parts.size - 1]].count(part => part.size == 1 and part[0].is_letter())
-}
-
-fn split_words(depot: Depot, note: Str) -> List<Word> {
-  claim are_all_words(depot, result, note)
-  claim every word in result { not word.follows_comma and not word.is_bound }
-
-  var words = List<Word>(), end = 0
-  while note.bytes[end..].find_where(is_code_byte) is some(gap_size) {
-    invariant lie_in_order(words) and end == gap_start(words, words.size)
-    invariant every at in 0..words.size {
-      is_next_word(depot, words[at], note, gap_start(words, at))
-    }
-
-    start = end + gap_size
-    is_joined = may_be_inside_code(depot, note[end..start])
-    rest = note.bytes[start..]
-    end = start + (rest.find_where(byte => not is_code_byte(byte)) else rest.size)
-    has_digit = note.bytes[start..end].any(byte => byte.is_digit())
-    words.push(Word { start, end, has_digit, is_joined })
-  }
-
-  words
-}
-
-fn may_be_inside_code(depot: Depot, gap: Str) -> Bool {
-  claim if result {
-    every byte in gap.bytes { not ends_clause(depot, byte) }
-  } else {
-    any byte in gap.bytes { not is_plain_gap(byte) }
-  }
-
-  if gap.bytes.any(byte => ends_clause(depot, byte)) { return false }
-  gap.is_ascii() or gap.chars.all(char => may_divide_code(depot, char))
-}
-
-fn may_divide_code(depot: Depot, char: Char) -> Bool {
-  if char.is_space() or char is '-' | '\u{2010}'..='\u{2013}' { return true }
-
-  // Pasted text may have a soft hyphen or a zero-width space where a line could break.
-  if char is '\u{ad}' | '\u{200b}' { return true }
-
-  byte = u8.of(Int(char)) else return false
-  dividers.has(byte) and depot.patterns.any(pattern => pattern.shape.has(byte))
 }

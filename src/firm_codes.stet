@@ -31,7 +31,7 @@ fn bind_firm_codes(depot: Depot, note: Str, edit words: List<Word>) {
 }
 
 fn firm_spans(depot: Depot, note: Str, words: [Word]) -> List<Span> {
-  longest = longest_code_size(depot)
+  longest = depot.longest_code_size
   var spans = List<Span>()
   for first in 0..words.size {
     var size = 0
@@ -40,7 +40,7 @@ fn firm_spans(depot: Depot, note: Str, words: [Word]) -> List<Span> {
       if size > longest or (last > first and not words[last].is_joined) { break }
       if size >= min_firm_size
           and depot.patterns.any(pattern => pattern.slots.size == size)
-          and is_stocked_or_printed(depot, note[words[first].start..words[last].end]) {
+          and depot.is_stocked_or_printed(note[words[first].start..words[last].end]) {
         spans.push(Span { first, next_word: last + 1 })
       }
     }

@@ -79,14 +79,10 @@ fn reach_back(depot: Depot, text: Str, at: Size, count: Int) -> Size {
   start
 }
 
-fn longest_code_size(depot: Depot) -> Size {
-  depot.patterns.max_by(pattern => pattern.slots.size)?.slots.size else 0
-}
-
 // Returns whether these bytes are plainly in one of the depot's codes, which a label mustn't tear
 // apart. A code that's half a product's length or less is too likely to be there by chance.
 pub fn is_in_code(depot: Depot, text: Str, start: Size, end: Size) -> Bool {
-  longest = longest_code_size(depot)
+  longest = depot.longest_code_size
   if longest < end - start { return false }
 
   from = reach_back(depot, text, start, longest)
@@ -101,7 +97,7 @@ pub fn is_in_code(depot: Depot, text: Str, start: Size, end: Size) -> Bool {
       if from + word.end >= end
           and 2 * code.size > product_size
           and depot.patterns.any(pattern => pattern.fits(code))
-          and (not has_space(written) or is_stocked_or_printed(depot, written)) {
+          and (not has_space(written) or depot.is_stocked_or_printed(written)) {
         return true
       }
     }
@@ -114,10 +110,10 @@ pub fn is_in_code(depot: Depot, text: Str, start: Size, end: Size) -> Bool {
 // after a shorter product, which has one of the other `ends`.
 fn takes_in_quantity(depot: Depot, text: Str, end: Size, ends: [Size]) -> Bool {
   written = text[..end]
-  if not has_space(written) or is_stocked_or_printed(depot, written) { return false }
+  if not has_space(written) or depot.is_stocked_or_printed(written) { return false }
 
   // The code that implies a comma may run on past the product.
-  nearby = opening(depot, text, end + longest_code_size(depot) + 1)
+  nearby = opening(depot, text, end + depot.longest_code_size + 1)
   var words = split_words(depot, nearby)
   add_implied_commas(depot, nearby, edit words)
   run = words.filter(word => word.end <= end)
@@ -125,7 +121,7 @@ fn takes_in_quantity(depot: Depot, text: Str, end: Size, ends: [Size]) -> Bool {
     shorter = text[..run[at - 1].end]
     ends.has(shorter.size)
       and text[shorter.size..run[at].start].chars.all(char => char.is_space())
-      and (not has_space(shorter) or is_printed(depot, shorter))
+      and (not has_space(shorter) or depot.is_printed(shorter))
   }
 }
 

@@ -4,17 +4,6 @@
 // a carton code's are near its product's. But the way that they're written says where they belong.
 part of finder
 
-// A run of words, by their positions.
-data Span { first: Size, next_word: Size }
-
-fn Span.covers(self, other: Span) -> Bool {
-  @first <= other.first and other.next_word <= @next_word
-}
-
-fn Span.size_in(self, words: [Word]) -> Int { words[@first..@next_word].sum(word => word.size()) }
-
-fn Word.size(self) -> Int { @end - @start }
-
 // `owners` has the plain code that each word is in. A code that's inside another owns no words, and
 // nor do two that overlap, since there the writing doesn't say which was meant.
 type PlainCodes { spans: Set<Span>, owners: List<Span?> }
@@ -55,10 +44,6 @@ fn plain_spans(depot: Depot, note: Str, words: [Word]) -> Set<Span> {
   }
 
   spans
-}
-
-fn have_sizes(words: [Word], sizes: [Int]) -> Bool {
-  words.size == sizes.size and every at, word in words { word.size() == sizes[at] }
 }
 
 // Returns whether a reading that begins at word `first` cuts through a plain code, and is mostly

@@ -68,7 +68,7 @@ fn implies_comma(depot: Depot, left: Str, gap: Str, right: Str) -> Bool {
     and gap.chars.all(char => char.is_space())
     and ((is_short(left) and stands_alone(depot, right))
       or (is_short(right) and stands_alone(depot, left)))
-    and not is_stocked_or_printed(depot, left + gap + right)
+    and not depot.is_stocked_or_printed(left + gap + right)
 }
 
 fn is_short(word: [u8]) -> Bool {
@@ -82,7 +82,7 @@ fn is_short(word: [u8]) -> Bool {
 // Returns whether it would be marked by itself, and is written so that it looks complete. If a code
 // has other spaces in it, a short word may well be one more of its groups.
 fn stands_alone(depot: Depot, written: Str) -> Bool {
-  if is_printed(depot, written) { return true }
+  if depot.is_printed(written) { return true }
   if has_space(written) { return false }
 
   // Scoring a bad code is slow, and a single word has no other reading to beat.
@@ -96,25 +96,10 @@ fn stands_alone(depot: Depot, written: Str) -> Bool {
   best_readings(depot, written, words).get(0)?.next_word == words.size
 }
 
-fn has_space(written: Str) -> Bool { written.chars.any(char => char.is_space()) }
-
 // Returns whether an implied comma keeps a run of words from being one code. Some of a stocked or
 // printed code's own pieces may look like a code and a short word, so those are never cut.
 fn is_cut_by_comma(depot: Depot, note: Str, run: [Word]) -> Bool {
-  has_comma(run) and not is_stocked_or_printed(depot, note[run[0].start..run[run.size - 1].end])
+  has_comma(run) and not depot.is_stocked_or_printed(note[run[0].start..run[run.size - 1].end])
 }
 
 fn has_comma(run: [Word]) -> Bool { run[1..].any(word => word.follows_comma) }
-
-fn is_stocked_or_printed(depot: Depot, written: Str) -> Bool {
-  depot.items.has(code_of(written)) or is_printed(depot, written)
-}
-
-// The dividers have to be the very ones in the pattern's shape, but letters may be small.
-fn is_printed(depot: Depot, written: Str) -> Bool {
-  depot.patterns.any(pattern => {
-    if written.size != pattern.shape.size { return false }
-    code = code_of(written)
-    pattern.fits(code) and pattern.format(code) == written.upper_ascii()
-  })
-}

@@ -1,0 +1,78 @@
+// A note's words, what may join them, and the runs of them that a code could be.
+part of finder
+
+// A run of digits and letters. It's joined if a code could carry on into it from the word before.
+// `follows_comma` says that it's read as if a comma came before it (see short_words.stet), and
+// `is_bound` that it can't be parted from the word before (see firm_codes.stet).
+data Word {
+  start: Size,
+  end: Size,
+  has_digit: Bool,
+  is_joined: Bool,
+  follows_comma: Bool = false,
+  is_bound: Bool = false,
+}
+
+fn Word.size(self) -> Int { @end - @start }
+
+fn split_words(depot: Depot, note: Str) -> List<Word> {
+  claim are_all_words(depot, result, note)
+  claim every word in result { not word.follows_comma and not word.is_bound }
+
+  var words = List<Word>(), end = 0
+  while note.bytes[end..].find_where(is_code_byte) is some(gap_size) {
+    invariant lie_in_order(words) and end == gap_start(words, words.size)
+    invariant every at in 0..words.size {
+      is_next_word(depot, words[at], note, gap_start(words, at))
+    }
+
+    start = end + gap_size
+    is_joined = may_be_inside_code(depot, note[end..start])
+    rest = note.bytes[start..]
+    end = start + (rest.find_where(byte => not is_code_byte(byte)) else rest.size)
+    has_digit = note.bytes[start..end].any(byte => byte.is_digit())
+    words.push(Word { start, end, has_digit, is_joined })
+  }
+
+  words
+}
+
+fn may_be_inside_code(depot: Depot, gap: Str) -> Bool {
+  claim if result {
+    every byte in gap.bytes { not ends_clause(depot, byte) }
+  } else {
+    any byte in gap.bytes { not is_plain_gap(byte) }
+  }
+
+  if gap.bytes.any(byte => ends_clause(depot, byte)) { return false }
+  gap.is_ascii() or gap.chars.all(char => may_divide_code(depot, char))
+}
+
+fn may_divide_code(depot: Depot, char: Char) -> Bool {
+  if char.is_space() or char is '-' | '\u{2010}'..='\u{2013}' { return true }
+
+  // Pasted text may have a soft hyphen or a zero-width space where a line could break.
+  if char is '\u{ad}' | '\u{200b}' { return true }
+
+  byte = u8.of(Int(char)) else return false
+  dividers.has(byte) and depot.patterns.any(pattern => pattern.shape.has(byte))
+}
+
+pub fn ends_clause(depot: Depot, byte: u8) -> Bool {
+  byte < 0x80 and not is_code_byte(byte) and not may_divide_code(depot, Char(byte))
+}
+
+fn has_space(written: Str) -> Bool { written.chars.any(char => char.is_space()) }
+
+// A run of words, by their positions.
+data Span { first: Size, next_word: Size }
+
+fn Span.covers(self, other: Span) -> Bool {
+  @first <= other.first and other.next_word <= @next_word
+}
+
+fn Span.size_in(self, words: [Word]) -> Int { words[@first..@next_word].sum(word => word.size()) }
+
+fn have_sizes(words: [Word], sizes: [Int]) -> Bool {
+  words.size == sizes.size and every at, word in words { word.size() == sizes[at] }
+}
