@@ -13,6 +13,7 @@ import ./code_tree { NearCodes }
 import ./depot { Depot, Verdict, product_size }
 import ./label_reader
 import ./pattern { dividers }
+import ./slip { max_slip_growth }
 
 // A product or an impossible date is part of a label. Such a date fits no pattern, and its code is
 // just what was typed.
@@ -246,7 +247,7 @@ fn readings_from(depot: Depot, note: Str, words: [Word], first: Size) -> List<Re
 
   var readings = List<Reading>(), size = 0, has_digit = false
   start = words[first].start
-  for last in first..words.size {
+  for last in first..end_of_run(words, first, depot.longest_code_size + max_slip_growth) {
     invariant size
       == if last == first { 0 } else { spelled_by(note.bytes[start..words[last - 1].end]).size }
     invariant last == first or is_in_one_clause(depot, note, start, words[last - 1].end)
@@ -262,10 +263,7 @@ fn readings_from(depot: Depot, note: Str, words: [Word], first: Size) -> List<Re
     }
 
     word = words[last]
-    if last > first and not word.is_joined { break }
-
-    // A slip can make a code one character longer or shorter.
-    size += word.end - word.start
+    size += word.size()
     proof word_adds_its_size(depot, note, words, first, last)
     prove size == spelled_by(note.bytes[start..word.end]).size
     prove every later in last..words.size {
@@ -274,9 +272,9 @@ fn readings_from(depot: Depot, note: Str, words: [Word], first: Size) -> List<Re
       spelled_sizes_add(note, start, word.end, words[later].end)
     }
 
-    if depot.patterns.all(pattern => size > pattern.slots.size + 1) { break }
     has_digit = has_digit or word.has_digit
-    if not has_digit or depot.patterns.all(pattern => (size - pattern.slots.size).abs() > 1) {
+    if not has_digit
+        or depot.patterns.all(pattern => (size - pattern.slots.size).abs() > max_slip_growth) {
       continue
     }
 

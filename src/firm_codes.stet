@@ -31,22 +31,23 @@ fn bind_firm_codes(depot: Depot, note: Str, edit words: List<Word>) {
 }
 
 fn firm_spans(depot: Depot, note: Str, words: [Word]) -> List<Span> {
-  longest = depot.longest_code_size
   var spans = List<Span>()
   for first in 0..words.size {
     var size = 0
-    for last in first..words.size {
+    for last in first..end_of_run(words, first, depot.longest_code_size) {
       size += words[last].size()
-      if size > longest or (last > first and not words[last].is_joined) { break }
-      if size >= min_firm_size
-          and depot.patterns.any(pattern => pattern.slots.size == size)
-          and depot.is_stocked_or_printed(note[words[first].start..words[last].end]) {
-        spans.push(Span { first, next_word: last + 1 })
+      span = Span { first, next_word: last + 1 }
+      if may_be_firm(depot, size) and depot.is_stocked_or_printed(span.text_in(note, words)) {
+        spans.push(span)
       }
     }
   }
 
   spans
+}
+
+fn may_be_firm(depot: Depot, size: Int) -> Bool {
+  size >= min_firm_size and depot.patterns.any(pattern => pattern.slots.size == size)
 }
 
 // Returns whether a reading that began or ended just before this word would tear a firm code.

@@ -38,12 +38,15 @@ pub fn product_end(depot: Depot, text: Str) -> Size? {
 fn possible_product_ends(depot: Depot, text: Str) -> List<Size> {
   claim every end in result { 0 < end <= text.size }
 
+  max_size = product_size + max_slip_growth
+  words = split_words(depot, opening(depot, text, max_size))
+  if words.first()?.start != 0 { return [] }
+
   var ends = List<Size>(), size = 0
-  for at, word in split_words(depot, opening(depot, text, product_size + 1)) {
-    carries_on = if at == 0 { word.start == 0 } else { word.is_joined }
-    if not carries_on or not text.bytes[word.start..word.end].all(byte => byte.is_digit()) { break }
+  for word in words[..end_of_run(words, 0, max_size)] {
+    if not text.bytes[word.start..word.end].all(byte => byte.is_digit()) { break }
     size += word.size()
-    if (size - product_size).abs() <= 1 { ends.push(word.end) }
+    if size >= product_size - max_slip_growth { ends.push(word.end) }
   }
 
   ends
@@ -79,8 +82,8 @@ fn reach_back(depot: Depot, text: Str, at: Size, count: Int) -> Size {
   start
 }
 
-// Returns whether these bytes are plainly in one of the depot's codes, which a label mustn't tear
-// apart. A code that's half a product's length or less is too likely to be there by chance.
+// Returns whether these bytes are in one of the depot's codes that a label mustn't tear apart.
+// That's a firm code, or one that's as long and has no white space in it.
 pub fn is_in_code(depot: Depot, text: Str, start: Size, end: Size) -> Bool {
   longest = depot.longest_code_size
   if longest < end - start { return false }
@@ -89,14 +92,13 @@ pub fn is_in_code(depot: Depot, text: Str, start: Size, end: Size) -> Bool {
   nearby = text[from..start + opening(depot, text[start..], longest).size]
   words = split_words(depot, nearby)
   for first in 0..words.count(word => from + word.start <= start) {
-    var code = ""
-    for at, word in words[first..] {
-      if (at > 0 and not word.is_joined) or code.size + word.size() > longest { break }
-      code.add(code_of(nearby[word.start..word.end]))
-      written = nearby[words[first].start..word.end]
-      if from + word.end >= end
-          and 2 * code.size > product_size
-          and depot.patterns.any(pattern => pattern.fits(code))
+    for last in first..end_of_run(words, first, longest) {
+      span = Span { first, next_word: last + 1 }
+      if from + words[last].end < end or not may_be_firm(depot, span.size_in(words)) { continue }
+
+      written = span.text_in(nearby, words)
+      code = code_of(written)
+      if depot.patterns.any(pattern => pattern.fits(code))
           and (not has_space(written) or depot.is_stocked_or_printed(written)) {
         return true
       }

@@ -4,6 +4,8 @@
 // code. So the note is read as if a comma stood between them.
 part of finder
 
+const max_short_word_size = 2
+
 // The note is read as if a comma came before the byte at `at`.
 spec fn has_implied_comma(depot: Depot, note: [u8], at: Int) -> Bool {
   any place: Place { is_comma_at(depot, note, at, place) }
@@ -32,19 +34,13 @@ fn add_implied_commas(depot: Depot, note: Str, edit words: List<Word>) {
   claim are_all_words(depot, words, note) and are_commas_implied(depot, words, note)
   claim is_bound_at(words, 0) == is_bound_at(old words, 0)
 
+  max_size = depot.longest_code_size + max_slip_growth + max_short_word_size
   for first in 0..words.size {
     invariant are_all_words(depot, words, note) and are_commas_implied(depot, words, note)
 
-    var size = words[first].size()
-    for last in first + 1..words.size {
+    for last in first + 1..end_of_run(words, first, max_size) {
       invariant are_all_words(depot, words, note) and are_commas_implied(depot, words, note)
       invariant is_in_one_clause(depot, note, words[first].start, words[last - 1].end)
-
-      // A slip can add one character to a code, and a short word two more.
-      size += words[last].size()
-      if not words[last].is_joined or depot.patterns.all(kind => size > kind.slots.size + 3) {
-        break
-      }
 
       // The short word may be at either end.
       for at in [first + 1, last] {

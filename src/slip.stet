@@ -6,6 +6,9 @@ pub type Slip =
   | missing(u8)
   | extra(u8)
 
+// A slip can make a code this much longer or shorter.
+pub const max_slip_growth = 1
+
 // Each line is a row or a column of keys, on the keyboard or the number pad.
 const key_lines = ["1234567890", "QWERTYUIOP", "ASDFGHJKL", "ZXCVBNM", "7410", "8520", "963"]
 const look_alikes = ["0O", "08", "17", "1I", "1L", "2Z", "38", "56", "5S", "68", "6G", "8B"]

@@ -73,6 +73,24 @@ fn Span.covers(self, other: Span) -> Bool {
 
 fn Span.size_in(self, words: [Word]) -> Int { words[@first..@next_word].sum(word => word.size()) }
 
+fn Span.text_in(self, note: Str, words: [Word]) -> Str {
+  note[words[@first].start..words[@next_word - 1].end]
+}
+
+// Returns the position just after the longest run of joined words that begins at `first` and has at
+// most `max_size` characters. Any code that begins there and is no longer ends within that run.
+fn end_of_run(words: [Word], first: Size, max_size: Int) -> Size {
+  require first <= words.size
+
+  var size = 0
+  for at in first..words.size {
+    size += words[at].size()
+    if size > max_size or (at > first and not words[at].is_joined) { return at }
+  }
+
+  words.size
+}
+
 fn have_sizes(words: [Word], sizes: [Int]) -> Bool {
   words.size == sizes.size and every at, word in words { word.size() == sizes[at] }
 }
