@@ -11,22 +11,9 @@ fn bind_firm_codes(depot: Depot, note: Str, edit words: List<Word>) {
   claim are_all_words(depot, words, note) and are_commas_implied(depot, words, note)
   claim not is_bound_at(words, 0) or is_bound_at(old words, 0)
 
-  spans = firm_spans(depot, note, words)
-
-  // Each word's core is what all the firm codes that it's in have in common.
-  var cores = List.filled(words.size, Span { first: 0, next_word: words.size })
-  for span in spans {
-    for edit core in cores[span.first..span.next_word] {
-      core.first = max(core.first, span.first)
-      core.next_word = min(core.next_word, span.next_word)
-    }
-  }
-
-  // A code that only overlaps ones that it's inside is whole whichever of them wins.
-  for span in spans {
-    if cores[span.first..span.next_word].all(core => core == span) {
-      for at in span.first + 1..span.next_word { words[at].is_bound = true }
-    }
+  // A code that only overlaps ones that it's inside is whole whichever of them is read.
+  for at, owner in owners_of(firm_spans(depot, note, words), words.size, :inner) {
+    words[at].is_bound = owner is some(span) and at > span.first
   }
 }
 

@@ -8,28 +8,12 @@ part of finder
 // nor do two that overlap, since there the writing doesn't say which was meant.
 type PlainCodes { spans: Set<Span>, owners: List<Span?> }
 
-fn PlainCodes.new(take spans: Set<Span>, words: [Word]) -> PlainCodes {
-  // Each word's extent covers all the plain codes that it's in.
-  var extents = List.filled_by(words.size, at => Span { first: at, next_word: at + 1 })
-  for span in spans {
-    for edit extent in extents[span.first..span.next_word] {
-      extent.first = min(extent.first, span.first)
-      extent.next_word = max(extent.next_word, span.next_word)
-    }
-  }
-
-  var owners: List<Span?> = List.filled(words.size, none)
-  for span in spans {
-    if extents[span.first..span.next_word].all(extent => extent == span) {
-      for at in span.first..span.next_word { owners[at] = span }
-    }
-  }
-
-  PlainCodes { spans, owners }
+fn PlainCodes.new(spans: [Span], words: [Word]) -> PlainCodes {
+  PlainCodes { spans: Set.of(spans), owners: owners_of(spans, words.size, :outer) }
 }
 
-fn plain_spans(depot: Depot, note: Str, words: [Word]) -> Set<Span> {
-  var spans = Set<Span>()
+fn plain_spans(depot: Depot, note: Str, words: [Word]) -> List<Span> {
+  var spans = List<Span>()
   for pattern in depot.patterns {
     for sizes in [pattern.group_sizes(), [pattern.slots.size]] {
       for first in 0..=words.size - sizes.size {
@@ -37,7 +21,7 @@ fn plain_spans(depot: Depot, note: Str, words: [Word]) -> Set<Span> {
         if have_sizes(run, sizes)
             and run[1..].all(word => word.is_joined)
             and pattern.fits(code_of(note[run[0].start..run[run.size - 1].end])) {
-          spans.add(Span { first, next_word: first + run.size })
+          spans.push(Span { first, next_word: first + run.size })
         }
       }
     }

@@ -94,3 +94,34 @@ fn end_of_run(words: [Word], first: Size, max_size: Int) -> Size {
 fn have_sizes(words: [Word], sizes: [Int]) -> Bool {
   words.size == sizes.size and every at, word in words { word.size() == sizes[at] }
 }
+
+// Which of two spans keeps its words, if one is inside the other.
+type Winner = inner | outer
+
+// If neither span is inside the other, this is neither of them.
+fn Winner.of(self, a: Span, b: Span) -> Span {
+  match self {
+    :inner => Span { first: max(a.first, b.first), next_word: min(a.next_word, b.next_word) }
+    :outer => Span { first: min(a.first, b.first), next_word: max(a.next_word, b.next_word) }
+  }
+}
+
+// Returns the span that owns each word, if any does. A span owns all of its words if it wins
+// against every span that it overlaps, and otherwise none. So two that partly overlap both lose.
+fn owners_of(spans: [Span], word_count: Size, winner: Winner) -> List<Span?> {
+  var leaders: List<Span?> = List.filled(word_count, none)
+  for span in spans {
+    for edit leader in leaders[span.first..span.next_word] {
+      leader = winner.of(leader else span, span)
+    }
+  }
+
+  var owners: List<Span?> = List.filled(word_count, none)
+  for span in spans {
+    if leaders[span.first..span.next_word].all(leader => leader == span) {
+      for at in span.first..span.next_word { owners[at] = span }
+    }
+  }
+
+  owners
+}
