@@ -46,14 +46,14 @@ spec fn is_candidate(depot: Depot, note: [u8], words: [Word], first: Int, last: 
 }
 
 spec fn Reading.starts_at(self, first: Int, words: [Word]) -> Bool {
-  0 <= first < @next_word <= words.size
+  0 <= first < @span.next_word <= words.size
     and @finding.start == words[first].start
-    and @finding.end == words[@next_word - 1].end
-    and not is_bound_at(words, @next_word)
+    and @finding.end == words[@span.next_word - 1].end
+    and not is_bound_at(words, @span.next_word)
 }
 
 spec fn has_reading_to(readings: [Reading], last: Int) -> Bool {
-  any reading in readings { reading.next_word == last + 1 and reading.score > 0 }
+  any reading in readings { reading.span.next_word == last + 1 and reading.score > 0 }
 }
 
 spec fn tears_nothing(words: [Word], first: Int, last: Int) -> Bool {

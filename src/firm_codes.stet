@@ -37,5 +37,9 @@ fn may_be_firm(depot: Depot, size: Int) -> Bool {
   size >= min_firm_size and depot.patterns.any(pattern => pattern.slots.size == size)
 }
 
+fn tears_firm_code(words: [Word], span: Span) -> Bool {
+  is_bound_at(words, span.first) or is_bound_at(words, span.next_word)
+}
+
 // Returns whether a reading that began or ended just before this word would tear a firm code.
 fn is_bound_at(words: [Word], at: Int) -> Bool { 0 <= at < words.size and words[at].is_bound }

@@ -119,7 +119,7 @@ fn takes_in_quantity(depot: Depot, text: Str, end: Size, ends: [Size]) -> Bool {
   var words = split_words(depot, nearby)
   add_implied_commas(depot, nearby, edit words)
   run = words.filter(word => word.end <= end)
-  has_comma(run) or any at in 1..run.size {
+  crosses_comma(run, Span { first: 0, next_word: run.size }) or any at in 1..run.size {
     shorter = text[..run[at - 1].end]
     ends.has(shorter.size)
       and text[shorter.size..run[at].start].chars.all(char => char.is_space())

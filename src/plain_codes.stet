@@ -30,24 +30,23 @@ fn plain_spans(depot: Depot, note: Str, words: [Word]) -> List<Span> {
   spans
 }
 
-// Returns whether a reading that begins at word `first` cuts through a plain code, and is mostly
+// Returns whether a reading of `span` cuts through a plain code, and is mostly
 // made of what it takes from plain codes. A stocked one has to be wholly made of that, since it's
 // likelier that a quantity made it look partly like another code than that it's stocked by chance.
-fn PlainCodes.are_torn_by(self, reading: Reading, first: Size, words: [Word]) -> Bool {
-  span = Span { first, next_word: reading.next_word }
-  size = reading.finding.code.size
+fn PlainCodes.are_torn_by(self, span: Span, finding: Finding, words: [Word]) -> Bool {
+  size = finding.code.size
 
   // The end of a long code and a quantity often look like a much shorter code, so that can be cut.
-  cuts_through = [@owners[first], @owners[span.next_word - 1]].any(owner => {
+  cuts_through = [@owners[span.first], @owners[span.next_word - 1]].any(owner => {
     owner is some(plain) and not span.covers(plain) and 2 * plain.size_in(words) > size
   })
 
   if not cuts_through or @spans.has(span) { return false }
 
   var taken = 0
-  for at in first..span.next_word {
+  for at in span.first..span.next_word {
     if @owners[at] is not none { taken += words[at].size() }
   }
 
-  if reading.finding.verdict is :stocked(_) { taken == size } else { 2 * taken > size }
+  if finding.verdict is :stocked(_) { taken == size } else { 2 * taken > size }
 }

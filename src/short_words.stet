@@ -89,13 +89,15 @@ fn stands_alone(depot: Depot, written: Str) -> Bool {
   }
 
   bind_firm_codes(depot, written, edit words)
-  best_readings(depot, written, words).get(0)?.next_word == words.size
+  best_readings(depot, written, words).get(0)?.span.next_word == words.size
 }
 
 // Returns whether an implied comma keeps a run of words from being one code. Some of a stocked or
 // printed code's own pieces may look like a code and a short word, so those are never cut.
-fn is_cut_by_comma(depot: Depot, note: Str, run: [Word]) -> Bool {
-  has_comma(run) and not depot.is_stocked_or_printed(note[run[0].start..run[run.size - 1].end])
+fn is_cut_by_comma(depot: Depot, note: Str, words: [Word], span: Span) -> Bool {
+  crosses_comma(words, span) and not depot.is_stocked_or_printed(span.text_in(note, words))
 }
 
-fn has_comma(run: [Word]) -> Bool { run[1..].any(word => word.follows_comma) }
+fn crosses_comma(words: [Word], span: Span) -> Bool {
+  words[span.first + 1..span.next_word].any(word => word.follows_comma)
+}
