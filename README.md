@@ -312,8 +312,8 @@ About your text:
 
 The proofs rely on the claims of Stet's libraries, including the editor's. They don't rule out a
 panic, which is a check that fails while the program runs. For instance, it's checked on every call
-that a near code is stocked, that a code which mustn't be torn has been read, and that a label's
-repair is within one digit of the length that was typed.
+that a near code is stocked, and that a label's repair is within one digit of the length that was
+typed.
 
 ### Only tested
 

@@ -1,7 +1,7 @@
 // The depot's code patterns and its stock list.
 part products
 
-import ./code { Code, code_of, is_code }
+import ./code { Code, code_of, is_code, spelled_by }
 import ./code_tree { CodeTree, NearCodes }
 import ./pattern { Pattern }
 import ./slip { total_cost }
@@ -82,6 +82,10 @@ pub fn Depot.is_stocked_or_printed(self, written: Str) -> Bool {
 // Returns whether a code is written just as its pattern is printed. The dividers have to be the
 // very ones in the pattern's shape, but letters may be small.
 pub fn Depot.is_printed(self, written: Str) -> Bool {
+  claim if result {
+    @patterns.any(pattern => pattern.has_shape(spelled_by(written)))
+  }
+
   @patterns.any(pattern => {
     if written.size != pattern.shape.size { return false }
     code = code_of(written)

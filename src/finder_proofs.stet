@@ -32,7 +32,20 @@ spec fn are_all_words(depot: Depot, words: [Word], note: [u8]) -> Bool {
     and every at in gap_start(words, words.size)..note.size { not is_alphanumeric(note[at]) }
 }
 
-// This is `must_be_marked`, for the words from `first` to `last`.
+spec fn size_of(words: [Word]) -> Int { words.sum(word => word.end - word.start) }
+
+// Each owner is one of the spans, and owns just its own words.
+spec fn are_owned_whole(owners: [Span?], spans: [Span]) -> Bool {
+  every at in 0..owners.size {
+    if owners[at] is some(span) {
+      spans.has(span)
+        and span.first <= at < span.next_word <= owners.size
+        and every other in span.first..span.next_word { owners[other] == span }
+    }
+  }
+}
+
+// The words from `first` to `last` look like a code, and no comma cuts them.
 spec fn is_candidate(depot: Depot, note: [u8], words: [Word], first: Int, last: Int) -> Bool {
   0 <= first <= last < words.size
     and words[first].start <= words[last].end <= note.size
@@ -41,15 +54,55 @@ spec fn is_candidate(depot: Depot, note: [u8], words: [Word], first: Int, last: 
     and depot.patterns.any(
       pattern => pattern.has_shape(spelled_by(note[words[first].start..words[last].end]))
     )
-    and (is_stocked(depot, spelled_by(note[words[first].start..words[last].end]))
+    and (may_cross_comma(depot, note[words[first].start..words[last].end])
       or every at in first + 1..=last { not words[at].follows_comma })
+}
+
+spec fn may_cross_comma(depot: Depot, written: [u8]) -> Bool {
+  is_stocked(depot, spelled_by(written))
+    or any text: Text { text.bytes == written and depot.is_printed(text) }
+}
+
+spec fn are_candidates(spans: [Span], depot: Depot, note: [u8], words: [Word]) -> Bool {
+  every span in spans {
+    is_candidate(depot, note, words, span.first, span.next_word - 1)
+  }
+}
+
+spec fn starts_bound_code(words: [Word], at: Int) -> Bool {
+  not is_bound_at(words, at) and is_bound_at(words, at + 1)
+}
+
+// Words are only bound into candidates.
+spec fn are_bound_into_candidates(depot: Depot, words: [Word], note: [u8]) -> Bool {
+  not is_bound_at(words, 0) and every first in 0..words.size {
+    if starts_bound_code(words, first) {
+      any last in first + 1..words.size {
+        is_candidate(depot, note, words, first, last)
+          and not is_bound_at(words, last + 1)
+          and every at in first + 1..=last { words[at].is_bound }
+      }
+    }
+  }
+}
+
+// Each of the first `count` words is bound unless it begins its owner. Nothing else has changed.
+spec fn are_bound_up_to(count: Int, words: [Word], original: [Word], owners: [Span?]) -> Bool {
+  0 <= count <= words.size == original.size
+    and owners.size == words.size
+    and every at in 0..words.size {
+      Word { ..original[at], is_bound: words[at].is_bound } == words[at]
+    }
+    and every at in 0..count {
+      words[at].is_bound == (owners[at] is some(span) and at > span.first)
+    }
 }
 
 spec fn Reading.starts_at(self, first: Int, words: [Word]) -> Bool {
   0 <= first < @span.next_word <= words.size
     and @finding.start == words[first].start
     and @finding.end == words[@span.next_word - 1].end
-    and not is_bound_at(words, @span.next_word)
+    and tears_nothing(words, first, @span.next_word - 1)
 }
 
 spec fn has_reading_to(readings: [Reading], last: Int) -> Bool {
@@ -69,12 +122,11 @@ spec fn is_settled(
   chosen: Map<Size, Reading>,
   first: Int,
 ) -> Bool {
-  (is_bound_at(words, first) or not is_bound_at(words, first + 1) or chosen.has(first))
-    and every last in first..words.size {
-      if is_candidate(depot, note, words, first, last) and tears_nothing(words, first, last) {
-        any at, _ in chosen { first <= at <= last }
-      }
+  (not starts_bound_code(words, first) or chosen.has(first)) and every last in first..words.size {
+    if is_candidate(depot, note, words, first, last) and tears_nothing(words, first, last) {
+      any at, _ in chosen { first <= at <= last }
     }
+  }
 }
 
 proof fn spelled_sizes_add(note: [u8], start: Int, middle: Int, end: Int) {
@@ -84,9 +136,7 @@ proof fn spelled_sizes_add(note: [u8], start: Int, middle: Int, end: Int) {
 }
 
 proof fn word_adds_its_size(depot: Depot, note: [u8], words: [Word], first: Int, last: Int) {
-  require are_all_words(depot, words, note),
-    are_all_words(depot, words, note),
-    0 <= first <= last < words.size
+  require are_all_words(depot, words, note), 0 <= first <= last < words.size
 
   spec start = words[first].start
   spec earlier = if last == first { 0 } else { spelled_by(note[start..words[last - 1].end]).size }
@@ -97,6 +147,49 @@ proof fn word_adds_its_size(depot: Depot, note: [u8], words: [Word], first: Int,
   prove spelled_by(note[word.start..word.end]).size == word.end - word.start
   if last > first {
     prove spelled_by(note[words[last - 1].end..word.start]).size == 0
+  }
+}
+
+proof fn run_spells_its_size(depot: Depot, note: [u8], words: [Word], first: Int, last: Int) {
+  require are_all_words(depot, words, note), 0 <= first <= last < words.size
+  claim spelled_by(note[words[first].start..words[last].end]).size == size_of(words[first..=last])
+  decreases last
+
+  word_adds_its_size(depot, note, words, first, last)
+  if last > first { run_spells_its_size(depot, note, words, first, last - 1) }
+}
+
+// No candidate reaches a word that isn't joined, or one that makes it longer than any pattern.
+proof fn candidates_end_before(depot: Depot, note: [u8], words: [Word], first: Int, end: Int) {
+  require are_all_words(depot, words, note), 0 <= first <= end <= words.size
+  require end == words.size
+    or (end > first and not words[end].is_joined)
+    or size_of(words[first..=end]) > depot.longest_code_size
+  claim every last in end..words.size { not is_candidate(depot, note, words, first, last) } by {
+    run_spells_its_size(depot, note, words, first, end)
+    spelled_sizes_add(note, words[first].start, words[end].end, words[last].end)
+  }
+}
+
+proof fn owners_are_bound_into_candidates(
+  depot: Depot,
+  note: [u8],
+  original: [Word],
+  words: [Word],
+  spans: [Span],
+  owners: [Span?],
+) {
+  require are_candidates(spans, depot, note, original), are_owned_whole(owners, spans)
+  require are_bound_up_to(words.size, words, original, owners)
+  claim are_bound_into_candidates(depot, words, note)
+
+  prove every first in 0..words.size {
+    if starts_bound_code(words, first) {
+      owners[first + 1] is some(span)
+        and span.first == first
+        and is_candidate(depot, note, words, first, span.next_word - 1)
+        and not is_bound_at(words, span.next_word)
+    }
   }
 }
 

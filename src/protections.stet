@@ -17,6 +17,11 @@ const last_resort_score = 1
 
 // Records the first two protections in the words, for `is_ruled_out` to read.
 fn protect_words(depot: Depot, note: Str, edit words: List<Word>) {
+  proved require are_all_words(depot, words, note)
+  proved require every word in words { not word.follows_comma }
+  claim are_all_words(depot, words, note) and are_commas_implied(depot, words, note)
+  claim are_bound_into_candidates(depot, words, note)
+
   add_implied_commas(depot, note, edit words)
   bind_firm_codes(depot, note, edit words)
 }

@@ -6,7 +6,7 @@ data Reading { span: Span, finding: Finding, score: Int }
 
 // Returns the reading to take at each word, if none before it has taken that word.
 fn best_readings(depot: Depot, note: Str, words: [Word]) -> Map<Size, Reading> {
-  proved require are_all_words(depot, words, note)
+  proved require are_all_words(depot, words, note) and are_bound_into_candidates(depot, words, note)
   claim every at, reading in result {
     reading.starts_at(at, words) and is_truthful(reading.finding, depot, note)
   }
@@ -37,10 +37,6 @@ fn best_readings(depot: Depot, note: Str, words: [Word]) -> Map<Size, Reading> {
         and best.total(totals) > totals[first] {
       totals[first] = best.total(totals)
       chosen[first] = best
-    }
-
-    if is_bound_at(words, first + 1) and not words[first].is_bound and not chosen.has(first) {
-      panic("a firm code always has a reading")
     }
 
     prove is_settled(depot, note, words, chosen, first)
@@ -76,9 +72,10 @@ fn readings_from(
 
   var readings = List<Reading>(), size = 0, has_digit = false
   start = words[first].start
-  for last in first..end_of_run(words, first, depot.longest_code_size + max_slip_growth) {
-    invariant size
-      == if last == first { 0 } else { spelled_by(note.bytes[start..words[last - 1].end]).size }
+  end = end_of_run(words, first, depot.longest_code_size + max_slip_growth)
+  proof candidates_end_before(depot, note, words, first, end)
+  for last in first..end {
+    invariant size == size_of(words[first..last])
     invariant last == first or is_in_one_clause(depot, note, start, words[last - 1].end)
     invariant has_digit or every at in first..last { not words[at].has_digit }
     invariant every at in first..last {
@@ -93,7 +90,7 @@ fn readings_from(
 
     size += words[last].size()
     has_digit = has_digit or words[last].has_digit
-    proof word_adds_its_size(depot, note, words, first, last)
+    proof run_spells_its_size(depot, note, words, first, last)
 
     span = Span { first, next_word: last + 1 }
     if not has_digit or not may_be_code(depot, size) or is_ruled_out(depot, note, words, span) {

@@ -32,7 +32,6 @@ fn add_implied_commas(depot: Depot, note: Str, edit words: List<Word>) {
   proved require are_all_words(depot, words, note)
   proved require every word in words { not word.follows_comma }
   claim are_all_words(depot, words, note) and are_commas_implied(depot, words, note)
-  claim is_bound_at(words, 0) == is_bound_at(old words, 0)
 
   max_size = depot.longest_code_size + max_slip_growth + max_short_word_size
   for first in 0..words.size {

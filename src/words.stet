@@ -17,7 +17,7 @@ fn Word.size(self) -> Int { @end - @start }
 
 fn split_words(depot: Depot, note: Str) -> List<Word> {
   claim are_all_words(depot, result, note)
-  claim every word in result { not word.follows_comma and not word.is_bound }
+  claim every word in result { not word.follows_comma }
 
   var words = List<Word>(), end = 0
   while note.bytes[end..].find_where(is_code_byte) is some(gap_size) {
@@ -81,9 +81,16 @@ fn Span.text_in(self, note: Str, words: [Word]) -> Str {
 // most `max_size` characters. Any code that begins there and is no longer ends within that run.
 fn end_of_run(words: [Word], first: Size, max_size: Int) -> Size {
   require first <= words.size
+  claim first <= result <= words.size
+  claim every at in first + 1..result { words[at].is_joined }
+  claim result == words.size
+    or (result > first and not words[result].is_joined)
+    or size_of(words[first..=result]) > max_size
 
   var size = 0
   for at in first..words.size {
+    invariant size == size_of(words[first..at])
+
     size += words[at].size()
     if size > max_size or (at > first and not words[at].is_joined) { return at }
   }
@@ -109,6 +116,8 @@ fn Winner.of(self, a: Span, b: Span) -> Span {
 // Returns the span that owns each word, if any does. A span owns all of its words if it wins
 // against every span that it overlaps, and otherwise none. So two that partly overlap both lose.
 fn owners_of(spans: [Span], word_count: Size, winner: Winner) -> List<Span?> {
+  claim result.size == word_count and are_owned_whole(result, spans)
+
   var leaders: List<Span?> = List.filled(word_count, none)
   for span in spans {
     for edit leader in leaders[span.first..span.next_word] {
@@ -118,6 +127,9 @@ fn owners_of(spans: [Span], word_count: Size, winner: Winner) -> List<Span?> {
 
   var owners: List<Span?> = List.filled(word_count, none)
   for span in spans {
+    invariant owners.size == word_count and are_owned_whole(owners, spans)
+    invariant every at in 0..word_count { owners[at] is none or owners[at] == leaders[at] }
+
     if leaders[span.first..span.next_word].all(leader => leader == span) {
       for at in span.first..span.next_word { owners[at] = span }
     }
