@@ -105,7 +105,7 @@ fn App.go_to_problem(edit self, direction: Direction) {
 fn App.start_choosing(edit self) {
   if not @note.offers.is_empty() {
     @mode = :choosing(0)
-  } else if @note.current() is none {
+  } else if @note.current_mark() is none {
     @notice = "The cursor isn't at a code. Tab goes to the next problem."
   } else {
     @notice = "There's no repair to offer for this code."

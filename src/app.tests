@@ -187,7 +187,9 @@ test "a repair writes all 14 digits of a product, and nothing else" {
     ("(01)5-09521234107408(10)7", "(01)0-9521234107408(10)7"),
   )
   expect first_repair(typed) == repaired
-  expect app_with(repaired).note.findings() is [finding]
+  mended = app_with(repaired).note
+  expect mended.marks().size == 1
+    and mended.findings() is [finding]
     and finding.role is :product
     and finding.verdict is :stocked(_)
 }

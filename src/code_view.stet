@@ -2,9 +2,10 @@
 import extra/term_ui as ui
 import extra/tui { Run, Style }
 import ./code { is_code_byte }
-import ./depot { padded }
+import ./depot { Verdict, padded }
 import ./finder { Finding }
-import ./label { product_tag }
+import ./label { Label, product_tag }
+import ./marks { Mark }
 import ./note { Note }
 import ./repairs { Repair, code_to_show, code_to_write }
 import ./scrolling { window_around }
@@ -16,33 +17,40 @@ const changed = Style { color: :cyan, bold: true, underline: true }
 // The heading, the count of repairs and the selected one's reason each take a row.
 const rows_around_name = 3
 
-// Each code takes two rows. If they don't all fit, those nearest the cursor are shown.
+// Each mark takes two rows. If they don't all fit, those nearest the cursor are shown.
 pub fn code_list(note: Note, rows: Size) {
-  nearest = note.findings().partition_point(finding => finding.end < note.cursor())
-  (first, end) = window_around(nearest, note.findings().size, rows / 2)
-  current = note.current()
-  for index in first..end {
-    finding = note.findings()[index]
-    ui.styled_text([pointer(index == current), marked_code(finding)], wraps: false)
-    ui.label("    {summary(finding)}")
+  nearest = note.marks().partition_point(mark => mark.end < note.cursor())
+  (first, end) = window_around(nearest, note.marks().size, rows / 2)
+  current = note.current_mark()
+  for mark in note.marks()[first..end] {
+    entry = entry_for(note, mark)
+    ui.styled_text([pointer(mark == current), entry.title], wraps: false)
+    ui.label("    {entry.summary}")
   }
 }
 
-// Returns how many codes have each status, as in "2 ✓  1 ✗".
+// Returns how many marks have each status, as in "2 ✓  1 ✗".
 pub fn tally(note: Note) -> Text {
   counts = Status.all.filter_map(status => {
-    count = note.findings().count(finding => status_of(finding.verdict) == status)
+    count = note.marks().count(mark => mark.status == status)
     if count > 0 { "{count} {status.mark}" } else { none }
   })
 
   if counts.is_empty() { "none" } else { counts.join("  ") }
 }
 
-pub fn code_details(note: Note, columns: Int) {
-  finding = note.findings()[note.current() else return legend(note)]
-  ui.styled_text(heading(finding), wraps: note.offers.is_empty())
-  label_details(note, finding, columns)
-  if note.offers.is_empty() { return ui.text(explanation(finding), style: dim) }
+pub fn details_at_cursor(note: Note, columns: Int) {
+  mark = note.current_mark() else return legend(note)
+  match mark.subject {
+    :finding(index) => code_details(note, note.findings()[index], columns)
+    :bad_date => date_details(note, mark, columns)
+  }
+}
+
+fn code_details(note: Note, finding: Finding, columns: Int) {
+  ui.styled_text(code_entry(finding).heading(), wraps: note.offers.is_empty())
+  if finding.role is :product { label_fields(note, label_at_cursor(note), columns) }
+  if note.offers.is_empty() { return ui.text(explanation(finding.verdict), style: dim) }
 
   count = note.offers.size
   ui.label(
@@ -55,17 +63,21 @@ pub fn code_details(note: Note, columns: Int) {
   })
 }
 
-// Shows the rest of the label that the finding at the cursor is part of.
-fn label_details(note: Note, finding: Finding, columns: Int) {
-  if finding.role is :code { return }
+// An impossible date is shown with the rest of its label.
+fn date_details(note: Note, date: Mark, columns: Int) {
+  found = label_at_cursor(note)
+  product = note.markup.product_mark(found) else panic("a label's product is marked")
+  for mark in [date, product] { ui.styled_text(entry_for(note, mark).heading()) }
+  label_fields(note, found, columns)
+  ui.text("A date is written YYMMDD. Read the label again.", style: dim)
+}
 
-  found = note.markup.label_at(note.cursor()) else panic("a product or a date is in a label")
-  if finding.role is :bad_date {
-    index = note.markup.product_position(found) else panic("a label's product is marked")
-    ui.styled_text(heading(note.findings()[index]))
-  }
+fn label_at_cursor(note: Note) -> read Label {
+  note.markup.label_at(note.cursor()) else panic("a product or a date is in a label")
+}
 
-  // They share a row if they fit, to leave room for the repairs.
+// The fields share a row if they fit, to leave room for the repairs.
+fn label_fields(note: Note, found: Label, columns: Int) {
   fields = found.fields.map(field => found.describe(field, note.text))
   if fields.is_empty() { return }
   row = fields.join("   ")
@@ -79,7 +91,7 @@ pub fn repair_choices(note: Note, selected: Size) {
   count = note.offers.size
   ui.with_size((columns, rows) => {
     spare = rows - rows_to_name(note, selected, columns)
-    if spare >= 1 { ui.styled_text(heading(finding), wraps: false) }
+    if spare >= 1 { ui.styled_text(code_entry(finding).heading(), wraps: false) }
     if spare >= 2 { ui.label("Repair {selected + 1} of {count}:") }
 
     (first, end) = window_around(selected, count, 1 + max(spare - rows_around_name, 0) / 2)
@@ -102,10 +114,6 @@ pub fn rows_to_choose(note: Note, selected: Size, columns: Size) -> Size {
 
 fn rows_to_name(note: Note, selected: Size, columns: Size) -> Size {
   tui.wrap(code_and_name(note.code_to_repair(), note.offers[selected], true), columns).size
-}
-
-fn heading(finding: Finding) -> List<Run> {
-  [marked_code(finding), Run { text: "  {summary(finding)}" }]
 }
 
 fn unselected_repair(finding: Finding, repair: Repair) {
@@ -156,7 +164,23 @@ fn pointer(is_here: Bool) -> Run {
   Run { text: if is_here { "› " } else { "  " } }
 }
 
-fn marked_code(finding: Finding) -> Run {
+// What a mark is on, in its status's style, and a few words about it.
+data Entry { title: Run, summary: Text }
+
+fn Entry.new(status: Status, shown: Str, summary: Str) -> Entry {
+  Entry { title: Run { text: "{status.mark} {shown}", style: status.style }, summary }
+}
+
+fn Entry.heading(self) -> List<Run> { [@title, Run { text: "  {@summary}" }] }
+
+fn entry_for(note: Note, mark: Mark) -> Entry {
+  match mark.subject {
+    :finding(index) => code_entry(note.findings()[index])
+    :bad_date => Entry(mark.status, note.text[mark.start..mark.end], "No such date")
+  }
+}
+
+fn code_entry(finding: Finding) -> Entry {
   formatted = match finding.verdict {
     _ if finding.role is :product => product_tag + finding.code
     :stocked(item) => item.formatted_code()
@@ -164,8 +188,7 @@ fn marked_code(finding: Finding) -> Run {
     :no_pattern => finding.code
   }
 
-  status = status_of(finding.verdict)
-  Run { text: "{status.mark} {formatted}", style: status.style }
+  Entry(status_of(finding.verdict), formatted, summary(finding))
 }
 
 fn summary(finding: Finding) -> Str {
@@ -176,15 +199,13 @@ fn summary(finding: Finding) -> Str {
     :no_pattern => match finding.role {
       :code => "Fits no pattern"
       :product => "Needs 14 digits"
-      :bad_date => "No such date"
     }
   }
 }
 
 // What to say about a code that has no repairs.
-fn explanation(finding: Finding) -> Text {
-  match finding.verdict {
-    _ if finding.role is :bad_date => "A date is written YYMMDD. Read the label again."
+fn explanation(verdict: Verdict) -> Text {
+  match verdict {
     :stocked(item) => "{item.pattern.name}, in the stock list."
     :unknown(pattern) if pattern.check is none => "{pattern.name}, which has no check digit."
     :unknown(pattern) => "{pattern.name}, with the right check digit. It may be a new item."

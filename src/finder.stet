@@ -22,17 +22,11 @@ import ./label_reader
 import ./pattern { dividers }
 import ./slip { max_slip_growth }
 
-// A product or an impossible date is part of a label. Such a date fits no pattern, and its code is
-// just what was typed.
-pub type Role = code | product | bad_date
+// A product is the code in a label.
+pub type Role = code | product
 
 // `start` and `end` are byte offsets in the note.
 pub data Finding { start: Size, end: Size, code: Code, verdict: Verdict, role: Role = :code }
-
-// The cursor is still at a code just after it. Just after a date, it's back in the date's label.
-pub fn Finding.is_at(self, cursor: Size) -> Bool {
-  @start <= cursor <= @end and (cursor < @end or @role is not :bad_date)
-}
 
 // The finding has the code that's written where it points, and the depot's verdict on that code.
 pub spec fn is_truthful(finding: Finding, depot: Depot, note: [u8]) -> Bool {

@@ -46,12 +46,13 @@ pub fn describe(finding: Finding, note: Str) -> Text {
   "{note[finding.start..finding.end]} = {verdict}"
 }
 
-// Returns each item that's offered, with its reason. They're for the code at the note's ^, if it
+// Returns each item that's offered, with its reason. They're for the mark at the note's ^, if it
 // has one, and otherwise for its first.
 pub fn offers_in(depot: Depot, note: Str) -> List<Text> {
   marked = Markup(depot, note.replace("^", ""))
-  cursor = note.find('^') else marked.findings[0].start
-  index = marked.position_at(cursor) else panic("the ^ isn't at a code")
+  cursor = note.find('^') else marked.marks[0].start
+  expect marked.mark_at(cursor) is not none
+  index = marked.position_at(cursor) else return []
   ranked = rank_repairs(depot, marked.prose.value, marked.findings.value, index)
   ranked.map(repair => "{repair.item.name}: {repair.reason()}")
 }

@@ -4,18 +4,21 @@
 import ./code { code_of, spelled_by }
 import ./depot { Depot }
 import ./finder {
-  Finding, Role, are_in_order, find_after_edit, find_codes, is_truthful, overlook_nothing,
+  Finding, are_in_order, find_after_edit, find_codes, is_truthful, overlook_nothing,
 }
 import ./label { Extent, Label, are_laid_out }
 import ./label_reader { find_labels, labels_after_edit }
+import ./marks { Mark, all_marks, are_marks_for, bad_date_mark, follow_each_other }
 
 // `prose` is the note with its labels blanked out, and `codes` are what's found there. `findings`
-// has the labels' products and dates too. It's all copied for each key, so the parts are shared.
+// has the labels' products too, and `marks` their impossible dates as well. It's all copied for
+// each key, so the parts are shared.
 pub data Markup {
   labels: Frozen<List<Label>>,
   prose: Frozen<Text>,
   codes: Frozen<List<Finding>>,
   findings: Frozen<List<Finding>>,
+  marks: Frozen<List<Mark>>,
 }
 
 // No code runs across a comma, and it doesn't end a sentence.
@@ -29,6 +32,10 @@ pub spec fn Markup.describes(self, depot: Depot, note: [u8]) -> Bool {
     and every code in @codes.value { @findings.has(code) }
     and every finding in @findings.value { suits_role(finding, depot, note, @labels.value) }
     and are_in_order(@findings.value)
+    and are_marks_for(@marks.value, @findings.value)
+    and every mark in @marks.value {
+      mark.subject is :finding(_) or is_on_a_date(mark, @labels.value)
+    }
     and if @labels.is_empty() { @prose.bytes == note and @findings.value == @codes.value }
 }
 
@@ -55,15 +62,20 @@ spec fn suits_role(finding: Finding, depot: Depot, note: [u8], labels: [Label]) 
       and every at in finding.start..finding.end { not is_in_label(labels, at) }
     :product => finding.code.bytes == spelled_by(note[finding.start..finding.end])
       and finding.verdict == depot.judge_product(finding.code)
-      and any found in labels { lies_at(finding, found, found.product) }
-    :bad_date => finding.verdict is :no_pattern and any found in labels {
-      any field in found.fields { field.kind.is_date and lies_at(finding, found, field.value) }
+      and any found in labels { lies_at(finding.start, finding.end, found, found.product) }
+  }
+}
+
+spec fn is_on_a_date(mark: Mark, labels: [Label]) -> Bool {
+  any found in labels {
+    any field in found.fields {
+      field.kind.is_date and lies_at(mark.start, mark.end, found, field.value)
     }
   }
 }
 
-spec fn lies_at(finding: Finding, found: Label, extent: Extent) -> Bool {
-  finding.start == found.start + extent.start and finding.end == found.start + extent.end
+spec fn lies_at(start: Int, end: Int, found: Label, extent: Extent) -> Bool {
+  start == found.start + extent.start and end == found.start + extent.end
 }
 
 pub fn Markup.new(depot: Depot, note: Str) -> Markup {
@@ -112,7 +124,7 @@ fn assemble(
   findings = if labels.is_empty() {
     codes
   } else {
-    others = label_findings(depot, note, labels)
+    others = products_of(depot, note, labels)
     prove every code in codes.value {
       every other in others { are_apart(code, other) }
     } by {
@@ -122,7 +134,15 @@ fn assemble(
     Frozen.of(merged(codes.value, others))
   }
 
-  Markup { labels: Frozen.of(labels), prose: Frozen.of(prose), codes, findings }
+  dates = bad_dates_of(note, labels)
+  prove every date in dates {
+    every finding in findings.value { finding.end <= date.start or date.end <= finding.start }
+  } by {
+    date_is_apart(date, finding, depot, note, labels)
+  }
+
+  marks = Frozen.of(all_marks(findings.value, dates))
+  Markup { labels: Frozen.of(labels), prose: Frozen.of(prose), codes, findings, marks }
 }
 
 proof fn code_is_apart(code: Finding, other: Finding, depot: Depot, note: [u8], labels: [Label]) {
@@ -134,49 +154,58 @@ proof fn code_is_apart(code: Finding, other: Finding, depot: Depot, note: [u8], 
   prove if overlap < other.end { is_in_label(labels, overlap) }
 }
 
-fn label_findings(depot: Depot, note: Str, labels: [Label]) -> List<Finding> {
+proof fn date_is_apart(date: Mark, finding: Finding, depot: Depot, note: [u8], labels: [Label]) {
+  require are_laid_out(labels, note.size), is_on_a_date(date, labels)
+  require suits_role(finding, depot, note, labels)
+  claim finding.end <= date.start or date.end <= finding.start
+
+  overlap = max(date.start, finding.start)
+  prove if overlap < date.end { is_in_label(labels, overlap) }
+}
+
+fn products_of(depot: Depot, note: Str, labels: [Label]) -> List<Finding> {
   proved require are_laid_out(labels, note.size)
-  claim every finding in result {
-    finding.role is not :code and suits_role(finding, depot, note, labels)
+  claim every product in result {
+    product.role is :product and suits_role(product, depot, note, labels)
   }
 
   claim are_in_order(result)
 
-  var findings = List<Finding>()
+  labels.map(found => {
+    (start, end) = (found.start + found.product.start, found.start + found.product.end)
+    code = code_of(note[start..end])
+    Finding { start, end, verdict: depot.judge_product(code), code, role: :product }
+  })
+}
+
+fn bad_dates_of(note: Str, labels: [Label]) -> List<Mark> {
+  proved require are_laid_out(labels, note.size)
+  claim are_bad_dates(result, labels)
+
+  var dates = List<Mark>()
   for done, found in labels {
-    invariant every finding in findings {
-      finding.role is not :code and suits_role(finding, depot, note, labels)
-    }
+    invariant are_bad_dates(dates, labels)
+    invariant done == labels.size or every date in dates { date.end <= labels[done].start }
 
-    invariant done == labels.size or every finding in findings { finding.end <= labels[done].start }
-
-    findings.push(finding_at(depot, note, found, found.product, :product))
     for at, field in found.fields {
-      invariant every finding in findings {
-        finding.role is not :code and suits_role(finding, depot, note, labels)
-      }
-
-      invariant every finding in findings {
-        finding.end <= found.start + (found.fields.get(at)?.value.start else found.size)
+      invariant are_bad_dates(dates, labels)
+      invariant every date in dates {
+        date.end <= found.start + (found.fields.get(at)?.value.start else found.size)
       }
 
       if found.is_bad_date(field, note) {
-        findings.push(finding_at(depot, note, found, field.value, :bad_date))
+        dates.push(bad_date_mark(found.start + field.value.start, found.start + field.value.end))
       }
     }
   }
 
-  findings
+  dates
 }
 
-fn finding_at(depot: Depot, note: Str, found: Label, extent: Extent, role: Role) -> Finding {
-  (start, end) = (found.start + extent.start, found.start + extent.end)
-  if role is :bad_date {
-    return Finding { start, end, code: note[start..end], verdict: :no_pattern, role }
+spec fn are_bad_dates(dates: [Mark], labels: [Label]) -> Bool {
+  follow_each_other(dates) and every date in dates {
+    date.subject is :bad_date and date.status is :invalid and is_on_a_date(date, labels)
   }
-
-  code = code_of(note[start..end])
-  Finding { start, end, verdict: depot.judge_product(code), code, role }
 }
 
 spec fn are_apart(a: Finding, b: Finding) -> Bool {
@@ -234,27 +263,28 @@ pub fn Markup.label_at(self, cursor: Size) -> read Label? {
   @labels.first_where(found => found.start <= cursor <= found.end())
 }
 
-// Returns the position in `findings` of the one at the cursor. Elsewhere in a label, that's its
-// product.
-pub fn Markup.position_at(self, cursor: Size) -> Size? {
-  claim if result is some(index) {
-    index < @findings.size
-      and (@findings[index].start <= cursor <= @findings[index].end or any found in @labels.value {
+// Returns the mark at the cursor. Elsewhere in a label, that's its product's.
+pub fn Markup.mark_at(self, cursor: Size) -> Mark? {
+  claim if result is some(mark) {
+    @marks.has(mark)
+      and (mark.start <= cursor <= mark.end or any found in @labels.value {
         found.start <= cursor <= found.start + found.size
-          and @findings[index].start == found.start + found.product.start
+          and mark.start == found.start + found.product.start
       })
   } else {
-    every finding in @findings.value {
-      cursor < finding.start
-        or cursor > finding.end
-        or (cursor == finding.end and finding.role is :bad_date)
+    every mark in @marks.value {
+      cursor < mark.start or cursor > mark.end or (cursor == mark.end and mark.subject is :bad_date)
     }
   }
 
-  @findings.find_where(finding => finding.is_at(cursor))
-    else @product_position(try @label_at(cursor))
+  @marks.first_where(mark => mark.is_at(cursor)) else @product_mark(try @label_at(cursor))
 }
 
-pub fn Markup.product_position(self, found: Label) -> Size? {
-  @findings.find_where(finding => finding.start == found.start + found.product.start)
+pub fn Markup.product_mark(self, found: Label) -> Mark? {
+  @marks.first_where(mark => mark.start == found.start + found.product.start)
+}
+
+// Returns the position in `findings` of the code or product at the cursor.
+pub fn Markup.position_at(self, cursor: Size) -> Size? {
+  if @mark_at(cursor)?.subject is some(:finding(index)) { index } else { none }
 }

@@ -1,7 +1,12 @@
 import ./helpers { demo_depot, depot_of, describe, mixed_depot, picked_from }
 
+// Returns each thing that's marked as it's written, with its kind and what's said of it.
 fn marked_in(depot: Depot, note: Str) -> List<Text> {
-  Markup(depot, note).findings.map(finding => "{finding.role.name} {describe(finding, note)}")
+  markup = Markup(depot, note)
+  markup.marks.map(mark => match mark.subject {
+    :finding(at) => "{markup.findings[at].role.name} {describe(markup.findings[at], note)}"
+    :bad_date => "bad_date {note[mark.start..mark.end]} = {mark.status.name}"
+  })
 }
 
 fn marked(note: Str) -> List<Text> { marked_in(demo_depot(), note) }
@@ -24,7 +29,7 @@ test "labels, impossible dates and other codes are marked in order" {
   expect marked(note) == [
     "code DP-482913-1 = Infusion pump battery",
     masks,
-    "bad_date 270229 = misshapen",
+    "bad_date 270229 = invalid",
     "product 19521234338601 = Saline 0.9% 500 ml, case of 20",
     "code 9521234104725 = wrong",
   ]
@@ -32,7 +37,7 @@ test "labels, impossible dates and other codes are marked in order" {
 
 test "a date's field is never a code, even if it spells a stocked one" {
   expect marked("(01)09521234107408(11)9521234104728")
-    == [masks, "bad_date 9521234104728 = misshapen"]
+    == [masks, "bad_date 9521234104728 = invalid"]
 }
 
 test "what only looks like part of a label is read as any other text" {

@@ -3,6 +3,7 @@ import extra/tui { Editor, Event }
 import ./code { layout_of, spelled_by }
 import ./depot { Depot }
 import ./finder { Finding }
+import ./marks { Mark }
 import ./markup { Markup }
 import ./repairs { Repair, are_for_code, code_to_write, is_sound, rank_repairs, rewrite }
 
@@ -46,7 +47,11 @@ pub fn Note.cursor(self) -> Size { @editor.before_cursor.size }
 
 pub fn Note.findings(self) -> [Finding] { @markup.findings.value }
 
-// Returns the position in `findings` of the one at the cursor.
+pub fn Note.marks(self) -> [Mark] { @markup.marks.value }
+
+pub fn Note.current_mark(self) -> Mark? { @markup.mark_at(@cursor()) }
+
+// Returns the position in `findings` of the code or product at the cursor.
 pub fn Note.current(self) -> Size? { @markup.position_at(@cursor()) }
 
 pub fn Note.code_to_repair(self) -> read Finding {
@@ -129,22 +134,20 @@ fn move_rows(edit editor: Editor, rows: Int, page: Page) {
 
 pub type Direction = forward | backward
 
-// Moves to the nearest code that isn't stocked, going on past either end of the note. Returns false
-// if there's none.
+// Moves to the nearest invalid or unknown code, or impossible date, going on past either end of the
+// note. Returns false if there's none.
 pub fn Note.go_to_problem(edit self, direction: Direction) -> Bool {
   claim @text == old @text
 
-  problems = @findings().filter(finding => finding.verdict is not :stocked(_))
+  problems = @marks().filter(mark => mark.status is not :stocked)
   nearest = match direction {
     :forward => problems.first_where(problem => problem.start > @cursor()) else problems.first()
-    :backward => {
-      problems.last_where(problem => problem.end <= @cursor() and not problem.is_at(@cursor()))
-        else problems.last()
-    }
+    :backward => problems.last_where(problem => problem.is_before(@cursor())) else problems.last()
   }
 
   start = nearest?.start else return false
   @update((edit editor) => editor.set_cursor(start))
+  prove @editor.contents() == (old @editor).contents()
   true
 }
 
@@ -154,11 +157,11 @@ pub fn Note.apply_repair(edit self, choice: Size) {
   claim (old self).is_repaired_in(@text, choice)
 
   finding = @code_to_repair()
-  prove finding.role is not :bad_date
   prove finding.role is :product or finder.is_truthful(finding, @depot.value, @text)
   repaired = rewrite(@text[finding.start..finding.end], @offers[choice].item, finding.role)
   (before, after) = (@text[..finding.start] + repaired, copy @text[finding.end..])
   @update((edit editor) => set_text(edit editor, before, after))
+  prove @text.bytes == before.bytes + after.bytes
 }
 
 // The library doesn't claim this itself.
@@ -176,8 +179,7 @@ pub spec fn Note.is_repaired_in(self, edited: [u8], choice: Int) -> Bool {
   finding = @markup.findings[index]
   text = @text.bytes
   end = finding.end + edited.size - text.size
-  finding.role is not :bad_date
-    and finding.start <= end
+  finding.start <= end
     and edited[..finding.start] == text[..finding.start]
     and edited[end..] == text[finding.end..]
     and spelled_by(edited[finding.start..end]) == code_to_write(offer.item, finding.role).bytes
@@ -198,6 +200,13 @@ fn Note.update(edit self, change: fn(edit Editor)) {
 
 // The nearby words come from the prose, so that a label's "(10)" isn't taken for a size.
 fn offers_at(depot: Depot, markup: Markup, cursor: Size) -> List<Repair> {
+  claim every repair in result { is_sound(repair, depot) }
+  claim if markup.position_at(cursor) is some(index) {
+    are_for_code(result, depot, markup.findings.value, index)
+  } else {
+    result.is_empty()
+  }
+
   index = markup.position_at(cursor) else return []
   rank_repairs(depot, markup.prose.value, markup.findings.value, index)
 }

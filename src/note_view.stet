@@ -2,7 +2,6 @@
 import extra/tui { Editor, Frame, StyledRange }
 import ./note { Note }
 import ./scrolling { window_around }
-import ./status { status_of }
 
 // A long note scrolls to keep the cursor in the middle, so both sides of a code can be read.
 pub fn draw_note(note: Note, edit frame: Frame) {
@@ -36,12 +35,12 @@ fn lines_around(text: [u8], cursor: Size, count: Size) -> (Size, Size) {
 
 // The ranges are counted from `start`.
 fn highlights(note: Note, start: Size, end: Size) -> List<StyledRange> {
-  note.findings().filter_map(finding => {
-    if finding.end <= start or finding.start >= end { return none }
+  note.marks().filter_map(mark => {
+    if mark.end <= start or mark.start >= end { return none }
     StyledRange {
-      start: max(finding.start, start) - start,
-      end: min(finding.end, end) - start,
-      style: status_of(finding.verdict).style,
+      start: max(mark.start, start) - start,
+      end: min(mark.end, end) - start,
+      style: mark.status.style,
     }
   })
 }

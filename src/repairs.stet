@@ -35,8 +35,6 @@ pub spec fn are_for_code(repairs: [Repair], depot: Depot, findings: [Finding], i
 // Returns none if that code isn't to be offered for `findings[index]`.
 spec fn slips_to_offer(meant: Code, depot: Depot, findings: [Finding], index: Int) -> List<Slip>? {
   finding = findings[index]
-  if finding.role is :bad_date { return none }
-
   (near, wider) = if finding.role is :code {
     (depot.near(finding.code), depot.within_two_slips(finding.code))
   } else {
@@ -63,7 +61,6 @@ fn near_codes(depot: Depot, finding: Finding) -> NearCodes {
   match finding.role {
     :code => depot.near(finding.code)
     :product => depot.near_product(finding.code)
-    :bad_date => Map()
   }
 }
 
@@ -74,7 +71,6 @@ fn long_shots(depot: Depot, finding: Finding) -> NearCodes {
     _ if finding.verdict is not :unknown(_) => Map()
     :code => depot.within_two_slips(finding.code)
     :product => depot.within_two_slips_of_product(finding.code)
-    :bad_date => Map()
   }
 }
 

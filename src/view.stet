@@ -2,7 +2,7 @@
 import extra/term_ui as ui
 import extra/tui { Run, Style }
 import ./app { App }
-import ./code_view { code_details, code_list, repair_choices, rows_to_choose, tally }
+import ./code_view { code_list, details_at_cursor, repair_choices, rows_to_choose, tally }
 import ./note { Page }
 import ./note_view { draw_note }
 
@@ -71,7 +71,7 @@ fn details_panel(app: App, columns: Size, rows: Size) {
     () => if selected is some(index) {
       repair_choices(app.note, index)
     } else {
-      code_details(app.note, columns - border)
+      details_at_cursor(app.note, columns - border)
     },
   )
 }
