@@ -1,5 +1,5 @@
 // The depot's code patterns and its stock list.
-part products
+part products, searches
 
 import ./code { Code, code_of, is_code, spelled_by }
 import ./code_tree { CodeTree, NearCodes }
@@ -92,18 +92,3 @@ pub fn Depot.is_printed(self, written: Str) -> Bool {
     pattern.fits(code) and pattern.format(code) == written.upper_ascii()
   })
 }
-
-// Returns the stocked codes that may have been meant. A code that's known to be wrong gets the
-// widest search. For any other, a code that's two slips away is likely to be a coincidence.
-pub fn Depot.near(self, code: Str) -> NearCodes {
-  match @judge(code) {
-    :stocked(_) => Map()
-    :wrong_check_digit(_) => @stocked_codes.near(code, 2)
-    :unknown(_) | :no_pattern => @stocked_codes.near(code, 1)
-  }
-}
-
-pub fn Depot.within_one_slip(self, code: Str) -> NearCodes { @stocked_codes.near(code, 1) }
-
-// This is the widest search, whatever the code's verdict.
-pub fn Depot.within_two_slips(self, code: Str) -> NearCodes { @stocked_codes.near(code, 2) }

@@ -1,4 +1,4 @@
-import ./helpers { demo_depot, depot_of, mixed_depot }
+import ./helpers { depot_of, mixed_depot }
 
 fn small_depot() -> Depot {
   var depot = Depot([Pattern("Product", "#### ####", :gs1), Pattern("Part", "########", :luhn)])
@@ -52,33 +52,4 @@ test "a code is a GS1 code if any GS1 pattern accepts it, and it has only digits
     "code,name\n96385074,Tape\nA73513537,Valve",
   )
   expect depot.judge_product("00000096385074") is :stocked(_)
-  expect depot.near_product("00000073513537").is_empty()
-}
-
-test "a product is only offered the items that it could become" {
-  expect mixed_depot().near_product("09521234107409").keys() == ["09521234107408"]
-  expect mixed_depot().near_product(each("00000096385075", "00036000291452")).is_empty()
-}
-
-fn slips_to(typed: Str, meant: Str) -> Text? {
-  near = demo_depot().near_product(typed)
-  (try near.get(meant)).map(each_slip => each_slip.describe()).join(", ")
-}
-
-test "a product's slips are counted against the padded code" {
-  masks = "9521234107408"
-  expect slips_to("90521234107408", masks) == "9 and 0 swapped"
-  expect slips_to("19521234107409", masks) == "1 typed for 0, 9 typed for 8"
-  expect slips_to("009521234107408", masks) == "an extra 0"
-
-  // The first of these is valid, so it isn't offered a code that's two slips away.
-  expect slips_to(each("19521234107405", "009521234107409"), masks) is none
-}
-
-test "thirteen digits are offered the repairs both with a zero in front and without" {
-  expect slips_to("9521234338601", "9521234338604") == "1 typed for 4"
-  expect slips_to("1521234338601", "19521234338601") == "9 left out"
-
-  // A code that's found both ways gets the likelier slip, and these keys are neighbors.
-  expect slips_to("9521234338601", "19521234338601") == "0 typed for 1"
 }

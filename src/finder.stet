@@ -17,7 +17,7 @@ part words
 import unicode
 import ./code { Code, code_of, is_alphanumeric, is_code_byte, spelled_by }
 import ./code_tree { NearCodes }
-import ./depot { Depot, Verdict, product_size }
+import ./depot { Depot, Verdict, product_size, reach_of }
 import ./label_reader
 import ./pattern { dividers }
 import ./slip { max_slip_growth }

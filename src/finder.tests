@@ -41,8 +41,9 @@ fn has_rival_inside(depot: Depot, written: Str) -> Bool {
       part = pieces[first..end].join("").upper_ascii().utf8_lossy()
       is_rival = match depot.judge(part) {
         :stocked(_) | :unknown(_) => true
-        :wrong_check_digit(_) => depot.near(part).size > 0 or 2 * part.size <= code_of(written).size
-        :no_pattern => depot.near(part).size > 0 and part.size >= 7
+        :wrong_check_digit(_) =>
+          depot.near(part, 2).size > 0 or 2 * part.size <= code_of(written).size
+        :no_pattern => depot.near(part, 1).size > 0 and part.size >= 7
       }
 
       if is_rival { return true }

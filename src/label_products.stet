@@ -137,8 +137,10 @@ fn looks_complete(depot: Depot, text: Str, end: Size) -> Bool {
 // This is `score_of`, for a product. Fourteen valid digits aren't cut down to make a slip.
 fn product_score(depot: Depot, written: Str) -> Int {
   digits = code_of(written)
-  fewest_slips = depot.near_product(digits).map((_, slips) => slips.size).min()
-  evidence: Evidence = match depot.judge_product(digits) {
+  verdict = depot.judge_product(digits)
+  near = depot.near_product(digits, reach_of(verdict).usual)
+  fewest_slips = near.map((_, slips) => slips.size).min()
+  evidence: Evidence = match verdict {
     :stocked(_) => :stocked
     :unknown(_) if digits.size == product_size => :one_slip_from_stock
     _ if fewest_slips == 1 => :one_slip_from_stock

@@ -67,65 +67,3 @@ fn Depot.item_for(self, product: Str) -> read Item? {
 pub fn Depot.is_gs1(self, code: Str) -> Bool {
   @patterns.any(kind => kind.check == :gs1 and kind.accepts(code))
 }
-
-// This is `near`, for a product. The codes are as they're stocked, without their padding.
-pub fn Depot.near_product(self, digits: Str) -> NearCodes {
-  max_slips = match @judge_product(digits) {
-    :stocked(_) => return Map()
-    :wrong_check_digit(_) => 2
-    :unknown(_) | :no_pattern => 1
-  }
-
-  var near = @near_padded(padded(digits), max_slips)
-  if digits.size < product_size { add_likeliest(edit near, @near_padded(digits, 1)) }
-  near
-}
-
-fn add_likeliest(edit near: NearCodes, others: NearCodes) {
-  for code, slips in others {
-    edit likeliest = near.get_or_insert(code, slips)
-    if total_cost(slips) < total_cost(likeliest) { likeliest = slips }
-  }
-}
-
-// This is `within_two_slips`, for a product.
-pub fn Depot.within_two_slips_of_product(self, digits: Str) -> NearCodes {
-  @near_padded(padded(digits), 2)
-}
-
-// Returns the products that a code outside a label may have been copied from, with more or fewer
-// zeros in front than they're stocked with. It leaves out those that are as near without that.
-pub fn Depot.near_but_for_zeros(self, code: Str) -> NearCodes {
-  max_slips = match @judge(code) {
-    :stocked(_) => return Map()
-    :wrong_check_digit(_) | :unknown(_) => 2
-    :no_pattern => 1
-  }
-
-  var near = @near_padded(code, max_slips)
-  if code.size < product_size and @patterns.any(kind => kind.check == :gs1 and kind.fits(code)) {
-    // There can't be a slip in a zero that wasn't typed.
-    zeros = "0".repeat(product_size - code.size)
-    var shorter = @near_padded(zeros + code, max_slips)
-    shorter.retain((meant, _) => padded(meant).starts_with(zeros))
-    add_likeliest(edit near, shorter)
-  }
-
-  for meant, _ in @stocked_codes.near(code, max_slips) {
-    if @item_for(padded(meant)) is some(item) and @is_gs1(meant) { _ = near.swap_remove(item.code) }
-  }
-
-  near
-}
-
-fn Depot.near_padded(self, typed: Str, max_slips: Size) -> NearCodes {
-  var near: NearCodes = Map()
-  for size in 1..=product_size {
-    if not @patterns.any(kind => kind.check == :gs1 and kind.slots.size == size) { continue }
-    for code, slips in @stocked_codes.near(typed, max_slips, product_size - size) {
-      if code.size == size and @item_for(padded(code))?.code == code { near[code] = slips }
-    }
-  }
-
-  near
-}

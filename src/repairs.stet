@@ -1,11 +1,11 @@
-// What the typist may have meant by a code, and how to write it in place of what they typed.
+// Puts the offers for a code in order, and writes the chosen one in place of what was typed.
 import ./code { Code, code_of, is_code_byte, layout_of, spelled_by }
-import ./code_tree { NearCodes }
 import ./depot { Depot, Item, padded, pads_to }
 import ./finder { Finding, Role }
 import ./label { product_tag }
 import ./mentions { Mention, Surroundings }
-import ./repeats { Repeats, is_on_a_label, is_repeated, repeat_points }
+import ./offers { find_offers, slips_to_offer }
+import ./repeats { is_repeated, repeat_points }
 import ./slip { Slip, total_cost }
 
 pub data Repair { item: Item, slips: List<Slip>, mention: Mention, is_repeat: Bool }
@@ -32,66 +32,8 @@ pub spec fn are_for_code(repairs: [Repair], depot: Depot, findings: [Finding], i
     }
 }
 
-// Returns none if that code isn't to be offered for `findings[index]`.
-spec fn slips_to_offer(meant: Code, depot: Depot, findings: [Finding], index: Int) -> List<Slip>? {
-  finding = findings[index]
-  (near, wider) = if finding.role is :code {
-    (depot.near(finding.code), depot.within_two_slips(finding.code))
-  } else {
-    (depot.near_product(finding.code), depot.within_two_slips_of_product(finding.code))
-  }
-
-  is_long_shot = finding.verdict is :unknown(_) and is_repeated(meant, depot, findings, index)
-  if near.has(meant) {
-    near.get(meant)
-  } else if is_long_shot and wider.has(meant) {
-    wider.get(meant)
-  } else if finding.role is :code and is_on_a_label(meant, depot, findings, index) {
-    depot.near_but_for_zeros(finding.code).get(meant)
-  } else {
-    none
-  }
-}
-
 spec fn is_offered(meant: Code, repairs: [Repair]) -> Bool {
   any repair in repairs { repair.item.code == meant }
-}
-
-fn near_codes(depot: Depot, finding: Finding) -> NearCodes {
-  match finding.role {
-    :code => depot.near(finding.code)
-    :product => depot.near_product(finding.code)
-  }
-}
-
-// Two slips can pass a check by chance, so an unknown code is also offered any of these that's a
-// repeat. They're kept apart from `near_codes`, since that search also decides what's marked.
-fn long_shots(depot: Depot, finding: Finding) -> NearCodes {
-  match finding.role {
-    _ if finding.verdict is not :unknown(_) => Map()
-    :code => depot.within_two_slips(finding.code)
-    :product => depot.within_two_slips_of_product(finding.code)
-  }
-}
-
-// A code outside a label is also offered any of these that's a label's product in the note.
-fn with_other_zeros(depot: Depot, finding: Finding) -> NearCodes {
-  if finding.role is :code { depot.near_but_for_zeros(finding.code) } else { Map() }
-}
-
-fn add_repeats(edit near: NearCodes, wider: NearCodes, is_repeat: pure fn(Code) -> Bool) {
-  claim every meant: Code {
-    near.get(meant)
-      == if (old near).has(meant) or not is_repeat(meant) {
-        (old near).get(meant)
-      } else {
-        wider.get(meant)
-      }
-  }
-
-  for code, slips in wider {
-    if not near.has(code) and is_repeat(code) { near[code] = slips }
-  }
 }
 
 // Returns the repairs for `findings[index]`, with the likeliest first.
@@ -99,41 +41,30 @@ pub fn rank_repairs(depot: Depot, note: Str, findings: [Finding], index: Size) -
   claim every repair in result { is_sound(repair, depot) }
   claim are_for_code(result, depot, findings, index)
 
-  var near = near_codes(depot, findings[index])
-  wider = long_shots(depot, findings[index])
-  copied = with_other_zeros(depot, findings[index])
-  if near.is_empty() and wider.is_empty() and copied.is_empty() { return [] }
-
-  repeats = Repeats(depot, findings, index)
-  add_repeats(edit near, wider, meant => repeats.has(depot, meant))
-  add_repeats(edit near, copied, meant => repeats.has_product(depot, meant))
-  prove every meant: Code {
-    near.get(meant) == slips_to_offer(meant, depot, findings, index)
-  }
-
-  if near.is_empty() { return [] }
+  offered = find_offers(depot, findings, index)
+  if offered.is_empty() { return [] }
 
   surroundings = Surroundings(note, findings, index)
   var repairs = List<Repair>()
-  for code, slips in near {
+  for code, offer in offered {
     invariant every repair in repairs {
-      near.get(repair.item.code) == repair.slips
+      offered.get(repair.item.code)?.slips == repair.slips
         and repair.is_repeat == is_repeated(repair.item.code, depot, findings, index)
         and not _rest.has(repair.item.code)
         and repairs.count(other => other.item.code == repair.item.code) == 1
     }
 
-    invariant every meant, _ in near {
+    invariant every meant, _ in offered {
       _rest.has(meant) or any repair in repairs { repair.item.code == meant }
     }
 
     item = depot.items.get(code) else panic("only stocked codes are indexed")
     mention = surroundings.mention_of(item.name)
-    repairs.push(Repair { item, slips, mention, is_repeat: repeats.has(depot, code) })
+    repairs.push(Repair { item, slips: offer.slips, mention, is_repeat: offer.is_repeat })
   }
 
   repairs.sort_by(repair => (repair.total(), repair.item.code[..]))
-  prove every meant, _ in near { is_offered(meant, repairs) }
+  prove every meant, _ in offered { is_offered(meant, repairs) }
   repairs
 }
 

@@ -32,7 +32,7 @@ fn score_of(depot: Depot, finding: Finding, written: Str) -> Int? {
       if score >= size * Evidence.two_slips_from_stock.points { return score }
       max(
         size * Evidence.has_shape.points,
-        near_miss_score(depot.near(finding.code), finding.code) else 0,
+        near_miss_score(depot.near(finding.code, 2), finding.code) else 0,
       )
     }
     :no_pattern if size < min_misshapen_size => none
@@ -43,9 +43,7 @@ fn score_of(depot: Depot, finding: Finding, written: Str) -> Int? {
   }
 }
 
-fn one_slip_score(depot: Depot, code: Str) -> Int? {
-  near_miss_score(depot.within_one_slip(code), code)
-}
+fn one_slip_score(depot: Depot, code: Str) -> Int? { near_miss_score(depot.near(code, 1), code) }
 
 // An extra character scores nothing, since it's as likely to be a quantity beside the code.
 fn near_miss_score(near: NearCodes, code: Str) -> Int? {
