@@ -22,6 +22,18 @@ pub type App {
 // What the caller has to do after a key.
 pub type Request = carry_on | save(replacing: List<u8>) | save_and_quit | quit
 
+// What a key asks for while the note is being edited, if it isn't one for the editor itself.
+type Command = save | quit | choose_repair | go_to_problem(Direction)
+
+table command_for(event: Event) -> Command? {
+  :key(:char('s'), :ctrl)       => :save
+  :key(:char('q' | 'c'), :ctrl) => :quit
+  :key(:char('r'), :ctrl)       => :choose_repair
+  :key(:tab, :plain)            => :go_to_problem(:forward)
+  :key(:tab, :shift)            => :go_to_problem(:backward)
+  else                          => none
+}
+
 pub fn App.new(take note: Note, notice: Str = "") -> App { App { saved: note.text, note, notice } }
 
 pub fn App.is_modified(self) -> Bool { @note.text != @saved }
@@ -83,14 +95,13 @@ pub fn App.handle(edit self, event: Event, page: Page) -> Request {
 fn App.handle_editing(edit self, event: Event, page: Page) -> Request {
   require @mode is :editing
 
-  match event {
-    :key(:char('s'), :ctrl) => return :save(copy @saved.bytes)
-    :key(:char('q' | 'c'), :ctrl) if @is_modified() => @mode = :confirming_quit
-    :key(:char('q' | 'c'), :ctrl) => return :quit
-    :key(:char('r'), :ctrl) => @start_choosing()
-    :key(:tab, :plain) => @go_to_problem(:forward)
-    :key(:tab, :shift) => @go_to_problem(:backward)
-    else => @note.handle(event, page)
+  match command_for(event) {
+    none => @note.handle(event, page)
+    some(:save) => return :save(copy @saved.bytes)
+    some(:quit) if @is_modified() => @mode = :confirming_quit
+    some(:quit) => return :quit
+    some(:choose_repair) => @start_choosing()
+    some(:go_to_problem(direction)) => @go_to_problem(direction)
   }
 
   :carry_on
@@ -151,11 +162,15 @@ fn App.handle_answer(edit self, event: Event) -> Request {
 pub fn App.text_after(self, events: [Event], page: Page) -> Text {
   if @mode is not :editing { return @note.text }
 
-  end = events.find_where(event => {
-    event is :key(:char('r' | 'q' | 'c'), :ctrl) | :key(:tab, :plain | :shift)
-  })
+  var edits = List<Event>()
+  for event in events {
+    match command_for(event) {
+      none => edits.push(event)
+      some(:save) => {}
+      some(:quit | :choose_repair | :go_to_problem(_)) => break
+    }
+  }
 
-  edits = events[..end else events.size].filter(event => event is not :key(:char('s'), :ctrl))
   @note.text_after(edits, page)
 }
 
