@@ -5,49 +5,50 @@ import extra/tui { Event }
 import ./app { App }
 import ./note { Page }
 
-pub shared port Desk = Tray {
+pub shared port Desk = DeskState {
   add_key,
   first_key,
   finish_key,
   waiting_keys,
-  shown,
+  shown_app,
   stop_showing,
   page,
   set_page,
 }
 
-// A key stays in `waiting` until it has been handled. `app` is what to draw, if anything.
-pub type Tray {
-  waiting: Deque<Event> = Deque(),
-  app: Frozen<App>?,
-  room: Page = Page { columns: 0, rows: 0 },
+// Each task waits for one of these.
+pub const key_came = Notify.new()
+pub const app_changed = Notify.new()
+
+// A key is waiting until it has been handled. `shown_app` is what to draw, if anything.
+pub type DeskState {
+  waiting_keys: Deque<Event> = Deque(),
+  shown_app: Frozen<App>?,
+  page: Page = Page { columns: 0, rows: 0 },
 }
 
-pub fn Tray.new(app: Frozen<App>) -> Tray { Tray { app } }
+pub fn DeskState.new(app: Frozen<App>) -> DeskState { DeskState { shown_app: app } }
 
-pub fn Tray.add_key(edit self, take event: Event) { @waiting.push_back(event) }
+pub fn DeskState.add_key(edit self, take event: Event) {
+  @waiting_keys.push_back(event)
+  key_came.wake_all()
+}
 
-pub fn Tray.first_key(self) -> Event? { @waiting.first() }
+pub fn DeskState.first_key(self) -> Event? { @waiting_keys.first() }
 
 // `app` is what the first key has led to.
-pub fn Tray.finish_key(edit self, take app: Frozen<App>) {
-  _ = @waiting.pop_front()
-  if @app is not none { @app = app }
+pub fn DeskState.finish_key(edit self, take app: Frozen<App>) {
+  _ = @waiting_keys.pop_front()
+  if @shown_app is not none { @shown_app = app }
+  app_changed.wake_all()
 }
 
-pub fn Tray.waiting_keys(self) -> List<Event> { @waiting.map(event => copy event) }
+pub fn DeskState.waiting_keys(self) -> List<Event> { @waiting_keys.map(event => copy event) }
 
-pub fn Tray.shown(self) -> Frozen<App>? { @app }
+pub fn DeskState.shown_app(self) -> Frozen<App>? { @shown_app }
 
-pub fn Tray.stop_showing(edit self) { @app = none }
+pub fn DeskState.stop_showing(edit self) { @shown_app = none }
 
-pub fn Tray.page(self) -> Page { @room }
+pub fn DeskState.page(self) -> Page { @page }
 
-pub fn Tray.set_page(edit self, page: Page) { @room = page }
-
-// How the tasks wake each other.
-pub data Bells { key_came: Notify, app_changed: Notify, finished: Notify }
-
-pub fn Bells.new() -> Bells {
-  Bells { key_came: Notify.new(), app_changed: Notify.new(), finished: Notify.new() }
-}
+pub fn DeskState.set_page(edit self, page: Page) { @page = page }

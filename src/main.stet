@@ -13,7 +13,7 @@ import extra/tui { Event }
 import ./app { App, Request }
 import ./depot { Depot }
 import ./depot_csv { InvalidFile }
-import ./desk { Bells, Desk, Tray }
+import ./desk { Desk, DeskState, app_changed, key_came }
 import ./note { Note, Page }
 import ./note_file
 import ./rescue
@@ -70,22 +70,22 @@ fn save(edit app: App, path: Path, replacing: [u8]) {
 }
 
 // Draws the app and puts the keys on the desk, until it's canceled or the terminal closes.
-fn run_screen(screen: terminal.Screen, file_name: Str, bells: Bells) {
+fn run_screen(screen: terminal.Screen, file_name: Str) {
   // Without the mouse, the terminal's own selection works, so codes can be copied out.
-  options = ui.Options { uses_mouse: false, redraw_on: bells.app_changed, frame_interval: 2ms }
+  options = ui.Options { uses_mouse: false, redraw_on: app_changed, frame_interval: 2ms }
   var no_state = ()
   with ScreenIo = screen.io() {
     _ = ui.run(
       edit no_state,
       options,
       (edit _draft, edit provider) => with ui.View = edit provider {
-        show_and_read_keys(file_name, bells)
+        show_and_read_keys(file_name)
       },
     )
   }
 }
 
-fn show_and_read_keys(file_name: Str, bells: Bells) {
+fn show_and_read_keys(file_name: Str) {
   // Keys that come together are read without a wait, which would hold up the other task.
   _ = tasks.yield_now()
 
@@ -93,11 +93,10 @@ fn show_and_read_keys(file_name: Str, bells: Bells) {
     if event is :key(:char('l'), :ctrl) { return false }  // The library redraws the screen.
 
     Desk.add_key(event)
-    bells.key_came.wake_all()
     true
   })
 
-  app = Desk.shown() else return
+  app = Desk.shown_app() else return
   page = view.show(app.value, file_name)
 
   // The keys that need the page may be read while a list of repairs still covers it.
@@ -105,8 +104,8 @@ fn show_and_read_keys(file_name: Str, bells: Bells) {
 }
 
 // Handles the keys on the desk until one quits, none comes for `patience`, or it's canceled.
-fn handle_keys(edit app: Frozen<App>, path: Path, bells: Bells, patience: Duration) -> ui.Ending {
-  while bells.key_came.wait_until(patience, () => Desk.first_key() is not none) {
+fn handle_keys(edit app: Frozen<App>, path: Path, patience: Duration) -> ui.Ending {
+  while key_came.wait_until(patience, () => Desk.first_key() is not none) {
     event = Desk.first_key() else panic("only this task takes keys")
     (next, request) = after_key(app, event, Desk.page()) else break
     app = next
@@ -114,7 +113,6 @@ fn handle_keys(edit app: Frozen<App>, path: Path, bells: Bells, patience: Durati
     // A save that has begun is finished, so that the app knows what's in the file.
     is_done = tasks.uncanceled(forever, () => carry_out(request, edit app, path))
     Desk.finish_key(app)
-    bells.app_changed.wake_all()
     if is_done { return :quit }
   }
 
@@ -155,13 +153,13 @@ fn carry_out(request: Request, edit app: Frozen<App>, path: Path) -> Bool {
 // A note that couldn't be saved, and how to end the message about it.
 data Unsaved { text: Text, about_copy: Text = "" }
 
-fn edit_note(edit app: Frozen<App>, path: Path, file_name: Str, bells: Bells) -> Unsaved? {
-  if handle_keys(edit app, path, bells, forever) is :quit { return unsaved_at_quit(app.value) }
+fn edit_note(edit app: Frozen<App>, path: Path, file_name: Str) -> Unsaved? {
+  if handle_keys(edit app, path, forever) is :quit { return unsaved_at_quit(app.value) }
 
   // After a signal or a hangup, there's nobody to ask. A second SIGINT would end the program.
   Desk.stop_showing()
   sockets.ignore_signals([:int], () => tasks.uncanceled(forever, () => {
-    ending = tasks.limit_waits(time_to_catch_up, () => handle_keys(edit app, path, bells, key_gap))
+    ending = tasks.limit_waits(time_to_catch_up, () => handle_keys(edit app, path, key_gap))
     if ending is :quit { return unsaved_at_quit(app.value) }
 
     text = with_waiting_keys(app)
@@ -196,18 +194,18 @@ fn run(options: Options) {
   depot = load_depot(options.depot.path())
   var app = Frozen.of(App(Note(depot, note_file.load(path)), rescue.reminder() else ""))
   var unsaved: Unsaved? = none
-  bells = Bells()
+  finished = tasks.Notify.new()
 
   // The screen stays until the note is safe, since leaving it waits for the terminal, and ends the
   // program if the terminal has gone.
-  (_, received) = terminal.full_screen(time_to_stop, screen => with Desk = Tray(app) {
+  (_, received) = terminal.full_screen(time_to_stop, screen => with Desk = DeskState(app) {
     tasks.cancel_when(
       () => {
-        unsaved = edit_note(edit app, path, file_name, bells)
-        bells.finished.wake_all()
+        unsaved = edit_note(edit app, path, file_name)
+        finished.wake_all()
       },
       () => tasks.uncanceled(forever, () => {
-        tasks.cancel_on_wake(bells.finished, () => run_screen(screen, file_name, bells))
+        tasks.cancel_on_wake(finished, () => run_screen(screen, file_name))
       }),
     )
   }) catch e {
