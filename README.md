@@ -336,9 +336,8 @@ typed.
   folder that only you can open.
 - Reading the CSV files and the keyboard is only tested. So is all that's drawn on the screen, such
   as the selected repair's whole name.
-
-A key that panics is undone and reported, and the note stays open. If drawing panics, that's
-reported too, and the keys still work. Those have only been tried by hand.
+- It's only tested that a key that panics is undone and reported, and that the note stays open. If
+  drawing panics, that's reported too and the keys still work, but that has only been tried by hand.
 
 ## Speed
 

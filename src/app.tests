@@ -1,22 +1,15 @@
 import ./helpers {
   backspace, ctrl_d, ctrl_end, ctrl_q, ctrl_r, ctrl_s, ctrl_y, ctrl_z, demo_depot, down, escape,
-  events_of, left, up,
+  events_of, left, press, up,
 }
 import ./code
 import ./markup { Markup }
 
 fn app_with(text: Str) -> App { App(Note(demo_depot(), text)) }
 
-// Returns the request that the last key made.
-fn App.press(edit self, keys: Str) -> Request {
-  var request = Request.carry_on
-  for event in events_of(keys) { request = @handle(event, Page { columns: 40, rows: 10 }) }
-  request
-}
-
 fn after(text: Str, keys: Str) -> App {
   var app = app_with(text)
-  _ = app.press(keys)
+  _ = press(edit app, keys)
   app
 }
 
@@ -78,10 +71,11 @@ test "Ctrl-R says why there's nothing to choose" {
 
 test "quitting asks first only if there's something to lose" {
   var app = app_with("Wet")
-  expect app.press(ctrl_q) is :quit
-  expect app.press("!{ctrl_q}{ctrl_q}yes and no\r") is :carry_on and app.mode is :confirming_quit
-  expect app.press(escape) is :carry_on and app.mode is :editing and app.note.text == "Wet!"
-  expect app.press("{ctrl_q}{ctrl_d}") is :quit
+  expect press(edit app, ctrl_q) is :quit
+  expect press(edit app, "!{ctrl_q}{ctrl_q}yes and no\r") is :carry_on
+    and app.mode is :confirming_quit
+  expect press(edit app, escape) is :carry_on and app.mode is :editing and app.note.text == "Wet!"
+  expect press(edit app, "{ctrl_q}{ctrl_d}") is :quit
 }
 
 const steps = [
@@ -113,14 +107,14 @@ test "after any editing, the codes are up to date and a repair changes only its 
 ) {
   var app = app_with("9 521234\n107428, ")
   for pick in picks {
-    _ = app.press(steps[pick % steps.size])
+    _ = press(edit app, steps[pick % steps.size])
     expect app.note.markup == Markup(app.note.depot.value, app.note.text)
     :choosing(selected) = app.mode else continue
     finding = app.note.findings()[app.note.current() else panic("there's no code to repair")]
 
     chosen = app.note.offers[selected].item.code
     var repaired = copy app
-    _ = repaired.press("\r")
+    _ = press(edit repaired, "\r")
     rest = repaired.note.text.strip_prefix(app.note.text[..finding.start])
     expect rest?.strip_suffix(app.note.text[finding.end..]) is some(written)
       and code.code_of(written)
@@ -171,9 +165,9 @@ test "a label's product is repaired from anywhere in the label, and that can be 
   expect app.note.offers.map(offer => offer.item.name)
     == ["Surgical masks", "Nitrile gloves, medium"]
 
-  _ = app.press("\r")
+  _ = press(edit app, "\r")
   expect app.note.text == "Masks (01)09521234107408(17)270331(10)AB12"
-  _ = app.press(ctrl_z)
+  _ = press(edit app, ctrl_z)
   expect app.note.text == note
 }
 
@@ -235,13 +229,13 @@ test "a code is a repeat as soon as it's repaired, and until that's undone" {
   var app = app_with("9521234107428\n\n9521234107428")
   expect app.reasons() == unaided
 
-  _ = app.press("\t")
+  _ = press(edit app, "\t")
   expect app.note.current() == 0 and app.reasons() == unaided
-  _ = app.press("{ctrl_r}{down}\r{ctrl_end}")
+  _ = press(edit app, "{ctrl_r}{down}\r{ctrl_end}")
   expect app.note.text == "9521234107408\n\n9521234107428" and app.reasons() == aided
-  _ = app.press("{ctrl_z}{ctrl_end}")
+  _ = press(edit app, "{ctrl_z}{ctrl_end}")
   expect app.note.current() == 1 and app.reasons() == unaided
-  _ = app.press("{ctrl_y}{ctrl_end}")
+  _ = press(edit app, "{ctrl_y}{ctrl_end}")
   expect app.reasons() == aided
 }
 
@@ -249,7 +243,7 @@ test "a code is a repeat as soon as it's typed, and until it's deleted" {
   var app = after("9521234107428", "\r\r9521234107408\t")
   expect app.reasons() == ["2 typed for 0; also in this note", "7 and 4 swapped"]
 
-  _ = app.press("{ctrl_end}{backspace.repeat(13)}\t")
+  _ = press(edit app, "{ctrl_end}{backspace.repeat(13)}\t")
   expect app.reasons() == ["7 and 4 swapped", "2 typed for 0"]
 }
 
@@ -258,7 +252,7 @@ test "an unknown code stays unknown, and loses its repair when the repeat is cha
   expect app.note.findings()[1].verdict is :unknown(_)
   expect app.reasons() == ["2 typed for 1, 5 typed for 8; also in this note"]
 
-  _ = app.press("{left.repeat(15)}{backspace}9{ctrl_end}{ctrl_r}")
+  _ = press(edit app, "{left.repeat(15)}{backspace}9{ctrl_end}{ctrl_r}")
   expect app.note.text == "9521234107409\n\n9521234207405" and app.note.current() == 1
   expect app.note.offers.is_empty() and app.notice.contains("no repair")
 }

@@ -1,9 +1,11 @@
 import extra/tui
+import ./app { App, Request }
 import ./code { is_code_byte }
 import ./depot { Depot }
 import ./depot_csv
 import ./finder { Finding }
 import ./markup { Markup }
+import ./note { Page }
 import ./repairs { rank_repairs }
 
 pub const demo_patterns: Str = embed "../demo/patterns.csv"
@@ -113,4 +115,11 @@ pub fn events_of(keys: Str) -> List<tui.Event> {
   parser.flush()
   while parser.next() is some(event) { events.push(event) }
   events
+}
+
+// Returns the request that the last key made.
+pub fn press(edit app: App, keys: Str) -> Request {
+  var request = Request.carry_on
+  for event in events_of(keys) { request = app.handle(event, Page { columns: 40, rows: 10 }) }
+  request
 }
