@@ -5,7 +5,12 @@ import ./finder { Finding }
 // How many words on each side of a code count as nearby.
 const reach = 25
 
-const min_word_size = 3
+// A word with fewer bytes, such as "ml", doesn't name an item by itself.
+const min_proper_word_bytes = 3
+
+// A word with fewer letters has no plural.
+const min_singular_letters = 3
+
 const endings_before_es = ["s", "x", "z", "o", "ch", "sh"]
 const filler_words = ["a", "an", "and", "for", "in", "of", "on", "or", "per", "the", "to", "with"]
 
@@ -29,7 +34,7 @@ pub fn Surroundings.new(note: Str, findings: [Finding], index: Size) -> Surround
 
   var surroundings = Surroundings {}
   surroundings.add_outward(tokenize(before).reversed())
-  surroundings.add_outward(tokenize("(){after}"))  // An 's may follow the code too.
+  surroundings.add_outward(tokenize(stand_in_for_code("") + after))
   surroundings
 }
 
@@ -83,12 +88,16 @@ fn with_names_for_codes(note: Str, start: Size, end: Size, findings: [Finding]) 
   var prose = "", at = start
   for finding in findings {
     name = if finding.verdict is :stocked(item) { item.name[..] } else { "" }
-    prose.add("{note[at..finding.start]}({name})")
+    prose.add(note[at..finding.start] + stand_in_for_code(name))
     at = finding.end
   }
 
   prose + note[at..end]
 }
+
+// The brackets keep a name from running into the text beside it. Even with no name they take the
+// code's place, so a line that had only a code isn't blank, and an 's after it is still an ending.
+fn stand_in_for_code(name: Str) -> Text { "({name})" }
 
 type Token = word(Text) | sentence_end | line_break | punctuation
 
@@ -120,7 +129,9 @@ fn tokenize(prose: Str) -> List<Token> {
   tokens
 }
 
-fn is_proper_word(word: Str) -> Bool { word.size >= min_word_size and not word[0].is_digit() }
+fn is_proper_word(word: Str) -> Bool {
+  word.size >= min_proper_word_bytes and not word[0].is_digit()
+}
 
 // If `rest` begins with an ending 's, returns what follows it. The quotes in "size 'S'" aren't one.
 fn after_ending_s(before: Str, rest: Str) -> Str? {
@@ -144,5 +155,5 @@ fn is_plural_of(plural: Str, word: Str) -> Bool {
     else => word.strip_suffix("y") is some(root) and plural.strip_prefix(root) == "ies"
   }
 
-  is_formed and word.char_count() >= min_word_size
+  is_formed and word.char_count() >= min_singular_letters
 }
