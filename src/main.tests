@@ -50,6 +50,8 @@ fn refusal(message: Str) -> CommandResult {
   CommandResult { exit_code: 1, stderr: "proofread: {message}\n" }
 }
 
+// Starting, editing and quitting
+
 test "it opens a note, and quits" {
   in_depot(() => {
     write_file("fault.txt", "Wet masks")
@@ -98,6 +100,37 @@ test "the demo's note is gone through, repaired and saved" {
   })
 }
 
+test "Ctrl-L leaves the repairs open, and a key that quits only closes them at first" {
+  quit = each(ctrl_c, ctrl_q)
+  in_depot(() => {
+    write_file("fault.txt", "DP-489213-1")
+    editor = open_editor()
+    press(editor, ctrl_r, "Choose a repair")
+    editor.type_text(ctrl_l)
+    scenarios.wait(1s)
+    expect screen(editor).contains("Choose a repair")
+
+    press(editor, quit, "At the cursor")
+    expect editor.exit_code() is none and not screen(editor).contains("(modified)")
+    editor.type_text(quit)
+    expect editor.wait_for_exit(1s) == 0 and read_file("fault.txt") == "DP-489213-1"
+  })
+}
+
+test "Ctrl-C asks about unsaved changes" {
+  in_depot(() => press(open_editor(), "Wet{ctrl_c}", "changes that aren't saved"))
+}
+
+test "changes are discarded when the user says so" {
+  in_depot(() => {
+    editor = open_editor()
+    editor.type_text("Oops{ctrl_q}{ctrl_d}")
+    expect editor.wait_for_exit(1s) == 0 and read_file("fault.txt") is none
+  })
+}
+
+// Saving
+
 test "a note is typed, repaired and saved, and outlasts a power cut" {
   in_depot(() => {
     editor = open_editor()
@@ -130,34 +163,87 @@ test "neither waiting, resizing nor saving repairs a code" {
   })
 }
 
-test "Ctrl-L leaves the repairs open, and a key that quits only closes them at first" {
-  quit = each(ctrl_c, ctrl_q)
+test "a save that fails is reported, and can be tried again" {
   in_depot(() => {
-    write_file("fault.txt", "DP-489213-1")
+    write_file("fault.txt", "Wet")
     editor = open_editor()
-    press(editor, ctrl_r, "Choose a repair")
-    editor.type_text(ctrl_l)
-    scenarios.wait(1s)
-    expect screen(editor).contains("Choose a repair")
+    scenarios.set_disk_fault(:full)
+    press(editor, " masks{ctrl_q}{ctrl_s}", "NOT SAVED")
+    expect editor.exit_code() is none and read_file("fault.txt") == "Wet"
 
-    press(editor, quit, "At the cursor")
-    expect editor.exit_code() is none and not screen(editor).contains("(modified)")
-    editor.type_text(quit)
-    expect editor.wait_for_exit(1s) == 0 and read_file("fault.txt") == "DP-489213-1"
+    scenarios.set_disk_fault(:ok)
+    press(editor, ctrl_s, "Saved.")
+    expect read_file("fault.txt") == "Wet masks"
   })
 }
 
-test "Ctrl-C asks about unsaved changes" {
-  in_depot(() => press(open_editor(), "Wet{ctrl_c}", "changes that aren't saved"))
-}
-
-test "changes are discarded when the user says so" {
+test "whatever fails in a save, the file has the old note or the new, and the new if it says so" {
   in_depot(() => {
+    write_file("fault.txt", "Wet")
     editor = open_editor()
-    editor.type_text("Oops{ctrl_q}{ctrl_d}")
-    expect editor.wait_for_exit(1s) == 0 and read_file("fault.txt") is none
+    press(editor, " masks", "Wet masks")
+    simulate(() => {
+      editor.type_text(ctrl_s)
+      scenarios.wait(10s)
+    })
+
+    says_saved = screen(editor).contains("Saved.")
+    scenarios.power_loss()
+    kept = read_file("fault.txt")
+    expect kept == "Wet masks" or (kept == "Wet" and not says_saved)
   })
 }
+
+test "if two people save at once, one of them is asked before overwriting" {
+  in_depot(() => {
+    (ann, bo) = (open_editor(), open_editor())
+    ann.type_text("Ann{ctrl_s}")
+    bo.type_text("Bo{ctrl_s}")
+    scenarios.wait(5s)
+
+    (first, second, text) = if read_file("fault.txt") == "Ann" {
+      (ann, bo, "Bo")
+    } else {
+      (bo, ann, "Ann")
+    }
+
+    expect screen(first).contains("Saved.") and screen(second).contains("someone else has changed")
+    press(second, ctrl_o, "Saved.")
+    expect read_file("fault.txt") == text
+  })
+}
+
+test "Ctrl-O overwrites only the version that it asked about" {
+  in_depot(() => {
+    editor = open_editor()
+    write_file("fault.txt", "Theirs")
+    press(editor, "Mine{ctrl_q}{ctrl_s}", "someone else has changed")
+    write_file("fault.txt", "Theirs, and more")
+    editor.type_text(ctrl_o)
+    scenarios.wait(5s)
+    expect read_file("fault.txt") == "Theirs, and more"
+    expect screen(editor).contains("someone else has changed")
+
+    press(editor, ctrl_o, "Saved.")
+    expect read_file("fault.txt") == "Mine"
+  })
+}
+
+test "a note that would overwrite a colleague's is printed instead" {
+  is_signaled = each(false, true)
+  in_depot(() => {
+    editor = open_editor()
+    write_file("fault.txt", "Theirs")
+    press(editor, "Mine{ctrl_s}", "someone else has changed")
+    press(editor, escape, "next problem")
+    if is_signaled { editor.signal(:term) } else { editor.type_text("{ctrl_q}{ctrl_d}") }
+    expect editor.wait_for_exit(10s) == if is_signaled { 143 } else { 1 }
+    expect read_file("fault.txt") == "Theirs" and screen(editor).starts_with("Mine")
+    expect scenarios.count_files_containing("Mine") == if is_signaled { 1 } else { 0 }
+  })
+}
+
+// Signals, and a terminal that goes away
 
 test "a signal saves the note, without the repair that was being considered" {
   signal = each(unix.SignalKind.term, unix.SignalKind.hup)
@@ -302,85 +388,5 @@ test "keys that come just as it's interrupted are handled as usual" {
     editor.type_text(keys)
     interrupt(editor, interruption)
     expect editor.wait_for_exit(10s) is not none and read_file("fault.txt") == expected
-  })
-}
-
-test "Ctrl-O overwrites only the version that it asked about" {
-  in_depot(() => {
-    editor = open_editor()
-    write_file("fault.txt", "Theirs")
-    press(editor, "Mine{ctrl_q}{ctrl_s}", "someone else has changed")
-    write_file("fault.txt", "Theirs, and more")
-    editor.type_text(ctrl_o)
-    scenarios.wait(5s)
-    expect read_file("fault.txt") == "Theirs, and more"
-    expect screen(editor).contains("someone else has changed")
-
-    press(editor, ctrl_o, "Saved.")
-    expect read_file("fault.txt") == "Mine"
-  })
-}
-
-test "whatever fails in a save, the file has the old note or the new, and the new if it says so" {
-  in_depot(() => {
-    write_file("fault.txt", "Wet")
-    editor = open_editor()
-    press(editor, " masks", "Wet masks")
-    simulate(() => {
-      editor.type_text(ctrl_s)
-      scenarios.wait(10s)
-    })
-
-    says_saved = screen(editor).contains("Saved.")
-    scenarios.power_loss()
-    kept = read_file("fault.txt")
-    expect kept == "Wet masks" or (kept == "Wet" and not says_saved)
-  })
-}
-
-test "a save that fails is reported, and can be tried again" {
-  in_depot(() => {
-    write_file("fault.txt", "Wet")
-    editor = open_editor()
-    scenarios.set_disk_fault(:full)
-    press(editor, " masks{ctrl_q}{ctrl_s}", "NOT SAVED")
-    expect editor.exit_code() is none and read_file("fault.txt") == "Wet"
-
-    scenarios.set_disk_fault(:ok)
-    press(editor, ctrl_s, "Saved.")
-    expect read_file("fault.txt") == "Wet masks"
-  })
-}
-
-test "if two people save at once, one of them is asked before overwriting" {
-  in_depot(() => {
-    (ann, bo) = (open_editor(), open_editor())
-    ann.type_text("Ann{ctrl_s}")
-    bo.type_text("Bo{ctrl_s}")
-    scenarios.wait(5s)
-
-    (first, second, text) = if read_file("fault.txt") == "Ann" {
-      (ann, bo, "Bo")
-    } else {
-      (bo, ann, "Ann")
-    }
-
-    expect screen(first).contains("Saved.") and screen(second).contains("someone else has changed")
-    press(second, ctrl_o, "Saved.")
-    expect read_file("fault.txt") == text
-  })
-}
-
-test "a note that would overwrite a colleague's is printed instead" {
-  is_signaled = each(false, true)
-  in_depot(() => {
-    editor = open_editor()
-    write_file("fault.txt", "Theirs")
-    press(editor, "Mine{ctrl_s}", "someone else has changed")
-    press(editor, escape, "next problem")
-    if is_signaled { editor.signal(:term) } else { editor.type_text("{ctrl_q}{ctrl_d}") }
-    expect editor.wait_for_exit(10s) == if is_signaled { 143 } else { 1 }
-    expect read_file("fault.txt") == "Theirs" and screen(editor).starts_with("Mine")
-    expect scenarios.count_files_containing("Mine") == if is_signaled { 1 } else { 0 }
   })
 }

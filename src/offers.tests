@@ -1,10 +1,27 @@
-import ./helpers { demo_depot, depot_of, mixed_depot }
+import ./helpers { demo_depot, depot_of, mixed_depot, offers, offers_in }
+
+test "a valid code that isn't stocked is never offered" {
+  // Its check digit should be 2, but there's no such item.
+  expect offers("9521234770153") == []
+}
+
+test "a stocked code needs no repair, and an unknown one is offered its neighbors" {
+  depot = depot_of("name,shape,check\nBin,B###,none", "code,name\nB190,Low\nB170,Top\nB999,Far")
+  expect offers_in(depot, "B170") == []
+  expect offers_in(depot, "B180") == ["Top: 8 typed for 7", "Low: 8 typed for 9"]
+}
+
+// A label's product
 
 // Returns what's offered for a label's product, in a note that has nothing else.
 fn offers_for_product(depot: Depot, digits: Str) -> Map<Code, Offer> {
   verdict = depot.judge_product(digits)
   product = Finding { start: 0, end: digits.size, code: digits, verdict, role: :product }
   find_offers(depot, [product], 0)
+}
+
+test "of two items with the same padded code, only the longer is offered" {
+  expect offers_in(mixed_depot(), "(01)09521234107409") == ["New masks: 9 typed for 8"]
 }
 
 test "a product is only offered the items that it could become" {

@@ -7,6 +7,9 @@ import ./slip
 const gloves = "Nitrile gloves, medium: 7 and 4 swapped"
 const masks = "Surgical masks: 2 typed for 0"
 const repeated_masks = "Surgical masks: 2 typed for 0; also in this note"
+const twice_slipped = "Surgical masks: 2 typed for 1, 5 typed for 8; also in this note"
+
+// What counts as a repeat, and for how much
 
 test "a repeat comes first, before or after the bad code and however it's divided" {
   good = "{each("9521234107408", "9 521234 107408", "9521234-\n107408")} was wet."
@@ -59,6 +62,22 @@ test "a repeat may have a character that was left out, and be in small letters" 
   expect offers("sh c12 04 1\n\n^SH-C12-4-1") == ["Cold room rack: 0 left out; also in this note"]
 }
 
+test "a repeat changes nothing about how doubtful text is read" {
+  doubtful = each(
+    "9521234207405",
+    "9 521234 207405 5 boxes",
+    "9521234 207405 5",
+    "1 9521234 207405",
+    "952123420740",
+    "(01)09521234 207405 5",
+  )
+  alone = Note(demo_depot(), doubtful).findings()
+  with_repeat = Note(demo_depot(), "{doubtful}.\n\n9521234107408").findings()
+  expect with_repeat.size == alone.size + 1 and with_repeat[..alone.size] == alone
+}
+
+// Labels, and zeros in front
+
 test "a label's product is a repeat, and is offered one, whatever its zeros" {
   good =
     each("9521234107408", "(01)09521234107408(10)AB12", "(01)9521234107408", "0109521234107408")
@@ -105,7 +124,7 @@ test "a code of another kind is never taken for a product" {
   expect offers_in(listed, "96385074\n\n^(01)00000096385075") == ["Tape: 5 typed for 4"]
 }
 
-const twice_slipped = "Surgical masks: 2 typed for 1, 5 typed for 8; also in this note"
+// Repeats that are two slips away
 
 test "an unknown code is offered a repeat that's two slips away, and no other such code" {
   unknown = each("9521234207405", "(01)09521234207405(10)AB12", "(01)9521234207405")
@@ -141,7 +160,9 @@ test "a code that fits no pattern isn't offered a repeat that's two slips away" 
   expect offers("9521234104735\n\n^952123410472X") == ["Nitrile gloves, medium: X typed for 8"]
 }
 
-// The model works from the ticket's words, and compares one pair of codes at a time. Its products
+// All of it, against a slow model
+
+// The model works from README.md's words, and compares one pair of codes at a time. Its products
 // are so alike that most are within two slips of each other.
 fn small_product(number: Int) -> Text {
   body = "952123410{(number % 27).to_radix(3, 3)}"
@@ -199,18 +220,4 @@ test "the offers are what comparing every pair of codes gives, and no mark chang
       }
     }
   }
-}
-
-test "a repeat changes nothing about how doubtful text is read" {
-  doubtful = each(
-    "9521234207405",
-    "9 521234 207405 5 boxes",
-    "9521234 207405 5",
-    "1 9521234 207405",
-    "952123420740",
-    "(01)09521234 207405 5",
-  )
-  alone = Note(demo_depot(), doubtful).findings()
-  with_repeat = Note(demo_depot(), "{doubtful}.\n\n9521234107408").findings()
-  expect with_repeat.size == alone.size + 1 and with_repeat[..alone.size] == alone
 }
