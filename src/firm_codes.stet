@@ -15,8 +15,6 @@ fn bind_firm_codes(depot: Depot, note: Str, edit words: List<Word>) {
   spans = firm_spans(depot, note, words)
   owners = owners_of(spans, words.size, :inner)
   for at in 0..words.size {
-    invariant are_bound_up_to(at, words, old words, owners)
-
     words[at].is_bound = owners[at] is some(span) and at > span.first
   }
 

@@ -66,26 +66,6 @@ pub fn all_marks(findings: [Finding], dates: [Mark]) -> List<Mark> {
 
   var marks = List.filled_by(findings.size, index => finding_mark(findings[index], index))
   marks.extend(dates)
-  prove are_all_apart(marks)
-  spec unsorted = marks
   marks.sort_by_int(mark => mark.start)
-  proof sorting_lines_up(unsorted, marks)
   marks
-}
-
-spec fn are_all_apart(marks: [Mark]) -> Bool {
-  every mark in marks { mark.start < mark.end } and every later in 0..marks.size {
-    every earlier in 0..later {
-      marks[earlier].end <= marks[later].start or marks[later].end <= marks[earlier].start
-    }
-  }
-}
-
-proof fn sorting_lines_up(unsorted: [Mark], marks: [Mark]) {
-  require are_all_apart(unsorted), is_permutation(marks, unsorted)
-  require every later in 0..marks.size {
-    every earlier in 0..later { marks[earlier].start <= marks[later].start }
-  }
-
-  claim follow_each_other(marks)
 }

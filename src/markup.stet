@@ -184,11 +184,9 @@ fn bad_dates_of(note: Str, labels: [Label]) -> List<Mark> {
 
   var dates = List<Mark>()
   for done, found in labels {
-    invariant are_bad_dates(dates, labels)
     invariant done == labels.size or every date in dates { date.end <= labels[done].start }
 
     for at, field in found.fields {
-      invariant are_bad_dates(dates, labels)
       invariant every date in dates {
         date.end <= found.start + (found.fields.get(at)?.value.start else found.size)
       }

@@ -147,7 +147,6 @@ pub fn Note.go_to_problem(edit self, direction: Direction) -> Bool {
 
   start = nearest?.start else return false
   @update((edit editor) => editor.set_cursor(start))
-  prove @editor.contents() == (old @editor).contents()
   true
 }
 

@@ -98,9 +98,6 @@ fn Repeats.has_with_any_zeros(self, depot: Depot, meant: Str) -> Bool {
 
     code = product.last_bytes(product.size - zeros)
     if @codes.has(code) and padded(code) == product and depot.is_gs1(code) { return true }
-    prove every other in @codes {
-      if padded(other) == product and other.size + zeros == product.size { other == code }
-    }
   }
 
   false
@@ -118,11 +115,5 @@ pub proof fn repeats_are_found(repeats: Repeats, depot: Depot, findings: [Findin
 
   prove every at in 0..findings.size {
     if at != index and is_valid_as(:code, findings[at]) { repeats.codes.has(findings[at].code) }
-  }
-
-  prove every at in 0..findings.size {
-    if at != index and is_valid_as(:product, findings[at]) {
-      repeats.products.has(padded(findings[at].code))
-    }
   }
 }

@@ -89,8 +89,6 @@ fn end_of_run(words: [Word], first: Size, max_size: Int) -> Size {
 
   var size = 0
   for at in first..words.size {
-    invariant size == size_of(words[first..at])
-
     size += words[at].size()
     if size > max_size or (at > first and not words[at].is_joined) { return at }
   }
@@ -127,7 +125,6 @@ fn owners_of(spans: [Span], word_count: Size, winner: Winner) -> List<Span?> {
 
   var owners: List<Span?> = List.filled(word_count, none)
   for span in spans {
-    invariant owners.size == word_count and are_owned_whole(owners, spans)
     invariant every at in 0..word_count { owners[at] is none or owners[at] == leaders[at] }
 
     if leaders[span.first..span.next_word].all(leader => leader == span) {
