@@ -7,6 +7,7 @@ pub fn code_of(written: Str) -> Code {
   claim result.bytes == spelled_by(written)
 
   var code = ""
+  code.reserve(written.size)
   for byte in written.bytes {
     if is_code_byte(byte) { code.push(byte.upper_ascii()) }
   }

@@ -35,8 +35,9 @@ type Rivals { all: PlainCodes, uncut: PlainCodes }
 
 fn Rivals.new(depot: Depot, note: Str, words: [Word]) -> Rivals {
   spans = plain_spans(depot, note, words)
+  all = PlainCodes(spans, words)
   uncut = spans.filter(span => not is_cut_by_comma(depot, note, words, span))
-  Rivals { all: PlainCodes(spans, words), uncut: PlainCodes(uncut, words) }
+  Rivals { uncut: if uncut.size == spans.size { all } else { PlainCodes(uncut, words) }, all }
 }
 
 // A reading that ignores a comma can't count on commas to cut its rivals. Otherwise a stocked code

@@ -30,13 +30,13 @@ fn best_readings(depot: Depot, note: Str, words: [Word]) -> Map<Size, Reading> {
     }
 
     totals[first] = totals[first + 1]
-    readings = readings_from(depot, note, words, rivals, first)
+    var readings = readings_from(depot, note, words, rivals, first)
 
     // On a tie the shorter reading stays, so that a repair can't swallow a neighboring word.
-    if readings.max_by(reading => reading.total(totals)) is some(best)
-        and best.total(totals) > totals[first] {
-      totals[first] = best.total(totals)
-      chosen[first] = best
+    if readings.find_max_by(reading => reading.total(totals)) is some(best)
+        and readings[best].total(totals) > totals[first] {
+      totals[first] = readings[best].total(totals)
+      chosen[first] = readings.swap_remove(best)
     }
 
     prove is_settled(depot, note, words, chosen, first)
