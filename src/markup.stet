@@ -261,14 +261,17 @@ pub fn Markup.label_at(self, cursor: Size) -> read Label? {
   @labels.first_where(found => found.start <= cursor <= found.end())
 }
 
+// The cursor is at this range, or in the label whose product it is.
+spec fn Markup.is_cursor_at(self, cursor: Int, start: Int, end: Int) -> Bool {
+  start <= cursor <= end or any found in @labels.value {
+    found.start <= cursor <= found.start + found.size and start == found.start + found.product.start
+  }
+}
+
 // Returns the mark at the cursor. Elsewhere in a label, that's its product's.
 pub fn Markup.mark_at(self, cursor: Size) -> Mark? {
   claim if result is some(mark) {
-    @marks.has(mark)
-      and (mark.start <= cursor <= mark.end or any found in @labels.value {
-        found.start <= cursor <= found.start + found.size
-          and mark.start == found.start + found.product.start
-      })
+    @marks.has(mark) and @is_cursor_at(cursor, mark.start, mark.end)
   } else {
     every mark in @marks.value {
       cursor < mark.start or cursor > mark.end or (cursor == mark.end and mark.subject is :bad_date)
@@ -284,5 +287,14 @@ pub fn Markup.product_mark(self, found: Label) -> Mark? {
 
 // Returns the position in `findings` of the code or product at the cursor.
 pub fn Markup.position_at(self, cursor: Size) -> Size? {
+  claim if are_marks_for(@marks.value, @findings.value) {
+    if result is some(index) {
+      index < @findings.size and @is_cursor_at(cursor, @findings[index].start, @findings[index].end)
+    } else {
+      @mark_at(cursor)?.subject is some(:bad_date)
+        or every finding in @findings.value { cursor < finding.start or cursor > finding.end }
+    }
+  }
+
   if @mark_at(cursor)?.subject is some(:finding(index)) { index } else { none }
 }
