@@ -70,39 +70,34 @@ pub fn find_offers(depot: Depot, findings: [Finding], index: Size) -> Map<Code, 
   repeats = Repeats(findings, index)
   proof repeats_are_found(repeats, depot, findings, index)
   var offers = Map<Code, Offer>()
-  for code, slips in near {
-    invariant every meant: Code {
-      offers.get(meant)?.slips
-        == if near.get(meant) is some(found)
-            and not _rest.has(meant)
-            and (found.size <= reach.usual or is_repeated(meant, depot, findings, index)) {
-              near.get(meant)
-            } else {
-              none
-            }
-    }
+  add_offers(edit offers, near, (meant, slips) => {
+    is_repeat = repeats.has(depot, meant, finding.role)
+    if is_repeat or slips.size <= reach.usual { Offer { slips, is_repeat } } else { none }
+  })
 
-    is_repeat = repeats.has(depot, code, finding.role)
-    if is_repeat or slips.size <= reach.usual { offers[code] = Offer { slips, is_repeat } }
-  }
-
-  spec nearer = offers
-  for code, slips in with_other_zeros {
-    invariant every meant: Code {
-      offers.get(meant)?.slips
-        == if nearer.has(meant)
-            or _rest.has(meant)
-            or not is_on_a_label(meant, depot, findings, index) {
-              nearer.get(meant)?.slips
-            } else {
-              with_other_zeros.get(meant)
-            }
-    }
-
-    if not offers.has(code) and repeats.has_on_a_label(depot, code) {
-      offers[code] = Offer { slips, is_repeat: true }
-    }
-  }
+  add_offers(edit offers, with_other_zeros, (meant, slips) => {
+    if repeats.has_on_a_label(depot, meant) { Offer { slips, is_repeat: true } } else { none }
+  })
 
   offers
+}
+
+// A code that's already offered keeps its offer.
+fn add_offers(
+  edit offers: Map<Code, Offer>,
+  found: NearCodes,
+  offer_for: pure fn(Code, List<Slip>) -> Offer?,
+) {
+  claim every meant: Code {
+    offers.get(meant)
+      == if not (old offers).has(meant) and found.get(meant) is some(slips) {
+        offer_for(meant, slips)
+      } else {
+        (old offers).get(meant)
+      }
+  }
+
+  for code, slips in found {
+    if not offers.has(code) and offer_for(code, slips) is some(offer) { offers[code] = offer }
+  }
 }

@@ -40,9 +40,10 @@ fn Rivals.new(depot: Depot, note: Str, words: [Word]) -> Rivals {
   Rivals { uncut: if uncut.size == spans.size { all } else { PlainCodes(uncut, words) }, all }
 }
 
-// A reading that ignores a comma can't count on commas to cut its rivals. Otherwise a stocked code
-// that isn't bound could take the end of a mistyped one that a comma has cut.
-fn Rivals.make_last_resort(self, span: Span, finding: Finding, words: [Word]) -> Bool {
+// Returns whether the reading is only a last resort. One that ignores a comma can't count on commas
+// to cut its rivals. Otherwise a stocked code that isn't bound could take the end of a mistyped one
+// that a comma has cut.
+fn Rivals.outrank(self, span: Span, finding: Finding, words: [Word]) -> Bool {
   rivals = if crosses_comma(words, span) { @all } else { @uncut }
   rivals.are_torn_by(span, finding, words)
 }

@@ -101,7 +101,7 @@ fn readings_from(
     code = code_of(written)
     finding = Finding { start, end: words[last].end, code, verdict: depot.judge(code) }
     earned = score_of(depot, finding, written) else continue
-    score = if rivals.make_last_resort(span, finding, words) { last_resort_score } else { earned }
+    score = if rivals.outrank(span, finding, words) { last_resort_score } else { earned }
     readings.push(Reading { span, finding, score })
   }
 
