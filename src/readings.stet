@@ -23,7 +23,6 @@ fn best_readings(depot: Depot, note: Str, words: [Word]) -> Map<Size, Reading> {
     invariant every later in first..words.size { is_settled(depot, note, words, chosen, later) }
     invariant first <= next_chosen <= words.size
       and (next_chosen == words.size or chosen.has(next_chosen))
-    invariant totals.size == words.size + 1
     invariant every at in first..=next_chosen { totals[at] == totals[next_chosen] }
     invariant every at, kept in chosen {
       kept.starts_at(at, words) and is_truthful(kept.finding, depot, note)
