@@ -276,8 +276,8 @@ About the marks, after every key:
 - Outside a label, a marked code is ✗ just when no pattern accepts it. It's ✓ just when it's in the
   stock list, and then it gets its own item's name. That depends only on the marked characters and
   the depot's files.
-- Shapes and checks work as described above. Each check exposes any one mistyped digit, though
-  another pattern of the same shape may still accept the code.
+- Shapes and checks work as [The depot's files](#the-depots-files) says. Each check exposes any one
+  mistyped digit, though another pattern of the same shape may still accept the code.
 - If whole words outside a label have a pattern's shape, at least part of them is marked, however
   plain spaces, tabs, line breaks or hyphens divide them. The exception is a code that isn't
   stocked, if a short number or a letter in it is taken for a quantity or a word.
@@ -292,8 +292,9 @@ About the repairs, after every key:
 - Every offered repair is in the stock list, and has the shape and passes the check of one of the
   depot's patterns.
 - The offers are always for the code at the cursor, and no item is listed twice. They're just what
-  the search for near codes finds, the repeats that it finds two slips from a ? code, and the
-  products of the note's labels that it finds with other zeros.
+  the search for near codes finds within one slip, or within two of a code that fails its check, the
+  repeats that it finds two slips from a ? code, and the products of the note's labels that it finds
+  with other zeros.
 - An offer counts as a repeat just when its code is marked ✓ or ? elsewhere in the note as it is
   now. A repeat never takes another repair away.
 - Enter puts the selected code in place of the marked characters at the cursor, with zeros in front
@@ -317,17 +318,17 @@ typed.
 
 ### Only tested
 
-- **It isn't proved that a mark covers the whole code and nothing else,** and within the limits
-  above it may not. A mark's status and its repairs both depend on that. So it's only tested that a
-  stocked or printed code isn't torn, that a quantity is kept out of a code and its repair, and that
-  a repeat doesn't change where another code begins and ends.
+- **It isn't proved that a mark covers the whole code and nothing else,** and the fine print gives
+  cases where it doesn't. A mark's status and its repairs both depend on that. So it's only tested
+  that a stocked or printed code isn't torn, that a quantity is kept out of a code and its repair,
+  and that a repeat doesn't change where another code begins and ends.
 - Finding a code that has other dividers, or that fits no pattern, is only tested. So is that the
   marks after an edit are the ones that you'd get by opening the note afresh.
 - It's only tested that labels are found and marked, with the right products, fields and dates, and
   that a stocked product is ✓, as the item with the longest code.
 - It's only tested that the search finds the right near codes, and that the repairs are in the right
-  order. That includes which words name an item, that a repeat takes off 3 and is named in the
-  reason, and that a label's product counts as a repeat and is offered one, whatever its zeros.
+  order. So is which words name an item, that a repeat takes off 3 and is named in the reason, and
+  that a label's product counts as a repeat and is offered one, whatever its zeros.
 - In a repair, it's only tested where the dividers fall and whether the letters are small. So is
   that a repaired label passes its check with zeros in front, and is ✓ with the item that you chose.
 - Saving and quitting are only tested: what a save writes, discarding and overwriting, noticing a
@@ -341,8 +342,13 @@ typed.
 
 ## Speed
 
-With 200,000 items and a 1 MB note, it starts in 3 s and handles a key in about 30 ms. Each key
-searches its clause again, so in a list of 2,000 codes with no punctuation, a key takes up to about
-75 ms, whatever their status, if they're in one piece or as they're printed. A list that's divided
-in other ways can be slower: about 0.2 s with hyphens for spaces, and up to 1 s if none is stocked.
-In a 1 MB note that has labels, a key takes about twice as long as in one with as many plain codes.
+These times were measured on a machine with four cores, with 200,000 items in the stock list.
+
+With a 1 MB note, the editor starts in about 0.1 s, or 0.3 s if all of the note's codes are bad. It
+handles a key in about 6 ms, or 12 ms if the note has nothing but codes and commas. If the note has
+labels, a key takes about twice as long as in one with as many plain codes.
+
+Each key searches its clause again, so a long list with no punctuation is slower. In a list of 2,000
+codes that are in one piece or as they're printed, a key takes up to about 20 ms, whatever their
+status. A list that's divided in other ways can be slower still: about 50 ms with hyphens for
+spaces, and up to 130 ms if none is stocked.
